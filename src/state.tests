@@ -1,0 +1,39 @@
+// These tests break each rule in `State.rules` on purpose. The routes never do, so nothing else
+// would notice if a rule were weakened or removed.
+
+fn show_by(publisher: Str) -> Show {
+  Show { publisher, title: "Saga", category: "", is_serial: true }
+}
+
+// Gives a member one row in each table, with their name as its id.
+fn add_rows(edit state: State, member: Str) { state.shows.put(member, show_by(member)) }
+
+// Returns whether the rules let `user_id` make this edit, once Ann has her rows.
+fn is_allowed(user_id: Str, make_edit: fn(edit State)) -> Bool {
+  var before = State {}
+  add_rows(edit before, "ann")
+  var after = copy before, tx = saved_state.fake_tx(user_id, Moment.epoch())
+  make_edit(edit after)
+  saved_state.run_rules(before, after, edit tx)
+  tx.broken_rule is none
+}
+
+test "only its publisher can change a show" {
+  expect is_allowed("ann", state => state.shows.remove("ann"))
+  expect not is_allowed("bo", state => state.shows.remove("ann"))
+  expect not is_allowed("bo", state => state.shows.put("ann", show_by("bo")))
+  expect not is_allowed("bo", state => state.shows.put("new", show_by("ann")))
+}
+
+test "a publisher has at most 200 shows" {
+  count = each(200, 201)
+  expect (count == 200)
+    == is_allowed("bo", state => for i in 0..count { state.shows.put("{i}", show_by("bo")) })
+}
+
+test "a removed member's rows are deleted, and nobody else's are" {
+  var state = State {}, tx = saved_state.fake_tx("ann", Moment.epoch())
+  for member in ["ann", "bo"] { add_rows(edit state, member) }
+  state.remove_member(edit tx, "ann")
+  expect state.shows.all().keys() == ["bo"]
+}
