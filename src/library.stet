@@ -1,0 +1,59 @@
+// The episodes that a playlist can draw on, as they stand for one listener at one moment. The rest
+// of the program names an episode by its index in `entries`.
+
+pub data Shelf { is_serial: Bool }
+
+pub data Entry {
+  id: Text,
+  shelf: Size,  // the index of its show in `Library.shelves`
+  number: Int,
+  is_heard: Bool,
+  is_released: Bool,
+  seconds_left: Size,  // at the listener's speed
+}
+
+fn Entry.is_listed_before(self, other: Entry) -> Bool {
+  @shelf < other.shelf or (@shelf == other.shelf and @number < other.number)
+}
+
+// It holds every episode of each of its shows, since any of them can hold a serial back.
+pub type Library { pub readonly shelves: List<Shelf>, pub readonly entries: List<Entry> }
+  claim every entry in @entries { entry.shelf < @shelves.size }
+  claim every later in 0..@entries.size {
+    every earlier in 0..later { @entries[earlier].is_listed_before(@entries[later]) }
+  }
+
+pub fn Library.new(take shelves: List<Shelf>, take entries: List<Entry>) -> Library {
+  require every entry in entries { entry.shelf < shelves.size }
+  require every at in 1..entries.size { entries[at - 1].is_listed_before(entries[at]) }
+
+  Library { shelves, entries }
+}
+
+// Whether hearing `later` now would spoil `earlier`.
+pub spec fn Library.spoils(self, later: Int, earlier: Int) -> Bool {
+  0 <= later < @entries.size
+    and 0 <= earlier < @entries.size
+    and @entries[earlier].shelf == @entries[later].shelf
+    and @shelves[@entries[later].shelf].is_serial
+    and @entries[earlier].number < @entries[later].number
+    and not @entries[earlier].is_heard
+}
+
+// Returns the latest of the episodes that have to be heard before this one.
+pub fn Library.prerequisite(self, at: Size) -> Size? {
+  require at < @entries.size
+  claim if result is some(found) { @spoils(at, found) }
+  claim every earlier in 0..@entries.size {
+    if @spoils(at, earlier) { result is some(found) and earlier <= found }
+  }
+
+  shelf = @entries[at].shelf
+  if not @shelves[shelf].is_serial { return none }
+  for earlier in reverse 0..at {
+    if @entries[earlier].shelf != shelf { return none }
+    if not @entries[earlier].is_heard { return earlier }
+  }
+
+  none
+}

@@ -1,0 +1,117 @@
+// A queue that can't break the rules. Each step of a playlist only proposes episodes, in the order
+// that it would like, and a Queue decides which of them get in.
+import ./library { Library }
+
+pub type Amount = Int where 0 <= it <= 1_000_000_000
+
+// A limit that's none doesn't apply.
+pub data Limits { seconds: Amount? = none, episodes: Amount? = none, per_show: Amount? = none }
+
+fn is_within(amount: Int, limit: Amount?) -> Bool { limit is not some(most) or amount <= most }
+
+pub type Refusal =
+  | heard
+  | not_released
+  | already_queued
+  | waits_for_earlier_episode
+  | episode_limit
+  | show_limit
+  | does_not_fit
+
+pub type Queue {
+  pub readonly library: read Library,
+  pub readonly limits: Limits,
+  pub readonly items: List<Size>,  // indexes in the library, in the order of play
+  pub readonly seconds: Int,
+  is_queued: List<Bool>,    // for each entry of the library
+  shelf_counts: List<Int>,  // for each shelf
+}
+  claim every at in @items { at < @library.entries.size }
+
+  // A serial's episode comes after every earlier one that's unheard.
+  claim every place, at in @items {
+    every earlier in 0..@library.entries.size {
+      if @library.spoils(at, earlier) { @items[..place].has(earlier) }
+    }
+  }
+
+  // No episode appears twice.
+  claim @items.all_distinct(at => at)
+
+  // The listening time never exceeds the budget.
+  claim @seconds == @items.sum(at => @library.entries[at].seconds_left)
+  claim if @limits.seconds is some(budget) { @seconds <= budget }
+
+  claim if @limits.episodes is some(most) { @items.size <= most }
+  claim every shelf, count in @shelf_counts {
+    count == @items.count(at => @library.entries[at].shelf == shelf)
+      and if @limits.per_show is some(most) { count <= most }
+  }
+
+  claim every at in @items {
+    @library.entries[at].is_released and not @library.entries[at].is_heard
+  }
+
+  claim @is_queued.size == @library.entries.size and @shelf_counts.size == @library.shelves.size
+  claim every at, is_queued in @is_queued { is_queued == @items.has(at) }
+
+pub fn Queue.new(library: Library, limits: Limits) -> Queue {
+  Queue {
+    library,
+    limits,
+    items: [],
+    seconds: 0,
+    is_queued: List.filled(library.entries.size, false),
+    shelf_counts: List.filled(library.shelves.size, 0),
+  }
+}
+
+fn Queue.refusal(self, at: Size) -> Refusal? {
+  require at < @library.entries.size
+
+  // Each reason that a listener is given is true, so nothing is refused without one.
+  spec offered = @library.entries[at]
+  claim match result {
+    none => true
+    some(:heard) => offered.is_heard
+    some(:not_released) => not offered.is_released
+    some(:already_queued) => @items.has(at)
+    some(:waits_for_earlier_episode) => any earlier in 0..@library.entries.size {
+      @library.spoils(at, earlier) and not @items.has(earlier)
+    }
+    some(:episode_limit) => @limits.episodes == @items.size
+    some(:show_limit) => @limits.per_show == @shelf_counts[offered.shelf]
+    some(:does_not_fit) =>
+      @limits.seconds is some(budget) and @seconds + offered.seconds_left > budget
+  }
+
+  entry = @library.entries[at]
+  if entry.is_heard { return :heard }
+  if not entry.is_released { return :not_released }
+  if @is_queued[at] { return :already_queued }
+  if not is_within(@items.size + 1, @limits.episodes) { return :episode_limit }
+  if not is_within(@shelf_counts[entry.shelf] + 1, @limits.per_show) { return :show_limit }
+  if not is_within(@seconds + entry.seconds_left, @limits.seconds) { return :does_not_fit }
+
+  // The latest is enough to look for, since it only got in if the ones before it did.
+  if @library.prerequisite(at) is some(earlier) and not @is_queued[earlier] {
+    return :waits_for_earlier_episode
+  }
+
+  none
+}
+
+// Adds the episode at the end, or returns why it can't.
+pub fn Queue.offer(edit self, at: Size) -> Refusal? {
+  require at < @library.entries.size
+  claim result == (old self).refusal(at)
+  claim @items == if result is none { old @items + [at] } else { old @items }
+
+  if @refusal(at) is some(refusal) { return refusal }
+
+  @items.push(at)
+  @is_queued[at] = true
+  @seconds += @library.entries[at].seconds_left
+  @shelf_counts[@library.entries[at].shelf] += 1
+  none
+}
