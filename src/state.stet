@@ -1,14 +1,18 @@
 // The stored data, and the rules that it follows. Rows are kept in memory, and each change is
 // synced to a log on disk before its response is sent.
 import codec
+import unicode
 import server/saved_state { Tx }
 import server/store
 import ./catalog { Show }
 
-pub data ShowIndexes { publisher: store.Index<Text> }
+pub data ShowIndexes { publisher: store.Index<Text>, title: store.Index<Text> }
 
 pub ShowIndexes is store.Indexes<Text, Show> {
-  fn add_keys(edit self, _id: Text, show: Show) { @publisher.add(show.publisher) }
+  fn add_keys(edit self, _id: Text, show: Show) {
+    @publisher.add(show.publisher)
+    @title.add(unicode.name_key(show.title))
+  }
 }
 
 pub type State { pub shows: store.Table<Text, Show, store.InMemory, ShowIndexes> = store.Table() }
