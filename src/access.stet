@@ -1,7 +1,7 @@
 // Who may do what. Handlers don't test the caller themselves.
 import error
 import server/saved_state { Tx }
-import ./catalog { Show }
+import ./catalog { Episode, Show }
 import ./state { State }
 
 // Every member can see a show, so there's nothing to hide by answering 404.
@@ -14,4 +14,10 @@ pub fn show_to_edit(state: State, tx: Tx, id: Str) -> Show {
   }
 
   show
+}
+
+pub fn episode_to_edit(state: State, tx: Tx, id: Str) -> Episode {
+  episode = error.found(state.episodes.get(id))
+  _ = show_to_edit(state, tx, episode.show)
+  episode
 }

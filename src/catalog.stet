@@ -1,4 +1,5 @@
-// What publishers say about their shows. Every member may read it.
+// What publishers say about their shows and episodes. Every member may read it.
+import json { Json }
 
 pub type Title = Text
   where 1 <= it.char_count() <= 200 and not it.is_blank(),
@@ -8,3 +9,22 @@ pub type Category = Text where it.char_count() <= 60, "must have at most 60 char
 
 // A serial's episodes have to be heard in the order of their numbers.
 pub data Show { publisher: Text, title: Title, category: Category, is_serial: Bool }
+
+pub const longest_episode = 1_000_000  // seconds, which is over eleven days
+
+pub type Length = Int where 1 <= it <= longest_episode
+pub type EpisodeNumber = Int where 0 <= it <= 1_000_000_000_000
+
+pub type AudioUrl = Text
+  where it.size <= 2_000 and (it.starts_with("https://") or it.starts_with("http://")),
+    "must be an http or https address of at most 2,000 bytes"
+
+pub data EpisodeDetails is Json {
+  number: EpisodeNumber,
+  title: Title,
+  length_seconds: Length,
+  published_at: Moment,
+  audio_url: AudioUrl,
+}
+
+pub data Episode { show: Text, details: EpisodeDetails }

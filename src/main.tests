@@ -1,29 +1,35 @@
 // Tests of the server as a whole, most of which find each route by themselves.
 import server/access_test { Customer }
 import server/request_search
-import server/scenarios { day, wait }
-import ./scenes { add_show, log_in, sign_up, with_server }
+import server/scenarios { becomes_true, day, wait }
+import ./scenes { add_episode, add_show, log_in, sign_up, with_server }
 
 fn set_up_customer(name: Str) -> Customer {
   (owner, spare) = (sign_up(name), log_in(name))
-  _ = add_show(owner, "{name}'s saga", serial: true)
+  show = add_show(owner, "{name}'s saga", serial: true)
+  _ = add_episode(owner, show, "{name}'s first", 1, 600)
   Customer { people: [owner], leavers: [(spare, spare.new_request("POST", "/logout", ""))] }
 }
 
 test "each route keeps members apart" with scenarios {
   set_time_limit(5m)
-  access_test.run(with_server, set_up_customer, [:shared("GET /shows/*")])
+  access_test.run(with_server, set_up_customer, [
+    :shared("GET /shows/*"),
+    :shared("GET /episodes/:id"),
+  ])
 }
 
 test "no sequence of requests breaks a rule" (seed: request_search.Seed) with scenarios {
   request_search.run(with_server, seed, set_up_customer)
 }
 
-test "an old session needs the password to delete the account" with scenarios {
+test "an old session needs the password to delete the account, whose shows then go" with scenarios {
   with_server(() => {
-    ann = sign_up("ann")
+    (ann, bo) = (sign_up("ann"), sign_up("bo"))
+    episode = add_episode(ann, add_show(ann, "Saga"), "One", 1, 600)
     wait(day)
     expect ann.delete("/me").status() == 403
     expect ann.call("DELETE", "/me", `{"password":"ann password"}`).status() == 204
+    expect becomes_true(1m, () => bo.get("/episodes/{episode}").status() == 404)
   })
 }

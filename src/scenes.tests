@@ -1,6 +1,6 @@
 // Helpers for the tests that run the real server on a simulated network, disk and clock.
 import json
-import server/scenarios { TestClient, anonymous, as_user }
+import server/scenarios { Reply, TestClient, anonymous, as_user }
 import ./main
 
 pub fn with_server(scene: fn()) { scenarios.run(main.main, scene) }
@@ -17,4 +17,37 @@ pub fn log_in(name: Str) -> TestClient {
 pub fn add_show(publisher: TestClient, title: Str, serial: Bool = false) -> Text {
   publisher.post("/shows", json.object().put("title", title).put("serial", serial).finish())
     .text_at("id")
+}
+
+// A scene begins on 1 March 2027, so by default the episode is a month old.
+pub fn episode_json(
+  title: Str,
+  number: Int,
+  seconds: Int,
+  published_at: Str = "2027-02-01T09:00:00Z",
+) -> Text {
+  json.object()
+    .put("number", number)
+    .put("title", title)
+    .put("length_seconds", seconds)
+    .put("published_at", published_at)
+    .put("audio_url", "https://audio.example/{number}.mp3")
+    .finish()
+}
+
+pub fn add_episode(
+  publisher: TestClient,
+  show: Str,
+  title: Str,
+  number: Int,
+  seconds: Int,
+  published_at: Str = "2027-02-01T09:00:00Z",
+) -> Text {
+  publisher.post("/shows/{show}/episodes", episode_json(title, number, seconds, published_at))
+    .text_at("id")
+}
+
+// Returns the titles of a reply's items, separated by spaces.
+pub fn titles(reply: Reply) -> Text {
+  List.filled_by(reply.int_at("items.size"), at => reply.text_at("items.{at}.title")).join(" ")
 }

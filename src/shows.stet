@@ -60,7 +60,7 @@ fn update(caller: SignedIn<Text>, request: Request, id: Str, draft: Draft) -> Re
 fn delete(caller: SignedIn<Text>, request: Request, id: Str) -> Response {
   database.write(request, caller, (state, tx) => {
     _ = access.show_to_edit(state, tx, id)
-    state.shows.remove(id)
+    state.remove_show(id)
     http.empty(204)
   })
 }

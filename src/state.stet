@@ -4,7 +4,7 @@ import codec
 import unicode
 import server/saved_state { Tx }
 import server/store
-import ./catalog { Show }
+import ./catalog { Episode, Show }
 
 pub data ShowIndexes { publisher: store.Index<Text>, title: store.Index<Text> }
 
@@ -15,7 +15,20 @@ pub ShowIndexes is store.Indexes<Text, Show> {
   }
 }
 
-pub type State { pub shows: store.Table<Text, Show, store.InMemory, ShowIndexes> = store.Table() }
+pub data EpisodeIndexes { show: store.Index<Text>, place: store.Index<(Text, Int)> }
+
+pub EpisodeIndexes is store.Indexes<Text, Episode> {
+  fn add_keys(edit self, _id: Text, episode: Episode) {
+    @show.add(episode.show)
+    @place.add_unique((episode.show, episode.details.number))
+  }
+}
+
+pub type State {
+  pub shows: store.Table<Text, Show, store.InMemory, ShowIndexes> = store.Table(),
+  pub episodes: store.Table<Text, Episode, store.InMemory, EpisodeIndexes> = store.Table(),
+}
+
 pub State is store.Tables
 
 pub const database = saved_state.Database<State>.new()
@@ -23,10 +36,18 @@ pub const database = saved_state.Database<State>.new()
 // The store's own ids begin with a counter, whose gaps would show when others have been listening.
 pub fn random_id() -> Text { codec.hex(Random.bytes(16)) }
 
-// Deletes a removed member's rows. The library calls it as that member.
-pub fn State.remove_member(edit self, edit tx: Tx, _member_id: Str) {
-  State { shows: _ } = self  // A new table won't compile until it's listed here.
-  for id in @shows.all_with_key(it => it.publisher, tx.user_id).keys() { @shows.remove(id) }
+pub fn State.remove_show(edit self, id: Str) {
+  for episode in @episodes.all_with_key(it => it.show, id).keys() { @episodes.remove(episode) }
+  @shows.remove(id)
+}
+
+// Deletes a batch of a removed member's rows, and returns false once there are none. The library
+// calls it as that member.
+pub fn State.remove_some_of_member(edit self, edit tx: Tx, _member_id: Str) -> Bool {
+  State { shows: _, episodes: _ } = self  // A new table won't compile until it's listed here.
+  [show] = @shows.all_with_key(it => it.publisher, tx.user_id).limit(1).keys() else return false
+  @remove_show(show)
+  true
 }
 
 pub State is saved_state.Stored {
@@ -34,11 +55,38 @@ pub State is saved_state.Stored {
 
   // This runs after every change, whichever route made it. If a rule is broken, nothing is saved.
   fn rules(before: State, after: State, edit tx: Tx) {
-    State { shows } = after  // A new table won't compile until it's listed here.
+    State { shows, episodes } = after  // A new table won't compile until it's listed here.
 
     only_own_shows = shows.all_old_rows(before.shows, show => show.publisher == tx.user_id)
       and shows.all_new_values(before.shows, show => show.publisher, id => id == tx.user_id)
     tx.guard_rule("only its publisher can change a show", only_own_shows)
+
+    only_own_episodes = episodes.all_old_rows(
+      before.episodes,
+      episode => before.shows.get(episode.show)?.publisher == tx.user_id,
+    )
+      and episodes.all_new_values(
+        before.episodes,
+        episode => episode.show,
+        id => shows.get(id)?.publisher == tx.user_id,
+      )
+    tx.guard_rule("only its show's publisher can change an episode", only_own_episodes)
+
+    no_orphans = shows.all_changes(
+      before.shows,
+      (id, _, _) => shows.has(id) or episodes.count_by(it => it.show, id) == 0,
+    )
+    tx.guard_rule("a show's episodes are deleted with it", no_orphans)
+
+    tx.guard_rule(
+      "a show has at most 10,000 episodes",
+      episodes.all_new_values(
+        before.episodes,
+        episode => episode.show,
+        id => episodes.count_by(it => it.show, id) <= 10_000,
+      ),
+      message: "A show can have at most 10,000 episodes.",
+    )
 
     tx.guard_rule(
       "a publisher has at most 200 shows",

@@ -1,12 +1,29 @@
 // These tests break each rule in `State.rules` on purpose. The routes never do, so nothing else
 // would notice if a rule were weakened or removed.
 
+import ./catalog { EpisodeDetails }
+
 fn show_by(publisher: Str) -> Show {
   Show { publisher, title: "Saga", category: "", is_serial: true }
 }
 
+fn episode_of(show: Str, number: Int) -> Episode {
+  details = EpisodeDetails {
+    number,
+    title: "One",
+    length_seconds: 60,
+    published_at: Moment.epoch(),
+    audio_url: "https://a.example",
+  }
+
+  Episode { show, details }
+}
+
 // Gives a member one row in each table, with their name as its id.
-fn add_rows(edit state: State, member: Str) { state.shows.put(member, show_by(member)) }
+fn add_rows(edit state: State, member: Str) {
+  state.shows.put(member, show_by(member))
+  state.episodes.put(member, episode_of(member, 0))
+}
 
 // Returns whether the rules let `user_id` make this edit, once Ann has her rows.
 fn is_allowed(user_id: Str, make_edit: fn(edit State)) -> Bool {
@@ -19,10 +36,29 @@ fn is_allowed(user_id: Str, make_edit: fn(edit State)) -> Bool {
 }
 
 test "only its publisher can change a show" {
-  expect is_allowed("ann", state => state.shows.remove("ann"))
-  expect not is_allowed("bo", state => state.shows.remove("ann"))
+  expect is_allowed("ann", state => state.remove_show("ann"))
+  expect not is_allowed("bo", state => state.remove_show("ann"))
   expect not is_allowed("bo", state => state.shows.put("ann", show_by("bo")))
   expect not is_allowed("bo", state => state.shows.put("new", show_by("ann")))
+}
+
+test "only its show's publisher can change an episode" {
+  user = each("ann", "bo")
+  expect is_allowed(user, state => state.episodes.remove("ann")) == (user == "ann")
+  expect is_allowed(user, state => state.episodes.put("new", episode_of("ann", 1)))
+    == (user == "ann")
+}
+
+test "a show's episodes are deleted with it" {
+  expect not is_allowed("ann", state => state.shows.remove("ann"))
+}
+
+test "a show has at most 10,000 episodes" {
+  count = each(10_000, 10_001)
+  expect (count == 10_000) == is_allowed(
+    "ann",
+    state => for i in 1..count { state.episodes.put("{i}", episode_of("ann", i)) },
+  )
 }
 
 test "a publisher has at most 200 shows" {
@@ -34,6 +70,6 @@ test "a publisher has at most 200 shows" {
 test "a removed member's rows are deleted, and nobody else's are" {
   var state = State {}, tx = saved_state.fake_tx("ann", Moment.epoch())
   for member in ["ann", "bo"] { add_rows(edit state, member) }
-  state.remove_member(edit tx, "ann")
-  expect state.shows.all().keys() == ["bo"]
+  while state.remove_some_of_member(edit tx, "ann") {}
+  expect state.shows.all().keys() == ["bo"] and state.episodes.all().keys() == ["bo"]
 }
