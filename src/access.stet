@@ -1,8 +1,33 @@
-// Who may do what. Handlers don't test the caller themselves.
+// Who may do what. Handlers look inside private rows only through these functions.
 import error
+import server/http
+import server/private_rows { Private, Reader }
 import server/saved_state { Tx }
 import ./catalog { Episode, Show }
-import ./state { State }
+import ./state { PerListener, State }
+
+// Who is asking. The field is private, so that handlers can't read a row themselves.
+pub check Viewer { reader: Reader }
+
+pub fn viewer_for(caller: http.SignedIn<Text>) -> Viewer {
+  claim result.reader.owner == caller.id
+
+  Viewer { reader: private_rows.read_as(caller.id) }
+}
+
+pub fn Viewer.id(self) -> Str { @reader.owner }
+
+// Returns none if the row is someone else's.
+pub fn Viewer.read<T: Copy + Owned>(self, stored: Private<T>) -> T? {
+  claim (result is not none) == (stored.owner == @reader.owner)
+
+  stored.read(@reader)
+}
+
+// Returns the viewer's own row about a show or an episode.
+pub fn Viewer.find<T: Copy + Owned>(self, rows: PerListener<T>, id: Str) -> T? {
+  @read(try rows.get((@id(), id)))
+}
 
 // Every member can see a show, so there's nothing to hide by answering 404.
 pub fn show_to_edit(state: State, tx: Tx, id: Str) -> Show {

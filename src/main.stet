@@ -8,16 +8,24 @@ import server/auth
 import server/config
 import server/http
 import server/members
+import server/private_rows
 import server/saved_state
+import ./access
 import ./accounts
 import ./episodes
+import ./progress
 import ./shows
 import ./state { database }
+
+// A private row, such as a listener's progress, can only be read for its owner. That takes this
+// claim and those in src/access.stet. It trusts sign-in, and doesn't hide keys or counts.
+claim never uses private_rows.read_as except [access.viewer_for]
 
 fn add_routes(edit router: http.Router<Text>) {
   accounts.add_routes(edit router)
   shows.add_routes(edit router)
   episodes.add_routes(edit router)
+  progress.add_routes(edit router)
   router.health("/healthz", () => true)
 }
 
@@ -33,7 +41,8 @@ fn main() {
 
   http_config = http.Config {
     max_body: 65_536,
-    logged_params: ["id"],  // The log shows each write's :id, so it mustn't be a secret.
+    // The log shows each write's :id, so what's been heard uses another name.
+    logged_params: ["id"],
   }
 
   // Check the settings first, since opening the data may upgrade it, and that can't be undone.

@@ -7,7 +7,8 @@ import ./scenes { add_episode, add_show, log_in, sign_up, with_server }
 fn set_up_customer(name: Str) -> Customer {
   (owner, spare) = (sign_up(name), log_in(name))
   show = add_show(owner, "{name}'s saga", serial: true)
-  _ = add_episode(owner, show, "{name}'s first", 1, 600)
+  episode = add_episode(owner, show, "{name}'s first", 1, 600)
+  expect owner.put("/me/progress/{episode}", `{"position_seconds":60}`).status() == 200
   Customer { people: [owner], leavers: [(spare, spare.new_request("POST", "/logout", ""))] }
 }
 
@@ -16,6 +17,7 @@ test "each route keeps members apart" with scenarios {
   access_test.run(with_server, set_up_customer, [
     :shared("GET /shows/*"),
     :shared("GET /episodes/:id"),
+    :shared_input("PUT /me/progress/:episode", "episode"),
   ])
 }
 

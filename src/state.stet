@@ -2,9 +2,11 @@
 // synced to a log on disk before its response is sent.
 import codec
 import unicode
+import server/private_rows { Private }
 import server/saved_state { Tx }
 import server/store
 import ./catalog { Episode, Show }
+import ./listening { Progress }
 
 pub data ShowIndexes { publisher: store.Index<Text>, title: store.Index<Text> }
 
@@ -24,9 +26,13 @@ pub EpisodeIndexes is store.Indexes<Text, Episode> {
   }
 }
 
+// A row's key is its listener's id, and then the id of the show or the episode that it's about.
+pub type PerListener<T: Copy + Owned> = store.Table<(Text, Text), Private<T>>
+
 pub type State {
   pub shows: store.Table<Text, Show, store.InMemory, ShowIndexes> = store.Table(),
   pub episodes: store.Table<Text, Episode, store.InMemory, EpisodeIndexes> = store.Table(),
+  pub progress: PerListener<Progress> = store.Table(),
 }
 
 pub State is store.Tables
@@ -44,10 +50,24 @@ pub fn State.remove_show(edit self, id: Str) {
 // Deletes a batch of a removed member's rows, and returns false once there are none. The library
 // calls it as that member.
 pub fn State.remove_some_of_member(edit self, edit tx: Tx, _member_id: Str) -> Bool {
-  State { shows: _, episodes: _ } = self  // A new table won't compile until it's listed here.
-  [show] = @shows.all_with_key(it => it.publisher, tx.user_id).limit(1).keys() else return false
+  // A new table won't compile until it's listed here.
+  State { shows: _, episodes: _, progress: _ } = self
+
+  member = tx.user_id
+  if @progress.remove_range(:under(member), limit: 5_000).size > 0 { return true }
+
+  [show] = @shows.all_with_key(it => it.publisher, member).limit(1).keys() else return false
   @remove_show(show)
   true
+}
+
+fn are_own_changes<T: Copy + Owned + Equal>(
+  before: PerListener<T>,
+  after: PerListener<T>,
+  user_id: Str,
+) -> Bool {
+  after.all_changes(before, ((listener, _), _, _) => listener == user_id)
+    and after.all_new_values(before, row => row.owner, owner => owner == user_id)
 }
 
 pub State is saved_state.Stored {
@@ -55,7 +75,8 @@ pub State is saved_state.Stored {
 
   // This runs after every change, whichever route made it. If a rule is broken, nothing is saved.
   fn rules(before: State, after: State, edit tx: Tx) {
-    State { shows, episodes } = after  // A new table won't compile until it's listed here.
+    // A new table won't compile until it's listed here.
+    State { shows, episodes, progress } = after
 
     only_own_shows = shows.all_old_rows(before.shows, show => show.publisher == tx.user_id)
       and shows.all_new_values(before.shows, show => show.publisher, id => id == tx.user_id)
@@ -77,6 +98,15 @@ pub State is saved_state.Stored {
       (id, _, _) => shows.has(id) or episodes.count_by(it => it.show, id) == 0,
     )
     tx.guard_rule("a show's episodes are deleted with it", no_orphans)
+
+    only_own_rows = are_own_changes(before.progress, progress, tx.user_id)
+    tx.guard_rule("a listener can change only their own rows", only_own_rows)
+
+    tx.guard_rule(
+      "a listener has progress in at most 200,000 episodes",
+      progress.count_under(tx.user_id) <= 200_000,
+      message: "You can have progress in at most 200,000 episodes.",
+    )
 
     tx.guard_rule(
       "a show has at most 10,000 episodes",

@@ -19,10 +19,15 @@ fn episode_of(show: Str, number: Int) -> Episode {
   Episode { show, details }
 }
 
+fn progress_of(listener: Str) -> Private<Progress> {
+  Private(listener, Progress { position: 0, is_finished: true, updated_at: Moment.epoch() })
+}
+
 // Gives a member one row in each table, with their name as its id.
 fn add_rows(edit state: State, member: Str) {
   state.shows.put(member, show_by(member))
   state.episodes.put(member, episode_of(member, 0))
+  state.progress.put((member, member), progress_of(member))
 }
 
 // Returns whether the rules let `user_id` make this edit, once Ann has her rows.
@@ -53,6 +58,22 @@ test "a show's episodes are deleted with it" {
   expect not is_allowed("ann", state => state.shows.remove("ann"))
 }
 
+test "a listener can change only their own rows" {
+  user = each("ann", "bo")
+  key = ("ann", "ann")
+  expect is_allowed(user, state => state.progress.remove(key)) == (user == "ann")
+  expect is_allowed(user, state => state.progress.put((user, "new"), progress_of("ann")))
+    == (user == "ann")
+}
+
+test "a listener has progress in at most 200,000 episodes" {
+  count = each(200_000, 200_001)
+  expect (count == 200_000) == is_allowed(
+    "bo",
+    state => for i in 0..count { state.progress.put(("bo", "{i}"), progress_of("bo")) },
+  )
+}
+
 test "a show has at most 10,000 episodes" {
   count = each(10_000, 10_001)
   expect (count == 10_000) == is_allowed(
@@ -72,4 +93,5 @@ test "a removed member's rows are deleted, and nobody else's are" {
   for member in ["ann", "bo"] { add_rows(edit state, member) }
   while state.remove_some_of_member(edit tx, "ann") {}
   expect state.shows.all().keys() == ["bo"] and state.episodes.all().keys() == ["bo"]
+  expect state.progress.all().keys() == [("bo", "bo")]
 }
