@@ -4,6 +4,7 @@ import server/http
 import server/private_rows { Private, Reader }
 import server/saved_state { Tx }
 import ./catalog { Episode, Show }
+import ./listening { normal_speed, Speed }
 import ./state { PerListener, State }
 
 // Who is asking. The field is private, so that handlers can't read a row themselves.
@@ -27,6 +28,11 @@ pub fn Viewer.read<T: Copy + Owned>(self, stored: Private<T>) -> T? {
 // Returns the viewer's own row about a show or an episode.
 pub fn Viewer.find<T: Copy + Owned>(self, rows: PerListener<T>, id: Str) -> T? {
   @read(try rows.get((@id(), id)))
+}
+
+pub fn Viewer.usual_speed(self, state: State) -> Speed {
+  stored = state.speeds.get(@id()) else return normal_speed
+  @read(stored) else panic("a speed is stored under its owner's id")
 }
 
 // Every member can see a show, so there's nothing to hide by answering 404.

@@ -5,6 +5,9 @@ pub type Speed = Decimal(2) where 0.25 <= it <= 5
 
 pub const normal_speed: Speed = 1
 
+// Without a speed of its own, the show plays at the listener's usual one.
+pub data Follow { speed: Speed? }
+
 // A position in the audio, which doesn't depend on the speed.
 pub type Position = Int where 0 <= it <= longest_episode
 

@@ -13,6 +13,7 @@ import server/saved_state
 import ./access
 import ./accounts
 import ./episodes
+import ./preferences
 import ./progress
 import ./shows
 import ./state { database }
@@ -26,6 +27,7 @@ fn add_routes(edit router: http.Router<Text>) {
   shows.add_routes(edit router)
   episodes.add_routes(edit router)
   progress.add_routes(edit router)
+  preferences.add_routes(edit router)
   router.health("/healthz", () => true)
 }
 

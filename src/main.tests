@@ -9,6 +9,7 @@ fn set_up_customer(name: Str) -> Customer {
   show = add_show(owner, "{name}'s saga", serial: true)
   episode = add_episode(owner, show, "{name}'s first", 1, 600)
   expect owner.put("/me/progress/{episode}", `{"position_seconds":60}`).status() == 200
+  expect owner.put("/me/following/{show}", `{"speed":2}`).status() == 200
   Customer { people: [owner], leavers: [(spare, spare.new_request("POST", "/logout", ""))] }
 }
 
@@ -18,6 +19,7 @@ test "each route keeps members apart" with scenarios {
     :shared("GET /shows/*"),
     :shared("GET /episodes/:id"),
     :shared_input("PUT /me/progress/:episode", "episode"),
+    :shared_input("PUT /me/following/:show", "show"),
   ])
 }
 

@@ -6,7 +6,7 @@ import server/private_rows { Private }
 import server/saved_state { Tx }
 import server/store
 import ./catalog { Episode, Show }
-import ./listening { Progress }
+import ./listening { Follow, Progress, Speed }
 
 pub data ShowIndexes { publisher: store.Index<Text>, title: store.Index<Text> }
 
@@ -33,6 +33,8 @@ pub type State {
   pub shows: store.Table<Text, Show, store.InMemory, ShowIndexes> = store.Table(),
   pub episodes: store.Table<Text, Episode, store.InMemory, EpisodeIndexes> = store.Table(),
   pub progress: PerListener<Progress> = store.Table(),
+  pub follows: PerListener<Follow> = store.Table(),
+  pub speeds: store.Table<Text, Private<Speed>> = store.Table(),  // by listener
 }
 
 pub State is store.Tables
@@ -51,9 +53,11 @@ pub fn State.remove_show(edit self, id: Str) {
 // calls it as that member.
 pub fn State.remove_some_of_member(edit self, edit tx: Tx, _member_id: Str) -> Bool {
   // A new table won't compile until it's listed here.
-  State { shows: _, episodes: _, progress: _ } = self
+  State { shows: _, episodes: _, progress: _, follows: _, speeds: _ } = self
 
   member = tx.user_id
+  @speeds.remove(member)
+  if @follows.remove_range(:under(member)).size > 0 { return true }
   if @progress.remove_range(:under(member), limit: 5_000).size > 0 { return true }
 
   [show] = @shows.all_with_key(it => it.publisher, member).limit(1).keys() else return false
@@ -76,7 +80,7 @@ pub State is saved_state.Stored {
   // This runs after every change, whichever route made it. If a rule is broken, nothing is saved.
   fn rules(before: State, after: State, edit tx: Tx) {
     // A new table won't compile until it's listed here.
-    State { shows, episodes, progress } = after
+    State { shows, episodes, progress, follows, speeds } = after
 
     only_own_shows = shows.all_old_rows(before.shows, show => show.publisher == tx.user_id)
       and shows.all_new_values(before.shows, show => show.publisher, id => id == tx.user_id)
@@ -100,12 +104,21 @@ pub State is saved_state.Stored {
     tx.guard_rule("a show's episodes are deleted with it", no_orphans)
 
     only_own_rows = are_own_changes(before.progress, progress, tx.user_id)
+      and are_own_changes(before.follows, follows, tx.user_id)
+      and speeds.all_changes(before.speeds, (listener, _, _) => listener == tx.user_id)
+      and speeds.all_new_values(before.speeds, row => row.owner, owner => owner == tx.user_id)
     tx.guard_rule("a listener can change only their own rows", only_own_rows)
 
     tx.guard_rule(
       "a listener has progress in at most 200,000 episodes",
       progress.count_under(tx.user_id) <= 200_000,
       message: "You can have progress in at most 200,000 episodes.",
+    )
+
+    tx.guard_rule(
+      "a listener follows at most 2,000 shows",
+      follows.count_under(tx.user_id) <= 2_000,
+      message: "You can follow at most 2,000 shows.",
     )
 
     tx.guard_rule(

@@ -28,6 +28,8 @@ fn add_rows(edit state: State, member: Str) {
   state.shows.put(member, show_by(member))
   state.episodes.put(member, episode_of(member, 0))
   state.progress.put((member, member), progress_of(member))
+  state.follows.put((member, member), Private(member, Follow { speed: none }))
+  state.speeds.put(member, Private(member, Speed(2)))
 }
 
 // Returns whether the rules let `user_id` make this edit, once Ann has her rows.
@@ -62,6 +64,10 @@ test "a listener can change only their own rows" {
   user = each("ann", "bo")
   key = ("ann", "ann")
   expect is_allowed(user, state => state.progress.remove(key)) == (user == "ann")
+  expect is_allowed(user, state => state.follows.remove(key)) == (user == "ann")
+  expect is_allowed(user, state => state.speeds.remove("ann")) == (user == "ann")
+  expect is_allowed(user, state => state.speeds.put(user, Private("ann", Speed(3))))
+    == (user == "ann")
   expect is_allowed(user, state => state.progress.put((user, "new"), progress_of("ann")))
     == (user == "ann")
 }
@@ -72,6 +78,13 @@ test "a listener has progress in at most 200,000 episodes" {
     "bo",
     state => for i in 0..count { state.progress.put(("bo", "{i}"), progress_of("bo")) },
   )
+}
+
+test "a listener follows at most 2,000 shows" {
+  count = each(2_000, 2_001)
+  row = Private("bo", Follow { speed: none })
+  expect (count == 2_000)
+    == is_allowed("bo", state => for i in 0..count { state.follows.put(("bo", "{i}"), row) })
 }
 
 test "a show has at most 10,000 episodes" {
@@ -94,4 +107,5 @@ test "a removed member's rows are deleted, and nobody else's are" {
   while state.remove_some_of_member(edit tx, "ann") {}
   expect state.shows.all().keys() == ["bo"] and state.episodes.all().keys() == ["bo"]
   expect state.progress.all().keys() == [("bo", "bo")]
+  expect state.follows.all().keys() == [("bo", "bo")] and state.speeds.all().keys() == ["bo"]
 }
