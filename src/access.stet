@@ -5,6 +5,7 @@ import server/private_rows { Private, Reader }
 import server/saved_state { Tx }
 import ./catalog { Episode, Show }
 import ./listening { normal_speed, Speed }
+import ./recipe { Playlist }
 import ./state { PerListener, State }
 
 // Who is asking. The field is private, so that handlers can't read a row themselves.
@@ -14,6 +15,13 @@ pub fn viewer_for(caller: http.SignedIn<Text>) -> Viewer {
   claim result.reader.owner == caller.id
 
   Viewer { reader: private_rows.read_as(caller.id) }
+}
+
+// Who a change is for, which a handler can't set.
+pub fn writer_for(tx: Tx) -> Viewer {
+  claim result.reader.owner == tx.user_id
+
+  Viewer { reader: private_rows.read_as(tx.user_id) }
 }
 
 pub fn Viewer.id(self) -> Str { @reader.owner }
@@ -51,4 +59,13 @@ pub fn episode_to_edit(state: State, tx: Tx, id: Str) -> Episode {
   episode = error.found(state.episodes.get(id))
   _ = show_to_edit(state, tx, episode.show)
   episode
+}
+
+// Returns none for someone else's playlist, as if it didn't exist.
+pub fn playlist(state: State, viewer: Viewer, id: Str) -> Playlist? {
+  viewer.read(try state.playlists.get(id))
+}
+
+pub fn playlist_to_edit(state: State, viewer: Viewer, id: Str) -> Playlist {
+  error.found(playlist(state, viewer, id))
 }

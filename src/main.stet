@@ -13,6 +13,7 @@ import server/saved_state
 import ./access
 import ./accounts
 import ./episodes
+import ./playlists
 import ./preferences
 import ./progress
 import ./shows
@@ -20,7 +21,7 @@ import ./state { database }
 
 // A private row, such as a listener's progress, can only be read for its owner. That takes this
 // claim and those in src/access.stet. It trusts sign-in, and doesn't hide keys or counts.
-claim never uses private_rows.read_as except [access.viewer_for]
+claim never uses private_rows.read_as except [access.viewer_for, access.writer_for]
 
 fn add_routes(edit router: http.Router<Text>) {
   accounts.add_routes(edit router)
@@ -28,6 +29,7 @@ fn add_routes(edit router: http.Router<Text>) {
   episodes.add_routes(edit router)
   progress.add_routes(edit router)
   preferences.add_routes(edit router)
+  playlists.add_routes(edit router)
   router.health("/healthz", () => true)
 }
 

@@ -2,7 +2,7 @@
 import server/access_test { Customer }
 import server/request_search
 import server/scenarios { becomes_true, day, wait }
-import ./scenes { add_episode, add_show, log_in, sign_up, with_server }
+import ./scenes { add_episode, add_playlist, add_show, log_in, sign_up, with_server }
 
 fn set_up_customer(name: Str) -> Customer {
   (owner, spare) = (sign_up(name), log_in(name))
@@ -10,17 +10,22 @@ fn set_up_customer(name: Str) -> Customer {
   episode = add_episode(owner, show, "{name}'s first", 1, 600)
   expect owner.put("/me/progress/{episode}", `{"position_seconds":60}`).status() == 200
   expect owner.put("/me/following/{show}", `{"speed":2}`).status() == 200
+  _ = add_playlist(owner, "{name}'s commute", [`"following"`], [`{"cap":{"seconds":2400}}`])
   Customer { people: [owner], leavers: [(spare, spare.new_request("POST", "/logout", ""))] }
 }
 
+// Every member may see any show or episode, listen to it and put it in a playlist.
+const public_catalog: List<access_test.Exception> = [
+  :shared("GET /shows/*"),
+  :shared("GET /episodes/:id"),
+  :shared_input("PUT /me/progress/:episode", "episode"),
+  :shared_input("PUT /me/following/:show", "show"),
+  :shared_input("POST PUT /playlists/*", "show"),
+]
+
 test "each route keeps members apart" with scenarios {
   set_time_limit(5m)
-  access_test.run(with_server, set_up_customer, [
-    :shared("GET /shows/*"),
-    :shared("GET /episodes/:id"),
-    :shared_input("PUT /me/progress/:episode", "episode"),
-    :shared_input("PUT /me/following/:show", "show"),
-  ])
+  access_test.run(with_server, set_up_customer, public_catalog)
 }
 
 test "no sequence of requests breaks a rule" (seed: request_search.Seed) with scenarios {

@@ -47,6 +47,27 @@ pub fn add_episode(
     .text_at("id")
 }
 
+pub fn show_source(id: Str) -> Text { json.object().put("show", id).finish() }
+
+// Each source and each step is JSON.
+pub fn recipe_json(name: Str, sources: [Text], steps: [Text] = [], mix: Str = "in_order") -> Text {
+  `{"name":"NAME","sources":[SOURCES],"mix":"MIX","steps":[STEPS]}`
+    .replace("NAME", name)
+    .replace("SOURCES", sources.join(","))
+    .replace("MIX", mix)
+    .replace("STEPS", steps.join(","))
+}
+
+pub fn add_playlist(
+  author: TestClient,
+  name: Str,
+  sources: [Text],
+  steps: [Text] = [],
+  mix: Str = "in_order",
+) -> Text {
+  author.post("/playlists", recipe_json(name, sources, steps, mix)).text_at("id")
+}
+
 // Returns the titles of a reply's items, separated by spaces.
 pub fn titles(reply: Reply) -> Text {
   List.filled_by(reply.int_at("items.size"), at => reply.text_at("items.{at}.title")).join(" ")

@@ -7,6 +7,7 @@ import server/saved_state { Tx }
 import server/store
 import ./catalog { Episode, Show }
 import ./listening { Follow, Progress, Speed }
+import ./recipe { Playlist }
 
 pub data ShowIndexes { publisher: store.Index<Text>, title: store.Index<Text> }
 
@@ -26,12 +27,20 @@ pub EpisodeIndexes is store.Indexes<Text, Episode> {
   }
 }
 
+pub data PlaylistIndexes { author: store.Index<Text> }
+
+pub PlaylistIndexes is store.Indexes<Text, Private<Playlist>> {
+  fn add_keys(edit self, _id: Text, stored: Private<Playlist>) { @author.add(stored.owner) }
+}
+
 // A row's key is its listener's id, and then the id of the show or the episode that it's about.
 pub type PerListener<T: Copy + Owned> = store.Table<(Text, Text), Private<T>>
 
 pub type State {
   pub shows: store.Table<Text, Show, store.InMemory, ShowIndexes> = store.Table(),
   pub episodes: store.Table<Text, Episode, store.InMemory, EpisodeIndexes> = store.Table(),
+  pub playlists: store.Table<Text, Private<Playlist>, store.InMemory, PlaylistIndexes> =
+    store.Table(),
   pub progress: PerListener<Progress> = store.Table(),
   pub follows: PerListener<Follow> = store.Table(),
   pub speeds: store.Table<Text, Private<Speed>> = store.Table(),  // by listener
@@ -53,10 +62,11 @@ pub fn State.remove_show(edit self, id: Str) {
 // calls it as that member.
 pub fn State.remove_some_of_member(edit self, edit tx: Tx, _member_id: Str) -> Bool {
   // A new table won't compile until it's listed here.
-  State { shows: _, episodes: _, progress: _, follows: _, speeds: _ } = self
+  State { shows: _, episodes: _, playlists: _, progress: _, follows: _, speeds: _ } = self
 
   member = tx.user_id
   @speeds.remove(member)
+  for id in @playlists.all_with_key(it => it.author, member).keys() { @playlists.remove(id) }
   if @follows.remove_range(:under(member)).size > 0 { return true }
   if @progress.remove_range(:under(member), limit: 5_000).size > 0 { return true }
 
@@ -80,7 +90,7 @@ pub State is saved_state.Stored {
   // This runs after every change, whichever route made it. If a rule is broken, nothing is saved.
   fn rules(before: State, after: State, edit tx: Tx) {
     // A new table won't compile until it's listed here.
-    State { shows, episodes, progress, follows, speeds } = after
+    State { shows, episodes, playlists, progress, follows, speeds } = after
 
     only_own_shows = shows.all_old_rows(before.shows, show => show.publisher == tx.user_id)
       and shows.all_new_values(before.shows, show => show.publisher, id => id == tx.user_id)
@@ -103,6 +113,10 @@ pub State is saved_state.Stored {
     )
     tx.guard_rule("a show's episodes are deleted with it", no_orphans)
 
+    only_own_playlists = playlists.all_old_rows(before.playlists, row => row.owner == tx.user_id)
+      and playlists.all_new_values(before.playlists, row => row.owner, id => id == tx.user_id)
+    tx.guard_rule("only its author can change a playlist", only_own_playlists)
+
     only_own_rows = are_own_changes(before.progress, progress, tx.user_id)
       and are_own_changes(before.follows, follows, tx.user_id)
       and speeds.all_changes(before.speeds, (listener, _, _) => listener == tx.user_id)
@@ -119,6 +133,12 @@ pub State is saved_state.Stored {
       "a listener follows at most 2,000 shows",
       follows.count_under(tx.user_id) <= 2_000,
       message: "You can follow at most 2,000 shows.",
+    )
+
+    tx.guard_rule(
+      "a listener has at most 500 playlists",
+      playlists.count_by(it => it.author, tx.user_id) <= 500,
+      message: "You can have at most 500 playlists.",
     )
 
     tx.guard_rule(

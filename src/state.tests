@@ -2,6 +2,7 @@
 // would notice if a rule were weakened or removed.
 
 import ./catalog { EpisodeDetails }
+import ./recipe { Recipe }
 
 fn show_by(publisher: Str) -> Show {
   Show { publisher, title: "Saga", category: "", is_serial: true }
@@ -23,10 +24,15 @@ fn progress_of(listener: Str) -> Private<Progress> {
   Private(listener, Progress { position: 0, is_finished: true, updated_at: Moment.epoch() })
 }
 
+fn playlist_by(author: Str) -> Private<Playlist> {
+  Private(author, Playlist { recipe: Recipe { name: "All", sources: [:following] } })
+}
+
 // Gives a member one row in each table, with their name as its id.
 fn add_rows(edit state: State, member: Str) {
   state.shows.put(member, show_by(member))
   state.episodes.put(member, episode_of(member, 0))
+  state.playlists.put(member, playlist_by(member))
   state.progress.put((member, member), progress_of(member))
   state.follows.put((member, member), Private(member, Follow { speed: none }))
   state.speeds.put(member, Private(member, Speed(2)))
@@ -58,6 +64,21 @@ test "only its show's publisher can change an episode" {
 
 test "a show's episodes are deleted with it" {
   expect not is_allowed("ann", state => state.shows.remove("ann"))
+}
+
+test "only its author can change a playlist" {
+  user = each("ann", "bo")
+  expect is_allowed(user, state => state.playlists.remove("ann")) == (user == "ann")
+  expect is_allowed(user, state => state.playlists.put("new", playlist_by("ann")))
+    == (user == "ann")
+}
+
+test "a listener has at most 500 playlists" {
+  count = each(500, 501)
+  expect (count == 500) == is_allowed(
+    "bo",
+    state => for i in 0..count { state.playlists.put("{i}", playlist_by("bo")) },
+  )
 }
 
 test "a listener can change only their own rows" {
@@ -106,6 +127,6 @@ test "a removed member's rows are deleted, and nobody else's are" {
   for member in ["ann", "bo"] { add_rows(edit state, member) }
   while state.remove_some_of_member(edit tx, "ann") {}
   expect state.shows.all().keys() == ["bo"] and state.episodes.all().keys() == ["bo"]
-  expect state.progress.all().keys() == [("bo", "bo")]
+  expect state.playlists.all().keys() == ["bo"] and state.progress.all().keys() == [("bo", "bo")]
   expect state.follows.all().keys() == [("bo", "bo")] and state.speeds.all().keys() == ["bo"]
 }

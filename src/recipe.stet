@@ -1,0 +1,21 @@
+// What a playlist is made of: where its episodes come from, how they're mixed, and the steps that
+// they then pass through.
+import json { Json }
+import ./catalog { Title }
+import ./queue { Limits }
+
+pub type Id = Text where it.size <= 64
+
+// `following` is every show that the listener follows.
+pub type Source = show(Id) | following
+
+pub type Mix = in_order | take_turns
+
+pub type Step = cap(Limits)
+
+pub type Sources = List<Source> where 1 <= it.size <= 100, "must have 1 to 100 sources"
+pub type Steps = List<Step> where it.size <= 20, "must have at most 20 steps"
+
+pub data Recipe is Json { name: Title, sources: Sources, mix: Mix = :in_order, steps: Steps = [] }
+
+pub data Playlist { recipe: Recipe }
