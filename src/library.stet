@@ -1,7 +1,9 @@
 // The episodes that a playlist can draw on, as they stand for one listener at one moment. The rest
 // of the program names an episode by its index in `entries`.
+import ./listening { normal_speed, Position, Speed }
 
-pub data Shelf { is_serial: Bool }
+// A show.
+pub data Shelf { is_serial: Bool, speed: Speed = normal_speed }
 
 pub data Entry {
   id: Text,
@@ -9,6 +11,7 @@ pub data Entry {
   number: Int,
   is_heard: Bool,
   is_released: Bool,
+  position: Position = 0,
   seconds_left: Size,  // at the listener's speed
 }
 
@@ -28,6 +31,13 @@ pub fn Library.new(take shelves: List<Shelf>, take entries: List<Entry>) -> Libr
   require every at in 1..entries.size { entries[at - 1].is_listed_before(entries[at]) }
 
   Library { shelves, entries }
+}
+
+// Returns a show's episodes, by number.
+pub fn Library.episodes_on(self, shelf: Size) -> List<Size> {
+  first = @entries.partition_point(entry => entry.shelf < shelf)
+  end = @entries.partition_point(entry => entry.shelf <= shelf)
+  List.filled_by(end - first, offset => first + offset)
 }
 
 // Whether hearing `later` now would spoil `earlier`.

@@ -13,6 +13,7 @@ import server/saved_state
 import ./access
 import ./accounts
 import ./episodes
+import ./playback
 import ./playlists
 import ./preferences
 import ./progress
@@ -30,6 +31,7 @@ fn add_routes(edit router: http.Router<Text>) {
   progress.add_routes(edit router)
   preferences.add_routes(edit router)
   playlists.add_routes(edit router)
+  playback.add_routes(edit router)
   router.health("/healthz", () => true)
 }
 

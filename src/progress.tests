@@ -1,6 +1,6 @@
 import tasks
-import server/scenarios { Reply, TestClient }
-import ./scenes { add_episode, add_show, sign_up, with_server }
+import server/scenarios
+import ./scenes { add_episode, add_show, finish, sign_up, with_server }
 
 with scenarios
 
@@ -17,10 +17,6 @@ test "each listener has their own progress, which they can forget" {
     expect bo.put("/me/progress/nothing", `{"finished":true}`).status() == 404
     expect bo.delete(path).status() == 204 and bo.get(path).status() == 404
   })
-}
-
-fn finish(listener: TestClient, episode: Str) -> Reply {
-  listener.put("/me/progress/{episode}", `{"finished":true}`)
 }
 
 test "whatever fails, progress that was acknowledged is kept" {

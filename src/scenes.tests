@@ -49,6 +49,32 @@ pub fn add_episode(
 
 pub fn show_source(id: Str) -> Text { json.object().put("show", id).finish() }
 
+pub data Series { show: Text, episodes: List<Text> }
+
+pub fn Series.source(self) -> Text { show_source(@show) }
+
+// Publishes a show with an episode of each length. For the title "A", they're called A1, A2 and so
+// on, and each is a day newer than the last.
+pub fn add_series(
+  publisher: TestClient,
+  title: Str,
+  lengths: [Int],
+  serial: Bool = false,
+) -> Series {
+  show = add_show(publisher, title, serial)
+  episodes = List.filled_by(lengths.size, at => {
+    number = at + 1
+    published_at = "2027-02-{number.zero_pad(2)}T09:00:00Z"
+    add_episode(publisher, show, "{title}{number}", number, lengths[at], published_at)
+  })
+
+  Series { show, episodes }
+}
+
+pub fn finish(listener: TestClient, episode: Str) -> Reply {
+  listener.put("/me/progress/{episode}", `{"finished":true}`)
+}
+
 // Each source and each step is JSON.
 pub fn recipe_json(name: Str, sources: [Text], steps: [Text] = [], mix: Str = "in_order") -> Text {
   `{"name":"NAME","sources":[SOURCES],"mix":"MIX","steps":[STEPS]}`
@@ -71,4 +97,8 @@ pub fn add_playlist(
 // Returns the titles of a reply's items, separated by spaces.
 pub fn titles(reply: Reply) -> Text {
   List.filled_by(reply.int_at("items.size"), at => reply.text_at("items.{at}.title")).join(" ")
+}
+
+pub fn queue_of(listener: TestClient, playlist: Str) -> Text {
+  titles(listener.get("/playlists/{playlist}/queue"))
 }

@@ -1,0 +1,79 @@
+// Reads all that a playlist needs from the store, for one listener. It can only see their own
+// progress and speed, because it reads through their Viewer.
+import error
+import unicode
+import ./access { Viewer }
+import ./library { Entry, Library, Shelf }
+import ./listening { audio_left, seconds_to_play }
+import ./recipe { Recipe, Source }
+import ./state { State }
+
+const max_episodes = 200_000
+
+pub data Plan {
+  recipe: Recipe,
+  library: Library,
+  shelf_of: Map<Text, Size>,  // by show id
+  following: List<Size>,      // the shelves of the shows that the listener follows, by title
+  unavailable: List<Source>,  // sources that have been deleted
+}
+
+// Fails with 404 if the viewer may not see the playlist.
+pub fn load(state: State, viewer: Viewer, id: Str, now: Moment) -> Plan {
+  recipe = error.found(access.playlist(state, viewer, id)).recipe
+  var show_ids = Set<Text>(), unavailable = List<Source>(), followed = List<Text>()
+  if recipe.sources.has(:following) { followed = followed_shows(state, viewer) }
+  show_ids.extend(followed)
+  for source in recipe.sources {
+    if source is :show(show) {
+      if state.shows.has(show) { show_ids.add(show) } else { unavailable.push_unique(source) }
+    }
+  }
+
+  shows = show_ids.keys()
+  shelf_of = Map.of_pairs(List.filled_by(shows.size, at => (shows[at], Size(at))))
+  following = followed.map(show => shelf_of[show])
+  Plan {
+    recipe,
+    library: load_library(state, viewer, shows, now),
+    shelf_of,
+    following,
+    unavailable,
+  }
+}
+
+// Leaves out shows that have been deleted.
+fn followed_shows(state: State, viewer: Viewer) -> List<Text> {
+  keys = state.follows.all().under(viewer.id()).keys()
+  titled = keys.filter_map(((_, id)) => (unicode.name_key((try state.shows.get(id)).title), id))
+  titled.sorted().map(((_, id)) => id)
+}
+
+fn load_library(state: State, viewer: Viewer, shows: [Text], now: Moment) -> Library {
+  if shows.sum(id => state.episodes.count_by(it => it.show, id)) > max_episodes {
+    fail error.new(422, "A queue can draw on at most {max_episodes} episodes.", code: "too_large")
+  }
+
+  var shelves = List<Shelf>(), entries = List<Entry>()
+  for at, id in shows {
+    show = state.shows.get(id) else panic("only shows that exist are loaded")
+    speed = viewer.find(state.follows, id)?.speed else viewer.usual_speed(state)
+    shelves.push(Shelf { is_serial: show.is_serial, speed })
+
+    for row in state.episodes.all_by(it => it.place).under(id) {
+      (episode_id, details) = (row.key(), row.value().details)
+      left = audio_left(details.length_seconds, viewer.find(state.progress, episode_id))
+      entries.push(Entry {
+        id: episode_id,
+        shelf: at,
+        number: details.number,
+        is_heard: left == 0,
+        is_released: details.published_at <= now,
+        position: details.length_seconds - left,
+        seconds_left: seconds_to_play(left, speed),
+      })
+    }
+  }
+
+  Library(shelves, entries)
+}

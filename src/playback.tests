@@ -1,0 +1,84 @@
+import server/scenarios { day, wait }
+import ./scenes {
+  add_episode, add_playlist, add_series, add_show, episode_json, finish, queue_of, show_source,
+  sign_up, titles, with_server,
+}
+
+with scenarios
+
+test "sources follow each other or take turns, and no episode comes twice" {
+  with_server(() => {
+    ann = sign_up("ann")
+    (a, b) = (add_series(ann, "A", [60, 60, 60]).source(), add_series(ann, "B", [60]).source())
+    expect queue_of(ann, add_playlist(ann, "Joined", [a, b, a])) == "A1 A2 A3 B1"
+    expect queue_of(ann, add_playlist(ann, "Mixed", [a, b, a], mix: "take_turns")) == "A1 B1 A2 A3"
+  })
+}
+
+test "a cap passes over what doesn't fit, along with the rest of its serial" {
+  with_server(() => {
+    ann = sign_up("ann")
+    saga = add_series(ann, "S", [300, 900, 60], serial: true)
+    talk = add_series(ann, "T", [900, 200, 100, 1])
+    id = add_playlist(ann, "Ten", [saga.source(), talk.source()], [`{"cap":{"seconds":600}}`])
+    expect queue_of(ann, id) == "S1 T2 T3"
+
+    // A request can tighten the budget, but not loosen it.
+    tighter = ann.get("/playlists/{id}/queue?seconds=450")
+    expect titles(tighter) == "S1 T3"
+    expect tighter.int_at("total_seconds") == 400 and tighter.int_at("budget_seconds") == 450
+    expect ann.get("/playlists/{id}/queue?seconds=9000").int_at("budget_seconds") == 600
+    expect titles(ann.get("/playlists/{id}/queue?episodes=1")) == "S1"
+    expect titles(ann.get("/playlists/{id}/queue?seconds=0")) == ""
+    expect ann.get("/playlists/{id}/queue?seconds=").status() == 400
+  })
+}
+
+test "the time left counts progress and speed, rounded up for each episode" {
+  with_server(() => {
+    ann = sign_up("ann")
+    (a, b) = (add_series(ann, "A", [600, 1000]), add_series(ann, "B", [100]))
+    id = add_playlist(ann, "All", [a.source(), b.source()])
+    _ = finish(ann, a.episodes[0])
+    _ = ann.put("/me/progress/{a.episodes[1]}", `{"position_seconds":399}`)
+    _ = ann.put("/me/speed", `{"speed":1.5}`)
+    _ = ann.put("/me/following/{b.show}", `{"speed":0.5}`)
+
+    queue = ann.get("/playlists/{id}/queue")
+    expect titles(queue) == "A2 B1" and queue.int_at("items.0.position_seconds") == 399
+    expect queue.int_at("items.0.seconds_left") == 401 and queue.int_at("total_seconds") == 601
+    expect titles(ann.get("/playlists/{id}/queue?seconds=400")) == "B1"
+  })
+}
+
+test "an episode waits for its release, and holds its serial back till then" {
+  with_server(() => {
+    ann = sign_up("ann")
+    show = add_show(ann, "Saga", serial: true)
+    _ = add_episode(ann, show, "One", 1, 60, "2027-03-02T00:00:00Z")
+    _ = add_episode(ann, show, "Two", 2, 60)
+    id = add_playlist(ann, "Saga", [show_source(show)])
+    expect queue_of(ann, id) == ""
+    wait(day)
+    expect queue_of(ann, id) == "One Two"
+  })
+}
+
+test "a queue follows the publisher's edits" {
+  with_server(() => {
+    ann = sign_up("ann")
+    (b, a) = (add_series(ann, "B", [60]), add_series(ann, "A", [60, 60, 60], serial: true))
+    for show in [b.show, a.show] { _ = ann.put("/me/following/{show}", `{}`) }
+    id = add_playlist(ann, "All", [`"following"`, b.source()])
+    _ = ann.put("/me/progress/{a.episodes[0]}", `{"position_seconds":60}`)
+    _ = ann.put("/me/progress/{a.episodes[1]}", `{"position_seconds":50}`)
+    expect queue_of(ann, id) == "A2 A3 B1"
+
+    // One that was heard gets longer, and one that was started is cut short of the position.
+    _ = ann.put("/episodes/{a.episodes[0]}", episode_json("A1", 1, 90))
+    _ = ann.put("/episodes/{a.episodes[1]}", episode_json("A2", 2, 40))
+    _ = ann.delete("/shows/{b.show}")
+    queue = ann.get("/playlists/{id}/queue")
+    expect titles(queue) == "A3" and queue.json_at("unavailable.0") == b.source()
+  })
+}
