@@ -12,6 +12,7 @@ import server/private_rows
 import server/saved_state
 import ./access
 import ./accounts
+import ./annotations
 import ./episodes
 import ./playback
 import ./playlists
@@ -30,6 +31,7 @@ fn add_routes(edit router: http.Router<Text>) {
   episodes.add_routes(edit router)
   progress.add_routes(edit router)
   preferences.add_routes(edit router)
+  annotations.add_routes(edit router)
   playlists.add_routes(edit router)
   playback.add_routes(edit router)
   router.health("/healthz", () => true)

@@ -10,6 +10,8 @@ fn set_up_customer(name: Str) -> Customer {
   episode = add_episode(owner, show, "{name}'s first", 1, 600)
   expect owner.put("/me/progress/{episode}", `{"position_seconds":60}`).status() == 200
   expect owner.put("/me/following/{show}", `{"speed":2}`).status() == 200
+  fields = `{"fields":{"note":"NAME's note"}}`.replace("NAME", name)
+  expect owner.put("/me/fields/{episode}", fields).status() == 200
   _ = add_playlist(owner, "{name}'s commute", [`"following"`], [`{"cap":{"seconds":2400}}`])
   Customer { people: [owner], leavers: [(spare, spare.new_request("POST", "/logout", ""))] }
 }
@@ -20,6 +22,7 @@ const public_catalog: List<access_test.Exception> = [
   :shared("GET /episodes/:id"),
   :shared_input("PUT /me/progress/:episode", "episode"),
   :shared_input("PUT /me/following/:show", "show"),
+  :shared_input("PUT /me/fields/:subject", "subject"),
   :shared_input("POST PUT /playlists/*", "show"),
 ]
 

@@ -6,6 +6,7 @@ import server/private_rows { Private }
 import server/saved_state { Tx }
 import server/store
 import ./catalog { Episode, Show }
+import ./fields { Fields }
 import ./listening { Follow, Progress, Speed }
 import ./recipe { Playlist }
 
@@ -43,6 +44,7 @@ pub type State {
     store.Table(),
   pub progress: PerListener<Progress> = store.Table(),
   pub follows: PerListener<Follow> = store.Table(),
+  pub fields: PerListener<Fields> = store.Table(),
   pub speeds: store.Table<Text, Private<Speed>> = store.Table(),  // by listener
 }
 
@@ -62,12 +64,14 @@ pub fn State.remove_show(edit self, id: Str) {
 // calls it as that member.
 pub fn State.remove_some_of_member(edit self, edit tx: Tx, _member_id: Str) -> Bool {
   // A new table won't compile until it's listed here.
-  State { shows: _, episodes: _, playlists: _, progress: _, follows: _, speeds: _ } = self
+  State { shows: _, episodes: _, playlists: _, progress: _, follows: _, fields: _, speeds: _ } =
+    self
 
   member = tx.user_id
   @speeds.remove(member)
   for id in @playlists.all_with_key(it => it.author, member).keys() { @playlists.remove(id) }
   if @follows.remove_range(:under(member)).size > 0 { return true }
+  if @fields.remove_range(:under(member), limit: 5_000).size > 0 { return true }
   if @progress.remove_range(:under(member), limit: 5_000).size > 0 { return true }
 
   [show] = @shows.all_with_key(it => it.publisher, member).limit(1).keys() else return false
@@ -90,7 +94,7 @@ pub State is saved_state.Stored {
   // This runs after every change, whichever route made it. If a rule is broken, nothing is saved.
   fn rules(before: State, after: State, edit tx: Tx) {
     // A new table won't compile until it's listed here.
-    State { shows, episodes, playlists, progress, follows, speeds } = after
+    State { shows, episodes, playlists, progress, follows, fields, speeds } = after
 
     only_own_shows = shows.all_old_rows(before.shows, show => show.publisher == tx.user_id)
       and shows.all_new_values(before.shows, show => show.publisher, id => id == tx.user_id)
@@ -119,6 +123,7 @@ pub State is saved_state.Stored {
 
     only_own_rows = are_own_changes(before.progress, progress, tx.user_id)
       and are_own_changes(before.follows, follows, tx.user_id)
+      and are_own_changes(before.fields, fields, tx.user_id)
       and speeds.all_changes(before.speeds, (listener, _, _) => listener == tx.user_id)
       and speeds.all_new_values(before.speeds, row => row.owner, owner => owner == tx.user_id)
     tx.guard_rule("a listener can change only their own rows", only_own_rows)
@@ -133,6 +138,12 @@ pub State is saved_state.Stored {
       "a listener follows at most 2,000 shows",
       follows.count_under(tx.user_id) <= 2_000,
       message: "You can follow at most 2,000 shows.",
+    )
+
+    tx.guard_rule(
+      "a listener has fields on at most 20,000 subjects",
+      fields.count_under(tx.user_id) <= 20_000,
+      message: "You can have fields on at most 20,000 shows and episodes.",
     )
 
     tx.guard_rule(

@@ -35,6 +35,7 @@ fn add_rows(edit state: State, member: Str) {
   state.playlists.put(member, playlist_by(member))
   state.progress.put((member, member), progress_of(member))
   state.follows.put((member, member), Private(member, Follow { speed: none }))
+  state.fields.put((member, member), Private<Fields>(member, Map()))
   state.speeds.put(member, Private(member, Speed(2)))
 }
 
@@ -86,6 +87,7 @@ test "a listener can change only their own rows" {
   key = ("ann", "ann")
   expect is_allowed(user, state => state.progress.remove(key)) == (user == "ann")
   expect is_allowed(user, state => state.follows.remove(key)) == (user == "ann")
+  expect is_allowed(user, state => state.fields.remove(key)) == (user == "ann")
   expect is_allowed(user, state => state.speeds.remove("ann")) == (user == "ann")
   expect is_allowed(user, state => state.speeds.put(user, Private("ann", Speed(3))))
     == (user == "ann")
@@ -106,6 +108,13 @@ test "a listener follows at most 2,000 shows" {
   row = Private("bo", Follow { speed: none })
   expect (count == 2_000)
     == is_allowed("bo", state => for i in 0..count { state.follows.put(("bo", "{i}"), row) })
+}
+
+test "a listener has fields on at most 20,000 subjects" {
+  count = each(20_000, 20_001)
+  row = Private<Fields>("bo", Map())
+  expect (count == 20_000)
+    == is_allowed("bo", state => for i in 0..count { state.fields.put(("bo", "{i}"), row) })
 }
 
 test "a show has at most 10,000 episodes" {
@@ -129,4 +138,5 @@ test "a removed member's rows are deleted, and nobody else's are" {
   expect state.shows.all().keys() == ["bo"] and state.episodes.all().keys() == ["bo"]
   expect state.playlists.all().keys() == ["bo"] and state.progress.all().keys() == [("bo", "bo")]
   expect state.follows.all().keys() == [("bo", "bo")] and state.speeds.all().keys() == ["bo"]
+  expect state.fields.all().keys() == [("bo", "bo")]
 }
