@@ -50,6 +50,7 @@ fn apply(library: Library, queue: Queue, step: Step) -> Queue {
 
   budget = queue.limits.seconds
   match step {
+    :filter(filter) => admit(library, filter.keep(library, queue.items), Limits { seconds: budget })
     :cap(limits) =>
       admit(library, queue.items, Limits { ..limits, seconds: tighter(budget, limits.seconds) })
   }

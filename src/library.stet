@@ -1,9 +1,16 @@
 // The episodes that a playlist can draw on, as they stand for one listener at one moment. The rest
 // of the program names an episode by its index in `entries`.
+import ./fields { Field, Folded }
 import ./listening { normal_speed, Position, Speed }
 
-// A show.
-pub data Shelf { is_serial: Bool, speed: Speed = normal_speed }
+// A show. All the text here and in an Entry has been folded, since it's only for comparing.
+pub data Shelf {
+  is_serial: Bool,
+  speed: Speed = normal_speed,
+  title: Text = "",
+  category: Text = "",
+  own_fields: Map<Text, Folded> = Map(),
+}
 
 pub data Entry {
   id: Text,
@@ -11,8 +18,12 @@ pub data Entry {
   number: Int,
   is_heard: Bool,
   is_released: Bool,
-  position: Position = 0,
   seconds_left: Size,  // at the listener's speed
+  position: Position = 0,
+  title: Text = "",
+  length_seconds: Int = 0,
+  age_seconds: Int = 0,
+  own_fields: Map<Text, Folded> = Map(),
 }
 
 fn Entry.is_listed_before(self, other: Entry) -> Bool {
@@ -38,6 +49,24 @@ pub fn Library.episodes_on(self, shelf: Size) -> List<Size> {
   first = @entries.partition_point(entry => entry.shelf < shelf)
   end = @entries.partition_point(entry => entry.shelf <= shelf)
   List.filled_by(end - first, offset => first + offset)
+}
+
+// An episode that lacks one of the listener's own fields takes it from its show.
+pub fn Library.value(self, at: Size, field: Field) -> Folded? {
+  entry = @entries[at]
+  shelf = @shelves[entry.shelf]
+  match field {
+    :own(name) => entry.own_fields.get(name) else shelf.own_fields.get(name)
+    :built_in(:title) => :text(entry.title)
+    :built_in(:show_title) => :text(shelf.title)
+    :built_in(:category) => :text(shelf.category)
+    :built_in(:serial) => :flag(shelf.is_serial)
+    :built_in(:started) => :flag(entry.position > 0)
+    :built_in(:number) => :number(entry.number)
+    :built_in(:length_seconds) => :number(entry.length_seconds)
+    :built_in(:seconds_left) => :number(entry.seconds_left)
+    :built_in(:age_seconds) => :number(entry.age_seconds)
+  }
 }
 
 // Whether hearing `later` now would spoil `earlier`.

@@ -12,7 +12,10 @@ fn set_up_customer(name: Str) -> Customer {
   expect owner.put("/me/following/{show}", `{"speed":2}`).status() == 200
   fields = `{"fields":{"note":"NAME's note"}}`.replace("NAME", name)
   expect owner.put("/me/fields/{episode}", fields).status() == 200
-  _ = add_playlist(owner, "{name}'s commute", [`"following"`], [`{"cap":{"seconds":2400}}`])
+  started = `[{"field":"started","op":"equals","value":true}]`
+  long = `[{"field":"seconds_left","op":"above","value":900}]`
+  filter = "\{\"filter\":\{\"all_of\":{started},\"any_of\":{started},\"none_of\":{long}}}"
+  _ = add_playlist(owner, "{name}'s commute", [`"following"`], [filter, `{"cap":{"seconds":2400}}`])
   Customer { people: [owner], leavers: [(spare, spare.new_request("POST", "/logout", ""))] }
 }
 

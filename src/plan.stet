@@ -1,8 +1,9 @@
 // Reads all that a playlist needs from the store, for one listener. It can only see their own
-// progress and speed, because it reads through their Viewer.
+// progress, speed and fields, because it reads through their Viewer.
 import error
 import unicode
 import ./access { Viewer }
+import ./fields { fold, Folded }
 import ./library { Entry, Library, Shelf }
 import ./listening { audio_left, seconds_to_play }
 import ./recipe { Recipe, Source }
@@ -58,7 +59,13 @@ fn load_library(state: State, viewer: Viewer, shows: [Text], now: Moment) -> Lib
   for at, id in shows {
     show = state.shows.get(id) else panic("only shows that exist are loaded")
     speed = viewer.find(state.follows, id)?.speed else viewer.usual_speed(state)
-    shelves.push(Shelf { is_serial: show.is_serial, speed })
+    shelves.push(Shelf {
+      is_serial: show.is_serial,
+      speed,
+      title: fold(show.title),
+      category: fold(show.category),
+      own_fields: own_fields(state, viewer, id),
+    })
 
     for row in state.episodes.all_by(it => it.place).under(id) {
       (episode_id, details) = (row.key(), row.value().details)
@@ -71,9 +78,22 @@ fn load_library(state: State, viewer: Viewer, shows: [Text], now: Moment) -> Lib
         is_released: details.published_at <= now,
         position: details.length_seconds - left,
         seconds_left: seconds_to_play(left, speed),
+        title: fold(details.title),
+        length_seconds: details.length_seconds,
+        age_seconds: (now - details.published_at).seconds(),
+        own_fields: own_fields(state, viewer, episode_id),
       })
     }
   }
 
   Library(shelves, entries)
+}
+
+fn own_fields(state: State, viewer: Viewer, subject: Str) -> Map<Text, Folded> {
+  var folded = Map<Text, Folded>()
+  if viewer.find(state.fields, subject) is some(fields) {
+    for name, value in fields { folded[name] = value.folded() }
+  }
+
+  folded
 }

@@ -2,6 +2,7 @@
 // they then pass through.
 import json { Json }
 import ./catalog { Title }
+import ./filters { Filter }
 import ./queue { Limits }
 
 pub type Id = Text where it.size <= 64
@@ -11,7 +12,7 @@ pub type Source = show(Id) | following
 
 pub type Mix = in_order | take_turns
 
-pub type Step = cap(Limits)
+pub type Step = filter(Filter) | cap(Limits)
 
 pub type Sources = List<Source> where 1 <= it.size <= 100, "must have 1 to 100 sources"
 pub type Steps = List<Step> where it.size <= 20, "must have at most 20 steps"
