@@ -48,12 +48,15 @@ fn apply(library: Library, queue: Queue, step: Step) -> Queue {
   claim respects(result, queue.limits.seconds)
   claim if step is :cap(limits) { respects(result, limits.seconds) }
 
-  budget = queue.limits.seconds
-  match step {
-    :filter(filter) => admit(library, filter.keep(library, queue.items), Limits { seconds: budget })
-    :cap(limits) =>
-      admit(library, queue.items, Limits { ..limits, seconds: tighter(budget, limits.seconds) })
+  proposed = match step {
+    :filter(filter) => filter.keep(library, queue.items)
+    :sort(sort) => sort.arrange(library, queue.items)
+    :rotate_shows => ordering.rotate_shows(library, queue.items)
+    :cap(_) => queue.items
   }
+
+  own = if step is :cap(limits) { limits } else { Limits {} }
+  admit(library, proposed, Limits { ..own, seconds: tighter(own.seconds, queue.limits.seconds) })
 }
 
 fn tighter(first: Amount?, second: Amount?) -> Amount? {

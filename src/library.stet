@@ -7,6 +7,7 @@ import ./listening { normal_speed, Position, Speed }
 pub data Shelf {
   is_serial: Bool,
   speed: Speed = normal_speed,
+  last_finished_at: Moment? = none,  // when the listener last finished one of its episodes
   title: Text = "",
   category: Text = "",
   own_fields: Map<Text, Folded> = Map(),

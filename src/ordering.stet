@@ -1,4 +1,7 @@
 // The ways of putting episodes in order.
+import json { Json }
+import ./fields { Field, Folded }
+import ./library { Library }
 
 // Takes one item from each lane in turn. A lane that runs out loses its turn.
 pub fn take_turns(lanes: [List<Size>]) -> List<Size> {
@@ -13,3 +16,51 @@ pub fn take_turns(lanes: [List<Size>]) -> List<Size> {
 }
 
 expect take_turns([[1, 2, 3], [], [4], [5, 6]]) == [1, 4, 5, 2, 6, 3]
+
+// Lets the shows take turns, starting with the one that has waited longest. If the first show
+// always went first, a listener with time for one episode would never get to the others.
+pub fn rotate_shows(library: Library, items: [Size]) -> List<Size> {
+  var lanes = items.group_by(at => library.entries[at].shelf).values()
+  lanes.sort_by(lane => {
+    finished_at = library.shelves[library.entries[lane[0]].shelf].last_finished_at
+    (finished_at is not none, finished_at else Moment.epoch())
+  })
+
+  take_turns(lanes)
+}
+
+pub data Sort is Json { by: Field, descending: Bool = false }
+
+// A listener's own field may hold several kinds of value, which go in the order of these rows.
+fn sort_key(value: Folded) -> (Int, Int, Str) {
+  match value {
+    :flag(is_set) => (0, if is_set { 1 } else { 0 }, "")
+    :number(number) => (1, number, "")
+    :text(text) => (2, 0, text)
+  }
+}
+
+// Ties keep their order, and episodes that lack the field come last.
+pub fn Sort.arrange(self, library: Library, items: [Size]) -> List<Size> {
+  var valued = List<(Folded, Size)>(), lacking = List<Size>()
+  for at in items {
+    if library.value(at, @by) is some(value) { valued.push((value, at)) } else { lacking.push(at) }
+  }
+
+  valued.sort_with((a, b) => {
+    if @descending { sort_key(a.0) > sort_key(b.0) } else { sort_key(a.0) < sort_key(b.0) }
+  })
+
+  with_serials_in_order(library, valued.map(((_, at)) => at) + lacking)
+}
+
+// Each serial keeps the places that its episodes have, and fills them by number. Otherwise a sort
+// by "newest first" would leave a Queue no choice but to refuse all but one of them.
+fn with_serials_in_order(library: Library, items: [Size]) -> List<Size> {
+  var waiting = items.sorted().reversed().group_by(at => library.entries[at].shelf)
+  items.map(at => {
+    shelf = library.entries[at].shelf
+    if not library.shelves[shelf].is_serial { return at }
+    waiting[shelf].pop() else panic("a show has as many episodes as places")
+  })
+}

@@ -59,17 +59,15 @@ fn load_library(state: State, viewer: Viewer, shows: [Text], now: Moment) -> Lib
   for at, id in shows {
     show = state.shows.get(id) else panic("only shows that exist are loaded")
     speed = viewer.find(state.follows, id)?.speed else viewer.usual_speed(state)
-    shelves.push(Shelf {
-      is_serial: show.is_serial,
-      speed,
-      title: fold(show.title),
-      category: fold(show.category),
-      own_fields: own_fields(state, viewer, id),
-    })
-
+    var last_finished_at: Moment? = none
     for row in state.episodes.all_by(it => it.place).under(id) {
       (episode_id, details) = (row.key(), row.value().details)
-      left = audio_left(details.length_seconds, viewer.find(state.progress, episode_id))
+      progress = viewer.find(state.progress, episode_id)
+      if progress is some(made) and made.is_finished {
+        last_finished_at = max(made.updated_at, last_finished_at else made.updated_at)
+      }
+
+      left = audio_left(details.length_seconds, progress)
       entries.push(Entry {
         id: episode_id,
         shelf: at,
@@ -84,6 +82,15 @@ fn load_library(state: State, viewer: Viewer, shows: [Text], now: Moment) -> Lib
         own_fields: own_fields(state, viewer, episode_id),
       })
     }
+
+    shelves.push(Shelf {
+      is_serial: show.is_serial,
+      speed,
+      last_finished_at,
+      title: fold(show.title),
+      category: fold(show.category),
+      own_fields: own_fields(state, viewer, id),
+    })
   }
 
   Library(shelves, entries)

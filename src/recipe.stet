@@ -3,6 +3,7 @@
 import json { Json }
 import ./catalog { Title }
 import ./filters { Filter }
+import ./ordering { Sort }
 import ./queue { Limits }
 
 pub type Id = Text where it.size <= 64
@@ -12,7 +13,7 @@ pub type Source = show(Id) | following
 
 pub type Mix = in_order | take_turns
 
-pub type Step = filter(Filter) | cap(Limits)
+pub type Step = filter(Filter) | sort(Sort) | rotate_shows | cap(Limits)
 
 pub type Sources = List<Source> where 1 <= it.size <= 100, "must have 1 to 100 sources"
 pub type Steps = List<Step> where it.size <= 20, "must have at most 20 steps"

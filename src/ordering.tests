@@ -1,0 +1,47 @@
+import server/scenarios
+import ./scenes { add_playlist, add_series, finish, queue_of, sign_up, with_server }
+
+test "a sort gives a serial its places, but not its order" with scenarios {
+  with_server(() => {
+    ann = sign_up("ann")
+    (saga, talk) =
+      (add_series(ann, "S", [60, 60, 60], serial: true), add_series(ann, "T", [60, 60]))
+    sources = [talk.source(), saga.source()]
+    newest = `{"sort":{"by":"age_seconds"}}`
+    expect queue_of(ann, add_playlist(ann, "Newest", sources, [newest])) == "S1 T2 S2 T1 S3"
+    one_each = `{"cap":{"per_show":1}}`
+    expect queue_of(ann, add_playlist(ann, "Next", sources, [newest, one_each])) == "S1 T2"
+  })
+}
+
+test "in either direction, ties keep their order and missing values come last" with scenarios {
+  with_server(() => {
+    ann = sign_up("ann")
+    talk = add_series(ann, "T", [60, 60, 60, 60, 60])
+    for (at, rating) in [(1, "2"), (2, `"good"`), (3, "10"), (4, "2")] {
+      _ = ann.put("/me/fields/{talk.episodes[at]}", `{"fields":{"rating":N}}`.replace("N", rating))
+    }
+
+    (up, down) = (`{"sort":{"by":"my.rating"}}`, `{"sort":{"by":"my.rating","descending":true}}`)
+    expect queue_of(ann, add_playlist(ann, "Up", [talk.source()], [up])) == "T2 T5 T4 T3 T1"
+    expect queue_of(ann, add_playlist(ann, "Down", [talk.source()], [down])) == "T3 T4 T2 T5 T1"
+  })
+}
+
+test "a rotation goes on from one commute to the next" with scenarios {
+  with_server(() => {
+    ann = sign_up("ann")
+    shows = ["A", "B", "C"].map(title => add_series(ann, title, [1800, 1800], serial: true))
+    id = add_playlist(ann, "Long", shows.map(show => show.source()), [`"rotate_shows"`])
+    expect queue_of(ann, id) == "A1 B1 C1 A2 B2 C2"
+
+    // There's only time for one each day, and starting one doesn't use up the show's turn.
+    for title in ["A1", "B1", "C1", "A2", "B2", "C2"] {
+      episode = ann.get("/playlists/{id}/queue?seconds=2400").text_at("items.0.id")
+      _ = ann.put("/me/progress/{episode}", `{"position_seconds":60}`)
+      expect ann.get("/playlists/{id}/queue?seconds=2400").text_at("items.0.title") == title
+      _ = finish(ann, episode)
+      scenarios.wait(scenarios.day)
+    }
+  })
+}
