@@ -1,9 +1,34 @@
 // Runs a playlist: mixes its sources, and passes the result through each step in turn.
+import error
 import ./library { Library }
 import ./ordering
 import ./plan { Plan }
 import ./queue { Amount, Limits, Queue }
-import ./recipe { Source, Step }
+import ./recipe { Recipe, Source, Step }
+
+// How often one request may look at an episode, counting each source, step and condition.
+const max_visits = 10_000_000
+
+// One request's work so far.
+type Run {
+  following: List<Size>,                  // the episodes of the shows that the listener follows
+  filled: Map<Text, List<Size>> = Map(),  // the queue of each playlist that's done, by its id
+  visits_left: Int = max_visits,
+}
+
+fn Run.spend(edit self, visits: Int) {
+  if visits > @visits_left {
+    fail error.new(422, "The playlist has too many steps for so many episodes.", code: "too_large")
+  }
+
+  @visits_left -= visits
+}
+
+spec fn fits_caps(queue: Queue, steps: [Step]) -> Bool {
+  every step in steps {
+    if step is :cap(limits) { respects(queue, limits.seconds) }
+  }
+}
 
 spec fn respects(queue: Queue, budget: Amount?) -> Bool {
   if budget is some(seconds) { queue.limits.seconds is some(kept) and kept <= seconds }
@@ -12,33 +37,54 @@ spec fn respects(queue: Queue, budget: Amount?) -> Bool {
 // `asked` has the request's own limits, which apply after the playlist's steps.
 pub fn queue_for(plan: Plan, asked: Limits) -> Queue {
   // The queue fits the time that was asked for, and every cap in the playlist, wherever it stands.
-  claim if asked.seconds is some(budget) { result.seconds <= budget }
+  claim if succeeds and asked.seconds is some(budget) { result.seconds <= budget }
   claim every step in plan.recipe.steps {
-    if step is :cap(limits) and limits.seconds is some(budget) { result.seconds <= budget }
-  }
-
-  lanes = plan.recipe.sources.map(source => episodes_from(plan, source))
-  mixed = match plan.recipe.mix {
-    :in_order => lanes.flat_map(lane => lane)
-    :take_turns => ordering.take_turns(lanes)
-  }
-
-  var queue = admit(plan.library, mixed, Limits {})
-  for done, step in plan.recipe.steps {
-    invariant every earlier in plan.recipe.steps[..done] {
-      if earlier is :cap(limits) { respects(queue, limits.seconds) }
+    if succeeds and step is :cap(limits) and limits.seconds is some(budget) {
+      result.seconds <= budget
     }
+  }
 
+  var run = Run { following: plan.following.flat_map(shelf => plan.library.episodes_on(shelf)) }
+  for id, part in plan.parts { run.filled[id] = run.fill(plan, part).items }
+  apply(plan.library, run.fill(plan, plan.recipe), :cap(asked))
+}
+
+fn Run.fill(edit self, plan: Plan, recipe: Recipe) -> Queue {
+  from plan
+  claim if succeeds { fits_caps(result, recipe.steps) }
+
+  var queue = admit(plan.library, @mix(plan, recipe), Limits {})
+  for done, step in recipe.steps {
+    invariant fits_caps(queue, recipe.steps[..done])
+
+    conditions = if step is :filter(filter) { filter.condition_count() } else { 0 }
+    @spend(queue.items.size * (1 + conditions))
     queue = apply(plan.library, queue, step)
   }
 
-  apply(plan.library, queue, :cap(asked))
+  queue
 }
 
-fn episodes_from(plan: Plan, source: Source) -> List<Size> {
+fn Run.mix(edit self, plan: Plan, recipe: Recipe) -> List<Size> {
+  var lanes = List<List<Size>>()
+  for source in recipe.sources {
+    lane = @episodes_from(plan, source)
+    @spend(lane.size)
+    lanes.push(lane)
+  }
+
+  match recipe.mix {
+    :in_order => lanes.flat_map(lane => lane)
+    :take_turns => ordering.take_turns(lanes)
+  }
+}
+
+// A source that the plan lists as unavailable has none.
+fn Run.episodes_from(self, plan: Plan, source: Source) -> List<Size> {
   match source {
     :show(id) => plan.library.episodes_on(plan.shelf_of.get(id) else return [])
-    :following => plan.following.flat_map(shelf => plan.library.episodes_on(shelf))
+    :playlist(id) => if plan.parts.has(id) { @filled[id] } else { [] }
+    :following => @following
   }
 }
 

@@ -23,6 +23,8 @@ pub type Conditions = List<Condition> where it.size <= 20, "must have at most 20
 pub data Filter { all_of: Conditions = [], any_of: Conditions = [], none_of: Conditions = [] }
 pub Filter is Json
 
+pub fn Filter.condition_count(self) -> Size { @all_of.size + @any_of.size + @none_of.size }
+
 // A condition whose value has been folded, once for all the episodes.
 data Matcher { field: Field, op: Operator, wanted: Folded }
 

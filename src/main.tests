@@ -2,7 +2,18 @@
 import server/access_test { Customer }
 import server/request_search
 import server/scenarios { becomes_true, day, wait }
-import ./scenes { add_episode, add_playlist, add_show, log_in, sign_up, with_server }
+import ./scenes {
+  add_episode, add_playlist, add_show, log_in, playlist_source, recipe_json, sign_up, with_server,
+}
+
+// Generated requests seldom find an op that suits a field, so the set-up gives them a start.
+const steps: List<Text> = [
+  `{"filter":{"all_of":[{"field":"my.rating","op":"equals","value":5}]}}`,
+  `{"filter":{"any_of":[{"field":"my.note","op":"contains","value":"note"}]}}`,
+  `{"filter":{"none_of":[{"field":"my.kids","op":"equals","value":true}]}}`,
+  `{"sort":{"by":"title","descending":true}}`,
+  `{"cap":{"seconds":2400}}`,
+]
 
 fn set_up_customer(name: Str) -> Customer {
   (owner, spare) = (sign_up(name), log_in(name))
@@ -10,12 +21,12 @@ fn set_up_customer(name: Str) -> Customer {
   episode = add_episode(owner, show, "{name}'s first", 1, 600)
   expect owner.put("/me/progress/{episode}", `{"position_seconds":60}`).status() == 200
   expect owner.put("/me/following/{show}", `{"speed":2}`).status() == 200
-  fields = `{"fields":{"note":"NAME's note"}}`.replace("NAME", name)
+  fields = `{"fields":{"rating":5,"note":"NAME's note"}}`.replace("NAME", name)
   expect owner.put("/me/fields/{episode}", fields).status() == 200
-  started = `[{"field":"started","op":"equals","value":true}]`
-  long = `[{"field":"seconds_left","op":"above","value":900}]`
-  filter = "\{\"filter\":\{\"all_of\":{started},\"any_of\":{started},\"none_of\":{long}}}"
-  _ = add_playlist(owner, "{name}'s commute", [`"following"`], [filter, `{"cap":{"seconds":2400}}`])
+  inner = add_playlist(owner, "{name}'s picks", [`"following"`], steps)
+  outer = add_playlist(owner, "{name}'s commute", [playlist_source(inner)])
+  edited = recipe_json("{name}'s walk", [playlist_source(inner)], steps)
+  expect owner.put("/playlists/{outer}", edited).status() == 200
   Customer { people: [owner], leavers: [(spare, spare.new_request("POST", "/logout", ""))] }
 }
 

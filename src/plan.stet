@@ -6,6 +6,7 @@ import ./access { Viewer }
 import ./fields { fold, Folded }
 import ./library { Entry, Library, Shelf }
 import ./listening { audio_left, seconds_to_play }
+import ./nesting
 import ./recipe { Recipe, Source }
 import ./state { State }
 
@@ -13,6 +14,7 @@ const max_episodes = 200_000
 
 pub data Plan {
   recipe: Recipe,
+  parts: Map<Text, Recipe>,  // the playlists that it draws on, each after its own sources
   library: Library,
   shelf_of: Map<Text, Size>,  // by show id
   following: List<Size>,      // the shelves of the shows that the listener follows, by title
@@ -22,20 +24,30 @@ pub data Plan {
 // Fails with 404 if the viewer may not see the playlist.
 pub fn load(state: State, viewer: Viewer, id: Str, now: Moment) -> Plan {
   recipe = error.found(access.playlist(state, viewer, id)).recipe
+  parts = nesting.parts_of(state, viewer, id, recipe)
+  var sources = Set.of(recipe.sources)
+  for _, part in parts { sources.extend(part.sources) }
+
   var show_ids = Set<Text>(), unavailable = List<Source>(), followed = List<Text>()
-  if recipe.sources.has(:following) { followed = followed_shows(state, viewer) }
-  show_ids.extend(followed)
-  for source in recipe.sources {
-    if source is :show(show) {
-      if state.shows.has(show) { show_ids.add(show) } else { unavailable.push_unique(source) }
+  for source in sources {
+    match source {
+      :show(show) => if state.shows.has(show) {
+        show_ids.add(show)
+      } else {
+        unavailable.push(source)
+      }
+      :playlist(part) => if not parts.has(part) { unavailable.push(source) }
+      :following => followed = followed_shows(state, viewer)
     }
   }
 
+  show_ids.extend(followed)
   shows = show_ids.keys()
   shelf_of = Map.of_pairs(List.filled_by(shows.size, at => (shows[at], Size(at))))
   following = followed.map(show => shelf_of[show])
   Plan {
     recipe,
+    parts,
     library: load_library(state, viewer, shows, now),
     shelf_of,
     following,

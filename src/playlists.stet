@@ -5,7 +5,8 @@ import json { Json }
 import server/http { Created, Reply, Request, Response, SignedIn }
 import server/private_rows { Private }
 import server/verbs { Verbs }
-import ./access
+import ./access { Viewer }
+import ./nesting
 import ./paging { Page, Wanted }
 import ./recipe { Playlist, Recipe }
 import ./state { database, random_id, State }
@@ -40,32 +41,35 @@ fn get(caller: SignedIn<Text>, request: Request, id: Str) -> PlaylistReply {
   })
 }
 
-fn check_sources(state: State, playlist: Playlist) {
+fn save(edit state: State, viewer: Viewer, id: Str, playlist: Playlist) {
   for at, source in playlist.recipe.sources {
-    match source {
-      :show(id) =>
-        error.check(state.shows.has(id), "sources[{at}] isn't a show.", code: "unknown_source")
-      :following => {}
+    is_known = match source {
+      :show(show) => state.shows.has(show)
+      :playlist(part) => access.playlist(state, viewer, part) is not none
+      :following => true
     }
+
+    error.check(is_known, "sources[{at}] wasn't found.", code: "unknown_source")
   }
+
+  _ = nesting.parts_of(state, viewer, id, playlist.recipe)  // This fails if there's a cycle.
+  state.playlists.put(id, Private(viewer.id(), playlist))
 }
 
 fn create(caller: SignedIn<Text>, request: Request, recipe: Recipe) -> Response {
   id = random_id()
   database.write(request, caller, (state, tx) => {
     playlist = Playlist { recipe }
-    state.playlists.insert(id, Private(tx.user_id, playlist))
-    check_sources(state, playlist)
+    save(edit state, access.writer_for(tx), id, playlist)
     Created(reply_for(id, playlist)).respond()
   })
 }
 
 fn update(caller: SignedIn<Text>, request: Request, id: Str, recipe: Recipe) -> Response {
   database.write(request, caller, (state, tx) => {
-    var playlist = access.playlist_to_edit(state, access.writer_for(tx), id)
-    playlist.recipe = recipe
-    state.playlists.put(id, Private(tx.user_id, playlist))
-    check_sources(state, playlist)
+    viewer = access.writer_for(tx)
+    playlist = Playlist { ..access.playlist_to_edit(state, viewer, id), recipe }
+    save(edit state, viewer, id, playlist)
     http.json_of(200, reply_for(id, playlist))
   })
 }

@@ -9,7 +9,7 @@ import ./queue { Limits }
 pub type Id = Text where it.size <= 64
 
 // `following` is every show that the listener follows.
-pub type Source = show(Id) | following
+pub type Source = show(Id) | playlist(Id) | following
 
 pub type Mix = in_order | take_turns
 

@@ -49,6 +49,8 @@ pub fn add_episode(
 
 pub fn show_source(id: Str) -> Text { json.object().put("show", id).finish() }
 
+pub fn playlist_source(id: Str) -> Text { json.object().put("playlist", id).finish() }
+
 pub data Series { show: Text, episodes: List<Text> }
 
 pub fn Series.source(self) -> Text { show_source(@show) }

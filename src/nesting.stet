@@ -1,0 +1,45 @@
+// Finds the playlists that a playlist is built from.
+import error
+import ./access { Viewer }
+import ./recipe { Recipe }
+import ./state { State }
+
+const max_playlists = 100
+
+type Search { started: Set<Text> = Set(), finished: Map<Text, Recipe> = Map() }
+
+// Returns each playlist that `id` draws on, however indirectly, after those that it draws on in
+// turn. It leaves out any that the viewer can't see, and doesn't look inside them.
+pub fn parts_of(state: State, viewer: Viewer, id: Str, recipe: Recipe) -> Map<Text, Recipe> {
+  var search = Search {}
+  search.started.add(id)
+  search.visit_sources(state, viewer, recipe)
+  take search.finished
+}
+
+fn Search.visit_sources(edit self, state: State, viewer: Viewer, recipe: Recipe) {
+  claim @started.size >= (old @started).size
+  decreases max_playlists - @started.size
+
+  for source in recipe.sources {
+    invariant @started.size >= (old @started).size
+
+    :playlist(id) = source else continue
+    if @finished.has(id) { continue }
+    part = access.playlist(state, viewer, id) else continue
+    if not @started.add(id) {
+      fail error.conflict("A playlist can't draw on itself.", code: "cycle")
+    }
+
+    if @started.size > max_playlists {
+      fail error.new(
+        422,
+        "A queue can draw on at most {max_playlists} playlists.",
+        code: "too_large",
+      )
+    }
+
+    @visit_sources(state, viewer, part.recipe)
+    @finished[id] = part.recipe
+  }
+}
