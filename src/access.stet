@@ -61,11 +61,24 @@ pub fn episode_to_edit(state: State, tx: Tx, id: Str) -> Episode {
   episode
 }
 
-// Returns none for someone else's playlist, as if it didn't exist.
+// This is the only way to read another member's row. A playlist holds just its recipe, so sharing
+// one can't give away what its author has heard.
+pub fn read_if_shared(stored: Private<Playlist>) -> Playlist? {
+  claim if result is some(found) { found.is_shared }
+
+  found = try stored.read(private_rows.read_as(stored.owner))
+  if found.is_shared { found } else { none }
+}
+
+// Returns none for someone else's private playlist, as if it didn't exist.
 pub fn playlist(state: State, viewer: Viewer, id: Str) -> Playlist? {
-  viewer.read(try state.playlists.get(id))
+  stored = try state.playlists.get(id)
+  viewer.read(stored) else read_if_shared(stored)
 }
 
 pub fn playlist_to_edit(state: State, viewer: Viewer, id: Str) -> Playlist {
-  error.found(playlist(state, viewer, id))
+  stored = error.found(state.playlists.get(id))
+  if viewer.read(stored) is some(own) { return own }
+  if read_if_shared(stored) is none { fail error.not_found() }
+  fail error.forbidden("Only its author can change a playlist.", code: "not_author")
 }

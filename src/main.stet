@@ -21,9 +21,14 @@ import ./progress
 import ./shows
 import ./state { database }
 
-// A private row, such as a listener's progress, can only be read for its owner. That takes this
-// claim and those in src/access.stet. It trusts sign-in, and doesn't hide keys or counts.
-claim never uses private_rows.read_as except [access.viewer_for, access.writer_for]
+// A private row, such as a listener's progress, can only be read for its owner, unless it's a
+// playlist that they've shared. That takes this claim and those in src/access.stet. It trusts
+// sign-in, and doesn't hide keys or counts.
+claim never uses private_rows.read_as except [
+  access.viewer_for,
+  access.writer_for,
+  access.read_if_shared,
+]
 
 fn add_routes(edit router: http.Router<Text>) {
   accounts.add_routes(edit router)

@@ -30,8 +30,10 @@ fn set_up_customer(name: Str) -> Customer {
   Customer { people: [owner], leavers: [(spare, spare.new_request("POST", "/logout", ""))] }
 }
 
-// Every member may see any show or episode, listen to it and put it in a playlist.
-const public_catalog: List<access_test.Exception> = [
+// Every member may see any show or episode, listen to it and put it in a playlist. They may use
+// another's playlist once it's shared.
+const open_to_all: List<access_test.Exception> = [
+  :grants_access("PUT /playlists/:id/sharing"),
   :shared("GET /shows/*"),
   :shared("GET /episodes/:id"),
   :shared_input("PUT /me/progress/:episode", "episode"),
@@ -42,7 +44,7 @@ const public_catalog: List<access_test.Exception> = [
 
 test "each route keeps members apart" with scenarios {
   set_time_limit(5m)
-  access_test.run(with_server, set_up_customer, public_catalog)
+  access_test.run(with_server, set_up_customer, open_to_all)
 }
 
 test "no sequence of requests breaks a rule" (seed: request_search.Seed) with scenarios {

@@ -18,7 +18,7 @@ pub data Plan {
   library: Library,
   shelf_of: Map<Text, Size>,  // by show id
   following: List<Size>,      // the shelves of the shows that the listener follows, by title
-  unavailable: List<Source>,  // sources that have been deleted
+  unavailable: List<Source>,  // sources that were deleted, or are no longer shared
 }
 
 // Fails with 404 if the viewer may not see the playlist.

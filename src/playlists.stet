@@ -1,4 +1,4 @@
-// The routes by which listeners define their playlists.
+// The routes by which listeners define and share their playlists.
 import error
 import format { Flat }
 import json { Json }
@@ -17,12 +17,14 @@ pub fn add_routes(edit router: http.Router<Text>) {
   router.read("GET /playlists/:id", get)
   router.write("PUT /playlists/:id", update)
   router.write("DELETE /playlists/:id", delete)
+  router.write("PUT /playlists/:id/sharing", share)
+  router.write("DELETE /playlists/:id/sharing", stop_sharing)
 }
 
-data PlaylistReply is Json { id: Text, recipe: Flat<Recipe> }
+data PlaylistReply is Json { id: Text, shared: Bool, recipe: Flat<Recipe> }
 
 fn reply_for(id: Str, playlist: Playlist) -> PlaylistReply {
-  PlaylistReply { id, recipe: Flat(playlist.recipe) }
+  PlaylistReply { id, shared: playlist.is_shared, recipe: Flat(playlist.recipe) }
 }
 
 fn list(caller: SignedIn<Text>, request: Request, wanted: Wanted) -> Page<PlaylistReply> {
@@ -43,13 +45,17 @@ fn get(caller: SignedIn<Text>, request: Request, id: Str) -> PlaylistReply {
 
 fn save(edit state: State, viewer: Viewer, id: Str, playlist: Playlist) {
   for at, source in playlist.recipe.sources {
-    is_known = match source {
-      :show(show) => state.shows.has(show)
-      :playlist(part) => access.playlist(state, viewer, part) is not none
-      :following => true
+    unknown = error.bad_request("sources[{at}] wasn't found.", code: "unknown_source")
+    match source {
+      :show(show) => if not state.shows.has(show) { fail unknown }
+      :playlist(part_id) => {
+        part = access.playlist(state, viewer, part_id) else fail unknown
+        if playlist.is_shared and not part.is_shared {
+          fail error.conflict("sources[{at}] has to be shared first.", code: "private_source")
+        }
+      }
+      :following => {}
     }
-
-    error.check(is_known, "sources[{at}] wasn't found.", code: "unknown_source")
   }
 
   _ = nesting.parts_of(state, viewer, id, playlist.recipe)  // This fails if there's a cycle.
@@ -78,6 +84,25 @@ fn delete(caller: SignedIn<Text>, request: Request, id: Str) -> Response {
   database.write(request, caller, (state, tx) => {
     _ = access.playlist_to_edit(state, access.writer_for(tx), id)
     state.playlists.remove(id)
+    http.empty(204)
+  })
+}
+
+fn share(caller: SignedIn<Text>, request: Request, id: Str) -> Response {
+  database.write(request, caller, (state, tx) => {
+    viewer = access.writer_for(tx)
+    playlist = Playlist { ..access.playlist_to_edit(state, viewer, id), is_shared: true }
+    save(edit state, viewer, id, playlist)
+    http.empty(204)
+  })
+}
+
+// This skips the checks in `save`, so that nothing can keep an author from taking a playlist back.
+fn stop_sharing(caller: SignedIn<Text>, request: Request, id: Str) -> Response {
+  database.write(request, caller, (state, tx) => {
+    viewer = access.writer_for(tx)
+    playlist = Playlist { ..access.playlist_to_edit(state, viewer, id), is_shared: false }
+    state.playlists.put(id, Private(viewer.id(), playlist))
     http.empty(204)
   })
 }

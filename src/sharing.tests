@@ -1,0 +1,96 @@
+// Tests of playlists that are used by someone other than their author.
+import server/scenarios { TestClient, anonymous }
+import server/two_worlds
+import ./scenes {
+  add_playlist, add_series, finish, playlist_source, queue_of, recipe_json, sign_up, with_server,
+}
+
+with scenarios
+
+fn share(author: TestClient, id: Str) -> Int { author.put("/playlists/{id}/sharing", "").status() }
+
+fn stop_sharing(author: TestClient, id: Str) {
+  expect author.delete("/playlists/{id}/sharing").status() == 204
+}
+
+test "a shared playlist runs on each listener's own progress, and only its author can change it" {
+  with_server(() => {
+    (ann, bo) = (sign_up("ann"), sign_up("bo"))
+    saga = add_series(ann, "S", [600, 600, 600], serial: true)
+    id = add_playlist(ann, "Saga", [saga.source()], [`{"cap":{"seconds":600}}`])
+    _ = finish(ann, saga.episodes[0])
+    expect bo.get("/playlists/{id}/queue").status() == 404 and share(bo, id) == 404
+
+    expect share(ann, id) == 204
+    _ = bo.put("/me/speed", `{"speed":2}`)
+    expect queue_of(ann, id) == "S2" and queue_of(bo, id) == "S1 S2"
+    expect anonymous().get("/playlists/{id}/queue").status() == 401
+
+    edited = recipe_json("Mine", [saga.source()])
+    expect bo.put("/playlists/{id}", edited).status() == 403
+    expect bo.delete("/playlists/{id}").status() == 403
+    expect bo.delete("/playlists/{id}/sharing").status() == 403
+    expect ann.put("/playlists/{id}", edited).json_at("shared") == "true"
+  })
+}
+
+test "a playlist that's taken back stops feeding other people's" {
+  with_server(() => {
+    (ann, bo) = (sign_up("ann"), sign_up("bo"))
+    inner = add_playlist(ann, "Inner", [add_series(ann, "A", [60]).source()])
+    outer = add_playlist(ann, "Outer", [playlist_source(inner)])
+    expect share(ann, outer) == 409 and share(ann, inner) == 204 and share(ann, outer) == 204
+    own = add_playlist(bo, "Bo's", [playlist_source(outer)])
+    expect queue_of(bo, own) == "A1"
+
+    stop_sharing(ann, inner)
+    expect queue_of(bo, own) == "" and queue_of(ann, outer) == "A1"
+    expect bo.get("/playlists/{own}/queue").json_at("unavailable.0") == playlist_source(inner)
+  })
+}
+
+test "a cycle that neither author could see is refused when it's played" {
+  with_server(() => {
+    (ann, bo) = (sign_up("ann"), sign_up("bo"))
+    var ids = List<Text>(), source = `"following"`
+    for author in [ann, bo, bo, ann] {
+      id = add_playlist(author, "Link", [source])
+      expect share(author, id) == 204
+      source = playlist_source(id)
+      ids.push(id)
+    }
+
+    // Ann closes the ring while one of Bo's links is hidden from her, and then hides one from him.
+    stop_sharing(bo, ids[2])
+    expect ann.put("/playlists/{ids[0]}", recipe_json("Ring", [source])).status() == 200
+    stop_sharing(ann, ids[0])
+    expect share(bo, ids[2]) == 204
+    expect ann.get("/playlists/{ids[0]}/queue").text_at("error") == "cycle"
+  })
+}
+
+// This runs in two worlds, and Ann listens in only one. Then Bo and a guest try every route, and
+// the test fails if they're sent anything different.
+test "nobody can tell how the author of a shared playlist listens" {
+  set_time_limit(5m)
+  secret = each("progress", "fields", "following", "speed")
+  two_worlds.run(with_server, worlds => {
+    (ann, bo) = (sign_up("ann"), sign_up("bo"))
+    saga = add_series(bo, "S", [600, 600], serial: true)
+    unrated = `{"filter":{"none_of":[{"field":"my.rating","op":"equals","value":1}]}}`
+    id = add_playlist(ann, "Saga", [`"following"`, saga.source()], [unrated, `"rotate_shows"`])
+    expect share(ann, id) == 204
+
+    _ = worlds.secretly(owner: ann, outsiders: [bo, anonymous()], () => match secret {
+      "progress" => finish(ann, saga.episodes[0])
+      "fields" => ann.put("/me/fields/{saga.show}", `{"fields":{"rating":1}}`)
+      "following" => ann.put("/me/following/{saga.show}", `{"speed":2}`)
+      else => ann.put("/me/speed", `{"speed":2}`)
+    })
+
+    expect queue_of(bo, id) == "S1 S2"
+    expect bo.delete("/me/fields/{saga.show}").status() == 404
+    expect bo.put("/me/fields/{saga.show}", `{"fields":{"rating":2}}`).status() == 200
+    _ = add_playlist(bo, "Copy", [playlist_source(id)])
+  })
+}
