@@ -5,6 +5,7 @@ import ./ordering
 import ./plan { Plan }
 import ./queue { Amount, Limits, Queue }
 import ./recipe { Recipe, Source, Step }
+import ./tracing { Place, Trace }
 
 // How often one request may look at an episode, counting each source, step and condition.
 const max_visits = 10_000_000
@@ -35,7 +36,9 @@ spec fn respects(queue: Queue, budget: Amount?) -> Bool {
 }
 
 // `asked` has the request's own limits, which apply after the playlist's steps.
-pub fn queue_for(plan: Plan, asked: Limits) -> Queue {
+pub fn queue_for(plan: Plan, asked: Limits, edit trace: Trace) -> Queue {
+  from plan
+
   // The queue fits the time that was asked for, and every cap in the playlist, wherever it stands.
   claim if succeeds and asked.seconds is some(budget) { result.seconds <= budget }
   claim every step in plan.recipe.steps {
@@ -45,21 +48,27 @@ pub fn queue_for(plan: Plan, asked: Limits) -> Queue {
   }
 
   var run = Run { following: plan.following.flat_map(shelf => plan.library.episodes_on(shelf)) }
-  for id, part in plan.parts { run.filled[id] = run.fill(plan, part).items }
-  apply(plan.library, run.fill(plan, plan.recipe), :cap(asked))
+  for id, part in plan.parts { run.filled[id] = run.fill(plan, id, part, edit trace).items }
+  whole = run.fill(plan, plan.id, plan.recipe, edit trace)
+  queue = apply(plan.library, whole, :cap(asked))
+  trace.after_step(Place { playlist: plan.id, stage: :request }, whole, queue)
+  queue
 }
 
-fn Run.fill(edit self, plan: Plan, recipe: Recipe) -> Queue {
+fn Run.fill(edit self, plan: Plan, id: Str, recipe: Recipe, edit trace: Trace) -> Queue {
   from plan
   claim if succeeds { fits_caps(result, recipe.steps) }
 
   var queue = admit(plan.library, @mix(plan, recipe), Limits {})
+  trace.after_mix(id, recipe, queue)
   for done, step in recipe.steps {
     invariant fits_caps(queue, recipe.steps[..done])
 
     conditions = if step is :filter(filter) { filter.condition_count() } else { 0 }
     @spend(queue.items.size * (1 + conditions))
-    queue = apply(plan.library, queue, step)
+    next = apply(plan.library, queue, step)
+    trace.after_step(Place { playlist: id, stage: :step, step_index: done, step }, queue, next)
+    queue = next
   }
 
   queue

@@ -39,6 +39,7 @@ const open_to_all: List<access_test.Exception> = [
   :shared_input("PUT /me/progress/:episode", "episode"),
   :shared_input("PUT /me/following/:show", "show"),
   :shared_input("PUT /me/fields/:subject", "subject"),
+  :shared_input("GET /playlists/:id/explain/:episode", "episode"),
   :shared_input("POST PUT /playlists/*", "show"),
 ]
 

@@ -13,6 +13,7 @@ import ./state { State }
 const max_episodes = 200_000
 
 pub data Plan {
+  id: Text,
   recipe: Recipe,
   parts: Map<Text, Recipe>,  // the playlists that it draws on, each after its own sources
   library: Library,
@@ -46,6 +47,7 @@ pub fn load(state: State, viewer: Viewer, id: Str, now: Moment) -> Plan {
   shelf_of = Map.of_pairs(List.filled_by(shows.size, at => (shows[at], Size(at))))
   following = followed.map(show => shelf_of[show])
   Plan {
+    id,
     recipe,
     parts,
     library: load_library(state, viewer, shows, now),

@@ -23,8 +23,9 @@ pub type Queue {
   pub readonly limits: Limits,
   pub readonly items: List<Size>,  // indexes in the library, in the order of play
   pub readonly seconds: Int,
-  is_queued: List<Bool>,    // for each entry of the library
-  shelf_counts: List<Int>,  // for each shelf
+  is_queued: List<Bool>,     // for each entry of the library
+  refusals: List<Refusal?>,  // for each entry, why it was last refused
+  shelf_counts: List<Int>,   // for each shelf
 }
   claim every at in @items { at < @library.entries.size }
 
@@ -62,9 +63,15 @@ pub fn Queue.new(library: Library, limits: Limits) -> Queue {
     items: [],
     seconds: 0,
     is_queued: List.filled(library.entries.size, false),
+    refusals: List<Refusal?>.filled(library.entries.size, none),
     shelf_counts: List.filled(library.shelves.size, 0),
   }
 }
+
+pub fn Queue.has(self, at: Size) -> Bool { @is_queued[at] }
+
+// Returns none if the episode was never offered, or was never refused.
+pub fn Queue.past_refusal(self, at: Size) -> Refusal? { @refusals[at] }
 
 fn Queue.refusal(self, at: Size) -> Refusal? {
   require at < @library.entries.size
@@ -107,7 +114,10 @@ pub fn Queue.offer(edit self, at: Size) -> Refusal? {
   claim result == (old self).refusal(at)
   claim @items == if result is none { old @items + [at] } else { old @items }
 
-  if @refusal(at) is some(refusal) { return refusal }
+  if @refusal(at) is some(refusal) {
+    @refusals[at] = refusal
+    return refusal
+  }
 
   @items.push(at)
   @is_queued[at] = true
