@@ -7,9 +7,10 @@ import server/verbs { Verbs }
 import ./access
 import ./episodes { EpisodeReply }
 import ./fill
+import ./library { Library }
 import ./listening { Speed }
-import ./plan
-import ./queue { Amount, Limits, Queue }
+import ./plan { Plan }
+import ./queue { Amount, Limits }
 import ./recipe { Source }
 import ./state { database, State }
 import ./tracing { Omission, Trace }
@@ -28,51 +29,71 @@ Asked is http.Query { null_is_none = false }
 
 fn Asked.limits(self) -> Limits { Limits { seconds: @seconds, episodes: @episodes } }
 
-data Item { episode: Flat<EpisodeReply>, position_seconds: Int, speed: Speed, seconds_left: Int }
+pub data Item {
+  episode: Flat<EpisodeReply>,
+  position_seconds: Int,
+  speed: Speed,
+  seconds_left: Int,
+}
 
-data QueueReply {
+pub data QueueReply {
   items: List<Item>,
   total_seconds: Int,
   budget_seconds: Int?,
   unavailable: List<Source>,
 }
 
-QueueReply is Json { writes_null = true }
-
-fn item_for(state: State, queue: Queue, at: Size) -> Item {
-  entry = queue.library.entries[at]
-  episode = state.episodes.get(entry.id) else panic("the queue was made from this state")
-  Item {
-    episode: Flat(episodes.reply_for(entry.id, episode)),
-    position_seconds: entry.position,
-    speed: queue.library.shelves[entry.shelf].speed,
-    seconds_left: entry.seconds_left,
-  }
-}
+pub QueueReply is Json { writes_null = true }
 
 fn get_queue(caller: SignedIn<Text>, request: Request, id: Str, asked: Asked) -> QueueReply {
   now = Clock.now()
   database.read(request, state => {
-    loaded = plan.load(state, access.viewer_for(caller), id, now)
-    var unused = Trace(none)
-    queue = fill.queue_for(loaded, asked.limits(), edit unused)
-    QueueReply {
-      items: queue.items.map(at => item_for(state, queue, at)),
-      total_seconds: queue.seconds,
-      budget_seconds: queue.limits.seconds,
-      unavailable: loaded.unavailable,
-    }
+    queue_reply(state, plan.load(state, access.viewer_for(caller), id, now), asked.limits())
   })
 }
 
-data Explanation {
+pub fn queue_reply(state: State, loaded: Plan, asked: Limits) -> QueueReply {
+  // The times that are sent add up, and fit both the request and each of the playlist's caps.
+  claim if succeeds {
+    result.total_seconds == result.items.sum(item => item.seconds_left)
+  }
+
+  claim if succeeds and asked.seconds is some(budget) { result.total_seconds <= budget }
+  claim every step in loaded.recipe.steps {
+    if succeeds and step is :cap(limits) and limits.seconds is some(budget) {
+      result.total_seconds <= budget
+    }
+  }
+
+  var unused = Trace(none)
+  queue = fill.queue_for(loaded, asked, edit unused)
+  QueueReply {
+    items: queue.items.map(at => item_for(state, queue.library, at)),
+    total_seconds: queue.seconds,
+    budget_seconds: queue.limits.seconds,
+    unavailable: loaded.unavailable,
+  }
+}
+
+fn item_for(state: State, library: Library, at: Size) -> Item {
+  entry = library.entries[at]
+  episode = state.episodes.get(entry.id) else panic("the library was read from this state")
+  Item {
+    episode: Flat(episodes.reply_for(entry.id, episode)),
+    position_seconds: entry.position,
+    speed: library.shelves[entry.shelf].speed,
+    seconds_left: entry.seconds_left,
+  }
+}
+
+pub data Explanation {
   in_queue: Bool,
   index: Int?,
   left_out: List<Omission>,
   unavailable: List<Source>,
 }
 
-Explanation is Json { writes_null = true }
+pub Explanation is Json { writes_null = true }
 
 fn explain(
   caller: SignedIn<Text>,
@@ -84,16 +105,18 @@ fn explain(
   now = Clock.now()
   database.read(request, state => {
     if not state.episodes.has(episode) { fail error.not_found() }
-    loaded = plan.load(state, access.viewer_for(caller), id, now)
-    watched = loaded.library.entries.find_where(entry => entry.id == episode)
-    var trace = Trace(watched)
-    queue = fill.queue_for(loaded, asked.limits(), edit trace)
-    index = queue.items.find_where(at => at == watched)
-    Explanation {
-      in_queue: index is not none,
-      index,
-      left_out: if index is none { trace.reasons(id) } else { [] },
-      unavailable: loaded.unavailable,
-    }
+    explanation(plan.load(state, access.viewer_for(caller), id, now), asked.limits(), episode)
   })
+}
+
+pub fn explanation(loaded: Plan, asked: Limits, episode: Str) -> Explanation {
+  watched = loaded.library.entries.find_where(entry => entry.id == episode)
+  var trace = Trace(watched)
+  index = fill.queue_for(loaded, asked, edit trace).items.find_where(at => at == watched)
+  Explanation {
+    in_queue: index is not none,
+    index,
+    left_out: if index is none { trace.reasons(loaded.id) } else { [] },
+    unavailable: loaded.unavailable,
+  }
 }
