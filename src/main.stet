@@ -54,6 +54,7 @@ fn main() {
 
   http_config = http.Config {
     max_body: 65_536,
+    calls_per_tenant: 16,  // A large queue is costly, so one member can't ask for many at once.
     // The log shows each write's :id, so what's been heard uses another name.
     logged_params: ["id"],
   }

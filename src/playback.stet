@@ -16,8 +16,11 @@ import ./state { database, State }
 import ./tracing { Omission, Trace }
 
 pub fn add_routes(edit router: http.Router<Text>) {
-  router.read("GET /playlists/:id/queue", get_queue)
-  router.read("GET /playlists/:id/explain/:episode", explain)
+  // The default isn't enough for a listener who is at every quota, with the longest texts.
+  router.with(http.Options { memory: 1 << 30 }, group => {
+    group.read("GET /playlists/:id/queue", get_queue)
+    group.read("GET /playlists/:id/explain/:episode", explain)
+  })
 }
 
 type QueueSize = Int where 1 <= it <= 10_000

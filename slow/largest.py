@@ -1,0 +1,130 @@
+#!/usr/bin/env python3
+"""Fills the built server up to its quotas, and times the costliest requests.
+
+Usage: slow/largest.py PROGRAM
+"""
+import http.client
+import json
+import socket
+import subprocess
+import sys
+import tempfile
+import time
+from concurrent.futures import ThreadPoolExecutor
+
+SHOWS, EPISODES_PER_SHOW, ANNOTATED, WRITERS = 20, 10_000, 20_000, 12
+
+
+class Member:
+    def __init__(self, port, name):
+        self.port, self.headers = port, {"content-type": "application/json"}
+        login = {"name": name, "password": "a long password"}
+        self.headers["authorization"] = "Bearer " + self.call("POST", "/join", login)["token"]
+
+    def connect(self):
+        return http.client.HTTPConnection("127.0.0.1", self.port, timeout=90)
+
+    def call(self, method, path, body=None, error=None, connection=None):
+        connection = connection or self.connect()
+        connection.request(method, path, None if body is None else json.dumps(body), self.headers)
+        reply = json.loads(connection.getresponse().read() or "{}")
+        assert reply.get("error") == error, (method, path, str(reply)[:300])
+        return reply
+
+    def call_all(self, calls):
+        def send(share):
+            connection = self.connect()
+            return [self.call(*call, connection=connection) for call in calls[share::WRITERS]]
+
+        with ThreadPoolExecutor(WRITERS) as pool:
+            return [reply for replies in pool.map(send, range(WRITERS)) for reply in replies]
+
+    def playlist(self, sources, steps=(), mix="in_order"):
+        recipe = {"name": "Large", "sources": sources, "steps": steps, "mix": mix}
+        return self.call("POST", "/playlists", recipe)["id"]
+
+    def timed(self, label, path, error=None):
+        began = time.monotonic()
+        reply = self.call("GET", path, error=error)
+        print(f"{time.monotonic() - began:6.2f} s  {label}", flush=True)
+        return reply
+
+
+def episode(number):
+    return {
+        "number": number,
+        "title": "É" * 190 + str(number * 7919 % 10_000),
+        "length_seconds": 600 + number * 37 % 3000,
+        "published_at": "2020-01-01T00:00:00Z",
+        "audio_url": "https://audio.example/" + "a" * 1900,
+    }
+
+
+def fill(pat, ann):
+    episodes = []
+    for at in range(SHOWS):
+        show = pat.call("POST", "/shows", {"title": f"Show {at}", "serial": at % 2 == 0})["id"]
+        path = f"/shows/{show}/episodes"
+        added = pat.call_all([("POST", path, episode(n)) for n in range(EPISODES_PER_SHOW)])
+        episodes += [reply["id"] for reply in added]
+        pat.call("POST", path, episode(EPISODES_PER_SHOW), error="conflict")
+        ann.call("PUT", f"/me/following/{show}", {})
+
+    fields = {"fields": {f"{n:040}": "É" * 100 for n in range(20)}}
+    ann.call_all([("PUT", f"/me/fields/{id}", fields) for id in episodes[:ANNOTATED]])
+    ann.call_all([("PUT", f"/me/progress/{id}", {"position_seconds": 9}) for id in episodes])
+    return episodes
+
+
+def measure(pat, ann, episodes):
+    commute = ann.playlist(["following"], ["rotate_shows", {"cap": {"seconds": 2400}}])
+    assert 0 < ann.timed("a commute", f"/playlists/{commute}/queue")["total_seconds"] <= 2400
+    ann.timed("an explanation", f"/playlists/{commute}/explain/{episodes[-1]}")
+
+    whole = ann.playlist(["following"] * 49, mix="take_turns")
+    reply = ann.timed("the longest queue", f"/playlists/{whole}/queue?episodes=10000")
+    assert len({item["id"] for item in reply["items"]}) == 10_000
+
+    sorts = [{"sort": {"by": "title"}}, {"sort": {"by": "length_seconds"}}] * 10
+    twice = ann.playlist([{"playlist": ann.playlist(["following"], sorts)}], sorts)
+    ann.timed("40 sorts", f"/playlists/{twice}/queue")
+
+    absent = {"field": "title", "op": "contains", "value": "É" * 90 + "x"}
+    searches = ann.playlist(["following"], [{"filter": {"none_of": [absent] * 20}}] * 2)
+    ann.timed("40 searches", f"/playlists/{searches}/queue")
+
+    endless = ann.playlist(["following"] * 100)
+    ann.timed("too much work", f"/playlists/{endless}/queue", error="too_large")
+
+    extra = pat.call("POST", "/shows", {"title": "Extra", "serial": False})["id"]
+    pat.call("POST", f"/shows/{extra}/episodes", episode(1))
+    wider = ann.playlist(["following", {"show": extra}])
+    ann.timed("too many episodes", f"/playlists/{wider}/queue", error="too_large")
+
+    pat.call("DELETE", "/me", {"password": "a long password"})
+    deadline = time.monotonic() + 120
+    while ann.call("GET", "/shows")["items"]:
+        assert time.monotonic() < deadline, "the publisher's shows weren't deleted"
+        time.sleep(0.5)
+
+
+def main():
+    with socket.socket() as probe:
+        probe.bind(("127.0.0.1", 0))
+        port = probe.getsockname()[1]
+
+    with tempfile.TemporaryDirectory() as folder:
+        settings = {"PORT": str(port), "DATA": folder + "/data"}
+        server = subprocess.Popen(
+            [sys.argv[1]], env=settings, stdout=subprocess.PIPE, stderr=subprocess.DEVNULL
+        )
+        try:
+            server.stdout.readline()  # It prints a line once it's listening.
+            pat, ann = Member(port, "pat"), Member(port, "ann")
+            measure(pat, ann, fill(pat, ann))
+        finally:
+            server.kill()
+            server.wait()
+
+
+main()
