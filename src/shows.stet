@@ -10,6 +10,7 @@ import ./state { database, random_id }
 
 pub fn add_routes(edit router: http.Router<Text>) {
   router.read("GET /shows", list)
+  router.read("GET /me/shows", list_own)
   router.write("POST /shows", create)
   router.read("GET /shows/:id", get)
   router.write("PUT /shows/:id", update)
@@ -32,7 +33,14 @@ fn reply_for(id: Str, show: Show) -> ShowReply {
 fn list(_: SignedIn<Text>, request: Request, wanted: Wanted) -> Page<ShowReply> {
   database.read(request, state => {
     rows = state.shows.all_by(it => it.title)
-    paging.reply(rows.page(wanted.from, wanted.limit, (id, show) => reply_for(id, show)))
+    paging.reply(rows.page(wanted.from, wanted.limit, reply_for))
+  })
+}
+
+fn list_own(caller: SignedIn<Text>, request: Request, wanted: Wanted) -> Page<ShowReply> {
+  database.read(request, state => {
+    rows = state.shows.all_with_key(it => it.publisher, caller.id)
+    paging.reply(rows.page(wanted.from, wanted.limit, reply_for))
   })
 }
 

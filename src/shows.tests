@@ -1,5 +1,5 @@
 import server/scenarios { anonymous }
-import ./scenes { add_show, sign_up, with_server }
+import ./scenes { add_show, sign_up, titles, with_server }
 
 with scenarios
 
@@ -22,6 +22,14 @@ test "shows are listed by title, a page at a time" {
     expect first.text_at("items.0.title") == "apples" and first.text_at("items.1.title") == "Bees"
     second = ann.get("/shows?from={first.text_at("next")}")
     expect second.text_at("items.0.title") == "Crime" and second.json_at("next") == "null"
+  })
+}
+
+test "a publisher can list just their own shows" {
+  with_server(() => {
+    (pat, ann) = (sign_up("pat"), sign_up("ann"))
+    _ = (add_show(pat, "Saga"), add_show(ann, "Talk"))
+    expect titles(pat.get("/me/shows")) == "Saga"
   })
 }
 
