@@ -47,6 +47,7 @@ fn create(caller: SignedIn<Text>, request: Request, id: Str, details: EpisodeDet
   episode_id = random_id()
   database.write(request, caller, (state, tx) => {
     _ = access.show_to_edit(state, tx, id)
+    if state.episodes.has(episode_id) { panic("a random id is never in use") }
     episode = Episode { show: id, details }
     save(edit state, episode_id, episode)
     Created(reply_for(episode_id, episode)).respond()

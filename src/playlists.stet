@@ -65,6 +65,7 @@ fn save(edit state: State, viewer: Viewer, id: Str, playlist: Playlist) {
 fn create(caller: SignedIn<Text>, request: Request, recipe: Recipe) -> Response {
   id = random_id()
   database.write(request, caller, (state, tx) => {
+    if state.playlists.has(id) { panic("a random id is never in use") }
     playlist = Playlist { recipe }
     save(edit state, access.writer_for(tx), id, playlist)
     Created(reply_for(id, playlist)).respond()

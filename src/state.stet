@@ -98,7 +98,8 @@ pub State is saved_state.Stored {
 
     only_own_shows = shows.all_old_rows(before.shows, show => show.publisher == tx.user_id)
       and shows.all_new_values(before.shows, show => show.publisher, id => id == tx.user_id)
-    tx.guard_rule("only its publisher can change a show", only_own_shows)
+    kept_only_own_shows = tx.keeps_rule("only its publisher can change a show", only_own_shows)
+    proved require kept_only_own_shows
 
     only_own_episodes = episodes.all_old_rows(
       before.episodes,
@@ -109,7 +110,9 @@ pub State is saved_state.Stored {
         episode => episode.show,
         id => shows.get(id)?.publisher == tx.user_id,
       )
-    tx.guard_rule("only its show's publisher can change an episode", only_own_episodes)
+    kept_only_own_episodes =
+      tx.keeps_rule("only its show's publisher can change an episode", only_own_episodes)
+    proved require kept_only_own_episodes
 
     no_orphans = shows.all_changes(
       before.shows,
@@ -119,14 +122,17 @@ pub State is saved_state.Stored {
 
     only_own_playlists = playlists.all_old_rows(before.playlists, row => row.owner == tx.user_id)
       and playlists.all_new_values(before.playlists, row => row.owner, id => id == tx.user_id)
-    tx.guard_rule("only its author can change a playlist", only_own_playlists)
+    kept_only_own_playlists =
+      tx.keeps_rule("only its author can change a playlist", only_own_playlists)
+    proved require kept_only_own_playlists
 
     only_own_rows = are_own_changes(before.progress, progress, tx.user_id)
       and are_own_changes(before.follows, follows, tx.user_id)
       and are_own_changes(before.fields, fields, tx.user_id)
       and speeds.all_changes(before.speeds, (listener, _, _) => listener == tx.user_id)
       and speeds.all_new_values(before.speeds, row => row.owner, owner => owner == tx.user_id)
-    tx.guard_rule("a listener can change only their own rows", only_own_rows)
+    kept_only_own_rows = tx.keeps_rule("a listener can change only their own rows", only_own_rows)
+    proved require kept_only_own_rows
 
     tx.guard_rule(
       "a listener has progress in at most 200,000 episodes",
