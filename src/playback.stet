@@ -10,7 +10,7 @@ import ./fill
 import ./library { Library }
 import ./listening { Speed }
 import ./plan { Plan }
-import ./queue { Amount, Limits }
+import ./queue { Amount, Limits, Queue }
 import ./recipe { Source }
 import ./state { database, State }
 import ./tracing { Omission, Trace }
@@ -69,12 +69,19 @@ pub fn queue_reply(state: State, loaded: Plan, asked: Limits) -> QueueReply {
   }
 
   var unused = Trace(none)
-  queue = fill.queue_for(loaded, asked, edit unused)
+  reply_for(state, fill.queue_for(loaded, asked, edit unused), loaded.unavailable)
+}
+
+fn reply_for(state: State, queue: Queue, unavailable: [Source]) -> QueueReply {
+  // What's sent is the queue itself, in its order, so the Queue's rules hold for the listener.
+  claim result.items.map(item => item.episode.value.id)
+    == queue.items.map(at => queue.library.entries[at].id)
+
   QueueReply {
     items: queue.items.map(at => item_for(state, queue.library, at)),
     total_seconds: queue.seconds,
     budget_seconds: queue.limits.seconds,
-    unavailable: loaded.unavailable,
+    unavailable,
   }
 }
 

@@ -73,7 +73,7 @@ test "a cycle that neither author could see is refused when it's played" {
 // the test fails if they're sent anything different.
 test "nobody can tell how the author of a shared playlist listens" {
   set_time_limit(5m)
-  secret = each("progress", "fields", "following", "speed")
+  secret = each("progress", "fields", "following", "playlist", "speed")
   two_worlds.run(with_server, worlds => {
     (ann, bo) = (sign_up("ann"), sign_up("bo"))
     saga = add_series(bo, "S", [600, 600], serial: true)
@@ -85,6 +85,7 @@ test "nobody can tell how the author of a shared playlist listens" {
       "progress" => finish(ann, saga.episodes[0])
       "fields" => ann.put("/me/fields/{saga.show}", `{"fields":{"rating":1}}`)
       "following" => ann.put("/me/following/{saga.show}", `{"speed":2}`)
+      "playlist" => ann.post("/playlists", recipe_json("Private", [playlist_source(id)]))
       else => ann.put("/me/speed", `{"speed":2}`)
     })
 
