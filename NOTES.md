@@ -19,3 +19,44 @@
 4. A shared playlist runs on my own progress, and nobody else can learn what I've heard.
 5. If an episode isn't in my queue, I can find out which step left it out.
 6. Nobody else can change my shows, my playlists or my progress.
+
+## Other rules
+
+Catalog
+- Any member can publish, and every member can see every show and episode, even before its release.
+- Numbers are unique within a show, and they alone give a serial's order. A gap holds nothing back,
+  and nor does a deleted episode. One that's not yet released does.
+- Deleting a show deletes its episodes, and leaving deletes all of a member's shows and playlists.
+  Other listeners keep their progress, fields and follows for those until they delete them.
+
+Listening
+- An episode is heard once it's marked as finished or its end is reached, and stays so if it's made
+  longer. If it's cut to end at or before the listener's position, it counts as heard while that lasts.
+- The latest report of progress replaces the one before, even if it's further back. A position past
+  the end is refused.
+- Marking an episode as finished uses up its show's turn in a rotation. Starting one doesn't.
+- An episode takes any of the listener's fields that it lacks from its show.
+
+Playlists
+- A playlist that's used as a source gives the queue that it would give by itself, so it can't
+  supply the later part of a serial for another source to complete.
+- A show's episodes start out in order of number, and followed shows in order of title.
+- Text is compared and sorted without regard to case. A condition on a field that's missing, or that
+  holds another kind of value, is false. An empty list of conditions asks for nothing.
+- A sort keeps ties in order and puts missing values last. Booleans go before numbers, and those
+  before text.
+- A source has to exist when its playlist is saved or shared. If it's later deleted or unshared, it
+  gives nothing, and the queue lists it as `unavailable`.
+- A playlist can be shared only if the playlists among its sources are. Unsharing is always allowed.
+- A cycle is refused with 409 when it's saved, or when it's played if its author couldn't see it all.
+- An explanation blames the last playlist that had the episode. If several sources each left it
+  out, it gives a reason for each.
+
+Quotas
+- A member has at most 200 shows, 500 playlists, 2,000 follows, progress in 200,000 episodes and
+  fields on 20,000 subjects, and a show has at most 10,000 episodes. More get 409.
+- A playlist has at most 100 sources and 20 steps, and each of a filter's lists 20 conditions. A
+  subject has at most 20 fields, whose texts have at most 200 bytes. A body has at most 64 KiB.
+- A queue draws on at most 100 playlists and 200,000 episodes, and looks at an episode at most ten
+  million times in all, counting each source, step and condition. More gets 422.
+- A member has at most 16 requests open at once. More get 429.

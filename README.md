@@ -2,3 +2,106 @@
 
 An HTTP service where listeners define self-filling playlists with filters, turn-taking and time
 budgets, while serial shows always stay in order.
+
+    stet build    # writes the server to tmp/main
+    tmp/main      # serves http://127.0.0.1:8080, and keeps its data in data/
+
+`HOST`, `PORT` and `DATA` change those defaults, and `HOSTS` lists the names that it answers to.
+
+## Forty minutes for the commute
+
+```sh
+api=http://127.0.0.1:8080
+member() { python3 -c "import json, sys; print(json.load(sys.stdin)['$1'])"; }
+token=$(curl -s $api/join --json '{"name": "ann", "password": "a long password"}' | member token)
+call() { path=$1; shift; curl -s -H "Authorization: Bearer $token" "$api$path" "$@"; }
+add() { call "$1" --json "$2" | member id; }
+episode() {
+  add /shows/$1/episodes '{"number": '$2', "title": "'"$3"'", "length_seconds": '$4',
+    "published_at": "'$(date -u +%FT%TZ)'", "audio_url": "https://audio.example/'$2'.mp3"}'
+}
+
+news=$(add /shows '{"title": "Morning News", "category": "news", "serial": false}')
+saga=$(add /shows '{"title": "The Saga", "serial": true}')
+today=$(episode $news 1 Today 600)
+one=$(episode $saga 1 "Part one" 2700)
+two=$(episode $saga 2 "Part two" 900)
+
+fresh=$(add /playlists '{"name": "Fresh news", "sources": [{"show": "'$news'"}], "steps": [
+  {"filter": {"all_of": [{"field": "age_seconds", "op": "at_most", "value": 86400}]}},
+  {"sort": {"by": "age_seconds"}}, {"cap": {"episodes": 2}}]}')
+long=$(add /playlists '{"name": "Long shows", "sources": [{"show": "'$saga'"}],
+  "steps": ["rotate_shows"]}')
+commute=$(add /playlists '{"name": "Commute",
+  "sources": [{"playlist": "'$fresh'"}, {"playlist": "'$long'"}],
+  "steps": [{"cap": {"seconds": 2400}}]}')
+
+call /playlists/$commute/queue           # just Today, since Part one doesn't fit
+call /playlists/$commute/explain/$two    # Part two would, but waits for Part one
+call /me/speed -X PUT --json '{"speed": 1.5}'
+call /playlists/$commute/queue           # Today and Part one, in 2200 seconds
+```
+
+## Routes
+
+Bodies are JSON. All but `/join`, `/login` and `/healthz` need a bearer token. A list is sent as
+`{items, next}`, and takes `?limit=` and `?from=NEXT`. An error is `{error, message}`.
+
+| Route | Body or purpose |
+|-|-|
+| `POST /join`, `/login` | `{name, password}` |
+| `POST /logout`, `DELETE /me` | Leaving takes `{password}` if the session is over ten minutes old |
+| `GET POST /shows`, `GET PUT DELETE /shows/:id` | `{title, serial, category?}` |
+| `GET /me/shows` | The shows that you publish |
+| `GET POST /shows/:id/episodes`, `GET PUT DELETE /episodes/:id` | `{number, title, length_seconds, published_at, audio_url}` |
+| `GET PUT /me/speed` | `{speed}`, from 0.25 to 5, with up to two decimals |
+| `GET /me/following`, `PUT DELETE /me/following/:show` | `{speed?}`, which overrides your usual speed for that show |
+| `GET /me/progress`, `GET PUT DELETE /me/progress/:episode` | `{position_seconds?, finished?}` |
+| `GET /me/fields`, `GET PUT DELETE /me/fields/:subject` | `{"fields": {"rating": 5}}`, on a show or an episode. A value is a whole number, text or a Boolean |
+| `GET POST /playlists`, `GET PUT DELETE /playlists/:id` | `{name, sources, mix?, steps?}` |
+| `PUT DELETE /playlists/:id/sharing` | Lets any member who has the id play it or build on it, or stops them |
+| `GET /playlists/:id/queue` | Takes `?seconds=` and `?episodes=` (1,000 by default, at most 10,000) as a last cap |
+| `GET /playlists/:id/explain/:episode` | Takes the same, and gives the episode's `index` or why it's `left_out` |
+
+## Playlists
+
+A source is `{"show": ID}`, `{"playlist": ID}` or `"following"`, which is every show that the
+listener follows. `mix` is `"in_order"`, the default, or `"take_turns"`, for one episode from each
+source in turn. Episodes that are heard, not yet released or repeated are dropped. Then the steps run:
+
+| Step | What it does |
+|-|-|
+| `{"filter": {all_of?, any_of?, none_of?}}` | Each is a list of `{field, op, value}`. `op` is `equals`, `below`, `at_most`, `at_least`, `above` or `contains` |
+| `{"sort": {by, descending?}}` | Sorts by a field. A serial keeps the places that it gets, but fills them in order |
+| `"rotate_shows"` | Shows take turns, starting with the one where you finished an episode longest ago, or never |
+| `{"cap": {seconds?, episodes?, per_show?}}` | Takes each episode that still fits, and passes over the others |
+
+The fields are `title`, `show_title`, `category`, `serial`, `started`, `number`, `length_seconds`,
+`seconds_left`, `age_seconds`, and `my.NAME` for your own.
+
+An explanation names the playlist, the stage (`sources`, `step` or `request`) and the step, counted
+from 0. Its reason is `not_in_sources`, `heard`, `not_released`, `filtered_out`, `does_not_fit`,
+`episode_limit`, `show_limit` or `waits_for_earlier_episode`, which comes with that episode's id.
+
+## What's proved, and what's only tested
+
+Proved of every queue, given the episodes that were read for the listener:
+- A serial's episode comes after every earlier one that's unheard, and no episode appears twice.
+- The seconds that are sent add up to the total. That's within the request's budget and each of the
+  playlist's own caps.
+- A queue refuses an episode that it's offered only for a reason that's true.
+
+The arithmetic is proved too: the time for an episode is its unheard audio at the given speed,
+rounded up to a whole second.
+
+Proved of every route, trusting sign-in and the store:
+- The contents of progress, speeds, follows, fields and unshared playlists are read only for their
+  owner. That no reply gives away which of them exist is only tested.
+- Nobody changes another member's shows, episodes, playlists or listening data.
+
+Only tested, by examples and mostly against a plain model too: reading the right episodes, progress
+and speed from the store; what filters, sorts and turn-taking offer to the queue; which step an
+explanation blames; and that data survives crashes. Quotas are checked on every change.
+
+`slow/largest.py tmp/main` fills a server to its quotas. On four cores, a queue from 200,000
+episodes with the longest texts took 2 seconds, or 9 with 40 sorts.
