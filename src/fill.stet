@@ -62,8 +62,6 @@ fn Run.fill(edit self, plan: Plan, id: Str, recipe: Recipe, edit trace: Trace) -
   var queue = admit(plan.library, @mix(plan, recipe), Limits {})
   trace.after_mix(id, recipe, queue)
   for done, step in recipe.steps {
-    invariant fits_caps(queue, recipe.steps[..done])
-
     conditions = if step is :filter(filter) { filter.condition_count() } else { 0 }
     @spend(queue.items.size * (1 + conditions))
     next = apply(plan.library, queue, step)

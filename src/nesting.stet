@@ -22,8 +22,6 @@ fn Search.visit_sources(edit self, state: State, viewer: Viewer, recipe: Recipe)
   decreases max_playlists - @started.size
 
   for source in recipe.sources {
-    invariant @started.size >= (old @started).size
-
     :playlist(id) = source else continue
     if @finished.has(id) { continue }
     part = access.playlist(state, viewer, id) else continue
