@@ -3,23 +3,26 @@
 import random
 import server/saved_state
 import ./access
+import ./fields { Field, Value }
+import ./filters { Condition, Filter }
+import ./ordering { Sort }
 import ./plan
 import ./playback
 import ./queue { Limits }
 import ./recipe { Step }
 import ./state { State }
-import ./worlds { now, random_limits, random_world, Row, World }
+import ./worlds { now, random_limits, random_world, Row, Series, World }
 
 fn Row.is_heard(self) -> Bool { @finished is not none or @position >= @length }
 
 fn Row.seconds_left(self) -> Int {
   var seconds = 0
-  while seconds * @percent_speed < (@length - @position) * 100 { seconds += 1 }
+  while seconds * @show.percent_speed < (@length - @position) * 100 { seconds += 1 }
   seconds
 }
 
 fn World.would_spoil(self, queue: [Row], next: Row) -> Bool {
-  next.is_serial and @rows.any(row => {
+  next.show.is_serial and @rows.any(row => {
     row.show == next.show and row.number < next.number and not row.is_heard() and not queue.has(row)
   })
 }
@@ -45,24 +48,78 @@ fn interleaved(lanes: [List<Row>]) -> List<Row> {
   List.filled_by(100, round => lanes.filter_map(lane => lane.get(round))).flat_map(round => round)
 }
 
-fn World.last_finished(self, show: Str) -> Int {
+fn World.last_finished(self, show: Series) -> Int {
   @rows.filter(row => row.show == show).filter_map(row => row.finished).max() else -1
 }
 
-// A world's filters and sorts are all about the length.
+// This knows just the letters that a world uses.
+fn plain(text: Str) -> Text {
+  text.lower_ascii().replace("É", "é").replace("e\u{301}", "é")
+}
+
+fn Row.value(self, field: Field) -> Value? {
+  match field {
+    :own(name) => if @fields.has(name) { @fields[name] } else { @show.fields.get(name) }
+    :built_in(:title) => :text(@title)
+    :built_in(:show_title) => :text(@show.title)
+    :built_in(:category) => :text(@show.category)
+    :built_in(:serial) => :flag(@show.is_serial)
+    :built_in(:started) => :flag(@position != 0)
+    :built_in(:number) => :number(@number)
+    :built_in(:length_seconds) => :number(@length)
+    :built_in(:seconds_left) => :number(@seconds_left())
+    :built_in(:age_seconds) => :number(now - @published)
+  }
+}
+
+fn Row.meets(self, condition: Condition) -> Bool {
+  op = condition.op
+  match (@value(condition.field), condition.value) {
+    (some(:flag(own)), :flag(wanted)) => own == wanted
+    (some(:text(own)), :text(wanted)) =>
+      plain(own) == plain(wanted) or (op is :contains and plain(own).contains(plain(wanted)))
+    (some(:number(own)), :number(wanted)) if own < wanted => op is :below | :at_most
+    (some(:number(own)), :number(wanted)) if own > wanted => op is :above | :at_least
+    (some(:number(_)), :number(_)) => op is :equals | :at_most | :at_least
+    else => false
+  }
+}
+
+fn Row.passes(self, filter: Filter) -> Bool {
+  filter.all_of.count(it => @meets(it)) == filter.all_of.size
+    and filter.any_of.count(it => @meets(it)) >= min(filter.any_of.size, 1)
+    and filter.none_of.count(it => @meets(it)) == 0
+}
+
+fn is_less(first: Value, second: Value) -> Bool {
+  match (first, second) {
+    (:flag(a), :flag(b)) => b and not a
+    (:number(a), :number(b)) => a < b
+    (:text(a), :text(b)) => plain(a) < plain(b)
+    else => first is :flag(_) or second is :text(_)
+  }
+}
+
+fn Row.goes_before(self, other: Row, sort: Sort) -> Bool {
+  own = @value(sort.by) else return false
+  theirs = other.value(sort.by) else return true
+  if sort.descending { is_less(theirs, own) } else { is_less(own, theirs) }
+}
+
 fn World.after(self, rows: [Row], step: Step) -> List<Row> {
   match step {
     :cap(limits) => @capped(rows, limits)
-    :filter(filter) => {
-      :number(most) = filter.all_of[0].value else panic("a length is a number")
-      @capped(rows.filter(row => row.length <= most))
-    }
+    :filter(filter) => @capped(rows.filter(row => row.passes(filter)))
     :sort(sort) => {
-      sorted = rows.sorted_by(row => if sort.descending { -row.length } else { row.length })
+      var sorted = List<Row>()
+      for row in rows {
+        sorted.insert(sorted.find_where(it => row.goes_before(it, sort)) else sorted.size, row)
+      }
+
       List.filled_by(sorted.size, at => {
         show = sorted[at].show
         in_order = rows.filter(row => row.show == show).sorted_by(row => row.number)
-        if sorted[at].is_serial {
+        if show.is_serial {
           in_order[sorted[..at].count(row => row.show == show)]
         } else {
           sorted[at]
@@ -70,7 +127,9 @@ fn World.after(self, rows: [Row], step: Step) -> List<Row> {
       })
     }
     :rotate_shows => {
-      shows = Set.of(rows.map(row => row.show)).keys().sorted_by(show => @last_finished(show))
+      var shows = List<Series>()
+      for row in rows { shows.push_unique(row.show) }
+      shows.sort_by(show => @last_finished(show))
       interleaved(shows.map(show => rows.filter(row => row.show == show)))
     }
   }
@@ -80,9 +139,9 @@ fn World.after(self, rows: [Row], step: Step) -> List<Row> {
 fn World.queue(self, id: Str, step_count: Int = 99) -> List<Row> {
   recipe = @recipes[id.to_int() else panic("an id is an index")]
   lanes = recipe.sources.map(source => match source {
-    :show(show) => @rows.filter(row => row.show == show)
+    :show(show) => @rows.filter(row => row.show.id == show)
     :playlist(part) => @queue(part)
-    :following => @rows.filter(row => row.is_followed)
+    :following => @rows.filter(row => row.show.is_followed).sorted_by(row => plain(row.show.title))
   })
 
   var rows =
@@ -140,8 +199,8 @@ test "the step that's blamed is one that had the episode, and lost it" {
 
 fn World.reaches(self, id: Str, row: Row) -> Bool {
   @recipes[id.to_int() else panic("an id is an index")].sources.any(source => match source {
-    :show(show) => row.show == show
+    :show(show) => row.show.id == show
     :playlist(part) => @reaches(part, row)
-    :following => row.is_followed
+    :following => row.show.is_followed
   })
 }

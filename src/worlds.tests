@@ -2,7 +2,8 @@
 import random { Rng }
 import server/private_rows { Private }
 import ./catalog { Episode, EpisodeDetails, Show }
-import ./filters { Condition, Filter }
+import ./fields { Field, Fields, Kind, Name, Property, Value }
+import ./filters { Condition, Filter, Operator }
 import ./listening { Follow, Progress, Speed }
 import ./ordering { Sort }
 import ./queue { Limits }
@@ -11,22 +12,32 @@ import ./state { State }
 
 pub const now = 1_000
 
-// All that's true of an episode for Ann. Times are in seconds.
-pub data Row {
+// All that's true of a show for Ann.
+pub data Series {
   id: Text,
-  show: Text,
+  title: Text,
+  category: Text,
   is_serial: Bool,
   is_followed: Bool,
   percent_speed: Int,
+  fields: Fields,
+}
+
+// All that's true of an episode for Ann. Times are in seconds.
+pub data Row {
+  id: Text,
+  show: Series,
   number: Int,
+  title: Text,
   length: Int,
   published: Int,
   position: Int,
   finished: Int?,
+  fields: Fields,
 }
 
 // A playlist's id is its index, and it only draws on those before it.
-pub data World { rows: List<Row>, recipes: List<Recipe> }
+pub data World { shows: List<Series>, rows: List<Row>, recipes: List<Recipe> }
 
 fn sometimes(edit rng: Rng, one_in: Int, below: Int) -> Int? {
   if rng.below(one_in) == 0 { rng.below(below) } else { none }
@@ -40,46 +51,104 @@ pub fn random_limits(edit rng: Rng) -> Limits {
   }
 }
 
-fn random_step(edit rng: Rng) -> Step {
-  length = Condition {
-    field: :built_in(:length_seconds),
-    op: :at_most,
-    value: :number(8 + rng.below(12)),
+fn one_of<T: Copy>(edit rng: Rng, choices: [T]) -> T { choices[rng.below(choices.size)] }
+
+// Some differ only in case, or in how an accent is typed, and some contain others.
+const words: List<Text> = ["a", "B", "ab", "AB", "a b", "é", "É", "E\u{301}b"]
+const names: List<Name> = ["rating", "mood"]
+
+fn random_value(edit rng: Rng, kind: Kind) -> Value {
+  match kind {
+    :flag => :flag(rng.below(2) == 0)
+    :number => :number(rng.below(16) - 2)
+    :text => :text(one_of(edit rng, words))
+  }
+}
+
+fn random_fields(edit rng: Rng) -> Fields {
+  var drawn = Map<Name, Value>()
+  for name in names {
+    kind = one_of(edit rng, Kind.all)
+    if rng.below(2) == 0 { drawn[name] = random_value(edit rng, kind) }
   }
 
+  drawn
+}
+
+fn random_field(edit rng: Rng) -> Field {
+  if rng.below(3) == 0 { return :own(one_of(edit rng, names)) }
+  :built_in(one_of(edit rng, Property.all))
+}
+
+fn random_condition(edit rng: Rng) -> Condition {
+  field = random_field(edit rng)
+  kind = if field is :built_in(property) { property.kind } else { one_of(edit rng, Kind.all) }
+  ops: List<Operator> = match kind {
+    :flag => [:equals]
+    :number => [:equals, :below, :at_most, :at_least, :above]
+    :text => [:equals, :contains]
+  }
+
+  Condition { field, op: one_of(edit rng, ops), value: random_value(edit rng, kind) }
+}
+
+fn random_conditions(edit rng: Rng) -> List<Condition> {
+  count = sometimes(edit rng, 2, 3) else 0
+  List.filled_by(count, _ => random_condition(edit rng))
+}
+
+fn random_step(edit rng: Rng) -> Step {
   match rng.below(4) {
-    0 => :filter(Filter { all_of: [length] })
-    1 => :sort(Sort { by: length.field, descending: rng.below(2) == 0 })
+    0 => :filter(Filter {
+      all_of: random_conditions(edit rng),
+      any_of: random_conditions(edit rng),
+      none_of: random_conditions(edit rng),
+    })
+    1 => :sort(Sort { by: random_field(edit rng), descending: rng.below(2) == 0 })
     2 => :rotate_shows
     else => :cap(random_limits(edit rng))
   }
 }
 
+fn random_series(edit rng: Rng, id: Str) -> Series {
+  is_followed = rng.below(3) > 0
+  Series {
+    id,
+    title: one_of(edit rng, words),
+    category: one_of(edit rng, words),
+    is_serial: rng.below(2) == 0,
+    is_followed,
+    percent_speed: if is_followed { 25 + rng.below(200) } else { 150 },
+    fields: random_fields(edit rng),
+  }
+}
+
+fn random_row(edit rng: Rng, show: Series, at: Int) -> Row {
+  Row {
+    id: "{rng.below(1_000)}{show.id}{at}",
+    show,
+    number: 3 * at + rng.below(3),
+    title: one_of(edit rng, words),
+    length: 1 + rng.below(20),
+    published: now + 1 - rng.below(15),
+    position: sometimes(edit rng, 3, 12) else 0,
+    finished: sometimes(edit rng, 5, 3),
+    fields: random_fields(edit rng),
+  }
+}
+
 pub fn random_world(edit rng: Rng) -> World {
+  // One show's id begins with another's, so a search by prefix would mix them up.
+  shows = ["a", "ab", "c"].map(id => random_series(edit rng, id))
   var rows = List<Row>(), recipes = List<Recipe>()
-  for show in ["a", "b", "c"] {
-    (is_serial, is_followed) = (rng.below(2) == 0, rng.below(3) > 0)
-    percent_speed = if is_followed { 25 + rng.below(200) } else { 150 }
-    for at in 0..=rng.below(6) {
-      rows.push(Row {
-        id: "{rng.below(1_000)}{show}{at}",
-        show,
-        is_serial,
-        is_followed,
-        percent_speed,
-        number: 3 * at + rng.below(3),
-        length: 1 + rng.below(20),
-        published: now + 1 - rng.below(15),
-        position: sometimes(edit rng, 3, 12) else 0,
-        finished: sometimes(edit rng, 5, 3),
-      })
-    }
+  for show in shows {
+    for at in 0..=rng.below(6) { rows.push(random_row(edit rng, show, at)) }
   }
 
   for id in 0..4 {
     sources = List.filled_by(1 + rng.below(3), _ => match rng.below(2 + 2 * id) {
       0 => Source.following
-      1 | 2 => Source.show(rows[rng.below(rows.size)].show)
+      1 | 2 => Source.show(one_of(edit rng, shows).id)
       else => Source.playlist("{rng.below(id)}")
     })
 
@@ -88,30 +157,40 @@ pub fn random_world(edit rng: Rng) -> World {
     recipes.push(Recipe { name: "Any", sources, mix, steps })
   }
 
-  World { rows, recipes }
+  World { shows, rows, recipes }
 }
 
-// Bo wrote the playlists, and has heard everything.
+fn store_fields(edit state: State, subject: Str, own: Fields) {
+  if not own.is_empty() { state.fields.put(("ann", subject), Private("ann", own)) }
+  others: Fields = Map.of(names, name => (name, Value.number(5)))
+  state.fields.put(("bo", subject), Private("bo", others))
+}
+
+// Bo wrote the playlists, and has heard and rated everything.
 pub fn World.stored(self) -> State {
   var state = State {}
   state.speeds.put("ann", Private("ann", Speed(1.5)))
-  for row in @rows {
-    state.shows.put(row.show, Show {
-      publisher: "pat",
-      title: row.show,
-      category: "",
-      is_serial: row.is_serial,
-    })
+  for show in @shows {
+    Series { id, title, category, is_serial, .. } = show
+    state.shows.put(id, Show { publisher: "pat", title, category, is_serial })
+    store_fields(edit state, id, show.fields)
+    if show.is_followed {
+      follow = Follow { speed: Speed.units(show.percent_speed) }
+      state.follows.put(("ann", id), Private("ann", follow))
+    }
+  }
 
+  for row in @rows {
     details = EpisodeDetails {
       number: row.number,
-      title: row.id,
+      title: row.title,
       length_seconds: row.length,
       published_at: Moment.from_seconds(row.published),
       audio_url: "https://audio.example",
     }
 
-    state.episodes.put(row.id, Episode { show: row.show, details })
+    state.episodes.put(row.id, Episode { show: row.show.id, details })
+    store_fields(edit state, row.id, row.fields)
 
     updated_at = Moment.from_seconds(row.finished else 9)
     progress = Progress {
@@ -122,11 +201,6 @@ pub fn World.stored(self) -> State {
 
     state.progress.put(("ann", row.id), Private("ann", progress))
     state.progress.put(("bo", row.id), Private("bo", Progress { ..progress, is_finished: true }))
-    if row.is_followed {
-      state.follows.put(("ann", row.show), Private("ann", Follow {
-        speed: Speed.units(row.percent_speed),
-      }))
-    }
   }
 
   for id, recipe in @recipes {
