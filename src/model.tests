@@ -1,5 +1,6 @@
 // Compares queues and explanations with a slow, plain model, in thousands of small random worlds.
 // The model shares the recipe's types with the program, but calls none of its code.
+import error
 import random
 import server/saved_state
 import ./access
@@ -9,15 +10,17 @@ import ./ordering { Sort }
 import ./plan
 import ./playback
 import ./queue { Limits }
-import ./recipe { Step }
+import ./recipe { Recipe, Source, Step }
 import ./state { State }
 import ./worlds { now, random_limits, random_world, Row, Series, World }
 
 fn Row.is_heard(self) -> Bool { @finished is not none or @position >= @length }
 
+fn Row.percent_speed(self) -> Int { @show.own_speed else @show.usual_speed else 100 }
+
 fn Row.seconds_left(self) -> Int {
   var seconds = 0
-  while seconds * @show.percent_speed < (@length - @position) * 100 { seconds += 1 }
+  while seconds * @percent_speed() < (@length - @position) * 100 { seconds += 1 }
   seconds
 }
 
@@ -135,46 +138,83 @@ fn World.after(self, rows: [Row], step: Step) -> List<Row> {
   }
 }
 
+// Returns none if Ann can't use the playlist.
+fn World.recipe(self, id: Str) -> Recipe? {
+  listing = @playlists[id.to_int() else panic("an id is an index")]
+  if listing.standing is :own | :shared { listing.recipe } else { none }
+}
+
+fn World.offered_by(self, source: Source) -> List<Row> {
+  rows = @rows.filter(row => not row.show.is_deleted)
+  match source {
+    :show(id) => rows.filter(row => row.show.id == id)
+    :playlist(id) => @queue(id)
+    :following => rows.filter(row => row.show.is_followed).sorted_by(row => plain(row.show.title))
+  }
+}
+
 // Returns a playlist's queue after only its first steps.
 fn World.queue(self, id: Str, step_count: Int = 99) -> List<Row> {
-  recipe = @recipes[id.to_int() else panic("an id is an index")]
-  lanes = recipe.sources.map(source => match source {
-    :show(show) => @rows.filter(row => row.show.id == show)
-    :playlist(part) => @queue(part)
-    :following => @rows.filter(row => row.show.is_followed).sorted_by(row => plain(row.show.title))
-  })
-
+  recipe = @recipe(id) else return []
+  lanes = recipe.sources.map(source => @offered_by(source))
   var rows =
     @capped(if recipe.mix is :in_order { lanes.flat_map(lane => lane) } else { interleaved(lanes) })
   for step in recipe.steps.first_items(step_count) { rows = @after(rows, step) }
   rows
 }
 
-fn plan_for_ann(state: State) -> plan.Plan {
-  viewer = access.writer_for(saved_state.fake_tx("ann", Moment.epoch()))
-  plan.load(state, viewer, "3", Moment.from_seconds(now))
+// What's behind a playlist that Ann can't use isn't listed, since that's its author's business.
+fn World.unavailable(self, source: Source) -> List<Source> {
+  match source {
+    :show(id) => if @shows.any(show => show.id == id and show.is_deleted) { [source] } else { [] }
+    :playlist(id) => (@recipe(id) else return [source]).sources.flat_map(it => @unavailable(it))
+    :following => []
+  }
 }
 
+fn plan_for_ann(state: State, id: Str) -> plan.Plan {
+  viewer = access.writer_for(saved_state.fake_tx("ann", Moment.epoch()))
+  plan.load(state, viewer, id, Moment.from_seconds(now))
+}
+
+const playlist_ids: List<Text> = ["0", "1", "2", "3"]
+
 test "a queue is the one that the model makes" {
-  var long_queues = 0
-  for seed in 0..3_000 {
+  var long_queues = 0, partial_queues = 0
+  for seed in 0..5_000 {
     var rng = random.new(seed)
     (world, asked) = (random_world(edit rng), random_limits(edit rng))
     state = world.stored()
-    items = playback.queue_reply(state, plan_for_ann(state), asked).items
-    expect items.map(item => (item.episode.value.id, item.seconds_left))
-      == world.capped(world.queue("3"), asked).map(row => (row.id, row.seconds_left()))
-    if items.size >= 3 { long_queues += 1 }
+    for id in playlist_ids {
+      if world.recipe(id) is none {
+        expect plan_for_ann(state, id) fails error.Error { status: 404, .. }
+        continue
+      }
+
+      reply = playback.queue_reply(state, plan_for_ann(state, id), asked)
+      expect reply.items.map(
+        it => (it.episode.value.id, it.position_seconds, it.speed.units, it.seconds_left)
+      )
+        == world.capped(world.queue(id), asked)
+          .map(it => (it.id, it.position, it.percent_speed(), it.seconds_left()))
+
+      missing = Set.of(world.unavailable(:playlist(id)))
+      expect Set.of(reply.unavailable) == missing and reply.unavailable.size == missing.size
+      if reply.items.size >= 3 { long_queues += 1 }
+      if reply.items.size > 0 and missing.size > 0 { partial_queues += 1 }
+    }
   }
 
-  expect long_queues > 500  // Otherwise the worlds are too empty to show anything.
+  // Otherwise the worlds are too empty to show anything.
+  expect long_queues > 3_500 and partial_queues > 1_000
 }
 
 test "the step that's blamed is one that had the episode, and lost it" {
   for seed in 0..500 {
     var rng = random.new(seed)
     (world, asked) = (random_world(edit rng), random_limits(edit rng))
-    loaded = plan_for_ann(world.stored())
+    if world.recipe("3") is none { continue }
+    loaded = plan_for_ann(world.stored(), "3")
     for row in world.rows {
       told = playback.explanation(loaded, asked, row.id)
       expect told.index == world.capped(world.queue("3"), asked).find(row)
@@ -198,7 +238,8 @@ test "the step that's blamed is one that had the episode, and lost it" {
 }
 
 fn World.reaches(self, id: Str, row: Row) -> Bool {
-  @recipes[id.to_int() else panic("an id is an index")].sources.any(source => match source {
+  if row.show.is_deleted { return false }
+  (@recipe(id) else return false).sources.any(source => match source {
     :show(show) => row.show.id == show
     :playlist(part) => @reaches(part, row)
     :following => row.show.is_followed

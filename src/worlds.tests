@@ -7,7 +7,7 @@ import ./filters { Condition, Filter, Operator }
 import ./listening { Follow, Progress, Speed }
 import ./ordering { Sort }
 import ./queue { Limits }
-import ./recipe { Playlist, Recipe, Source, Step }
+import ./recipe { Mix, Playlist, Recipe, Source, Step }
 import ./state { State }
 
 pub const now = 1_000
@@ -19,7 +19,9 @@ pub data Series {
   category: Text,
   is_serial: Bool,
   is_followed: Bool,
-  percent_speed: Int,
+  is_deleted: Bool,
+  own_speed: Int?,    // in percent, and only if she follows it
+  usual_speed: Int?,  // in percent, and the same for every show
   fields: Fields,
 }
 
@@ -36,8 +38,13 @@ pub data Row {
   fields: Fields,
 }
 
+// Ann wrote her `own` playlists, and Bo wrote the rest.
+pub type Standing = own | shared | unshared | deleted
+
+pub data Listing { recipe: Recipe, standing: Standing }
+
 // A playlist's id is its index, and it only draws on those before it.
-pub data World { shows: List<Series>, rows: List<Row>, recipes: List<Recipe> }
+pub data World { shows: List<Series>, rows: List<Row>, playlists: List<Listing> }
 
 fn sometimes(edit rng: Rng, one_in: Int, below: Int) -> Int? {
   if rng.below(one_in) == 0 { rng.below(below) } else { none }
@@ -110,7 +117,9 @@ fn random_step(edit rng: Rng) -> Step {
   }
 }
 
-fn random_series(edit rng: Rng, id: Str) -> Series {
+fn random_speed(edit rng: Rng) -> Int? { 25 + (try sometimes(edit rng, 2, 200)) }
+
+fn random_series(edit rng: Rng, id: Str, usual_speed: Int?) -> Series {
   is_followed = rng.below(3) > 0
   Series {
     id,
@@ -118,7 +127,9 @@ fn random_series(edit rng: Rng, id: Str) -> Series {
     category: one_of(edit rng, words),
     is_serial: rng.below(2) == 0,
     is_followed,
-    percent_speed: if is_followed { 25 + rng.below(200) } else { 150 },
+    is_deleted: rng.below(10) == 0,
+    own_speed: if is_followed { random_speed(edit rng) } else { none },
+    usual_speed,
     fields: random_fields(edit rng),
   }
 }
@@ -137,27 +148,36 @@ fn random_row(edit rng: Rng, show: Series, at: Int) -> Row {
   }
 }
 
+fn random_listing(edit rng: Rng, id: Int, shows: [Series]) -> Listing {
+  sources = List.filled_by(1 + rng.below(3), _ => match rng.below(2 + 2 * id) {
+    0 => Source.following
+    1 | 2 => Source.show(one_of(edit rng, shows).id)
+    else => Source.playlist("{rng.below(id)}")
+  })
+
+  mix = one_of(edit rng, Mix.all)
+  steps = List.filled_by(rng.below(4), _ => random_step(edit rng))
+  standing: Standing = match rng.below(12) {
+    0 => :deleted
+    1 => :unshared
+    2..=4 => :own
+    else => :shared
+  }
+
+  Listing { recipe: Recipe { name: "Any", sources, mix, steps }, standing }
+}
+
 pub fn random_world(edit rng: Rng) -> World {
+  usual_speed = random_speed(edit rng)
+
   // One show's id begins with another's, so a search by prefix would mix them up.
-  shows = ["a", "ab", "c"].map(id => random_series(edit rng, id))
-  var rows = List<Row>(), recipes = List<Recipe>()
+  shows = ["a", "ab", "c"].map(id => random_series(edit rng, id, usual_speed))
+  var rows = List<Row>()
   for show in shows {
-    for at in 0..=rng.below(6) { rows.push(random_row(edit rng, show, at)) }
+    for at in 0..rng.below(8) { rows.push(random_row(edit rng, show, at)) }
   }
 
-  for id in 0..4 {
-    sources = List.filled_by(1 + rng.below(3), _ => match rng.below(2 + 2 * id) {
-      0 => Source.following
-      1 | 2 => Source.show(one_of(edit rng, shows).id)
-      else => Source.playlist("{rng.below(id)}")
-    })
-
-    mix = if rng.below(2) == 0 { recipe.Mix.in_order } else { recipe.Mix.take_turns }
-    steps = List.filled_by(rng.below(4), _ => random_step(edit rng))
-    recipes.push(Recipe { name: "Any", sources, mix, steps })
-  }
-
-  World { shows, rows, recipes }
+  World { shows, rows, playlists: List.filled_by(4, id => random_listing(edit rng, id, shows)) }
 }
 
 fn store_fields(edit state: State, subject: Str, own: Fields) {
@@ -166,45 +186,56 @@ fn store_fields(edit state: State, subject: Str, own: Fields) {
   state.fields.put(("bo", subject), Private("bo", others))
 }
 
-// Bo wrote the playlists, and has heard and rated everything.
+fn store_series(edit state: State, show: Series) {
+  Series { id, title, category, is_serial, .. } = show
+  state.shows.put(id, Show { publisher: "pat", title, category, is_serial })
+  store_fields(edit state, id, show.fields)
+
+  follow = Follow { speed: show.own_speed.map(percent => Speed.units(percent)) }
+  if show.is_followed { state.follows.put(("ann", id), Private("ann", follow)) }
+  if show.usual_speed is some(percent) {
+    state.speeds.put("ann", Private("ann", Speed.units(percent)))
+  }
+
+  state.follows.put(("bo", id), Private("bo", Follow { speed: Speed(4) }))
+  state.speeds.put("bo", Private("bo", Speed(5)))
+}
+
+fn store_row(edit state: State, row: Row) {
+  details = EpisodeDetails {
+    number: row.number,
+    title: row.title,
+    length_seconds: row.length,
+    published_at: Moment.from_seconds(row.published),
+    audio_url: "https://audio.example",
+  }
+
+  state.episodes.put(row.id, Episode { show: row.show.id, details })
+  store_fields(edit state, row.id, row.fields)
+
+  updated_at = Moment.from_seconds(row.finished else 9)
+  progress = Progress { position: row.position, is_finished: row.finished is not none, updated_at }
+  if progress.position > 0 or progress.is_finished {
+    state.progress.put(("ann", row.id), Private("ann", progress))
+  }
+
+  state.progress.put(("bo", row.id), Private("bo", Progress { ..progress, is_finished: true }))
+}
+
+// Bo follows, has heard and has rated everything, and none of that should show in Ann's queues.
 pub fn World.stored(self) -> State {
   var state = State {}
-  state.speeds.put("ann", Private("ann", Speed(1.5)))
-  for show in @shows {
-    Series { id, title, category, is_serial, .. } = show
-    state.shows.put(id, Show { publisher: "pat", title, category, is_serial })
-    store_fields(edit state, id, show.fields)
-    if show.is_followed {
-      follow = Follow { speed: Speed.units(show.percent_speed) }
-      state.follows.put(("ann", id), Private("ann", follow))
-    }
-  }
+  for show in @shows { store_series(edit state, show) }
+  for row in @rows { store_row(edit state, row) }
 
-  for row in @rows {
-    details = EpisodeDetails {
-      number: row.number,
-      title: row.title,
-      length_seconds: row.length,
-      published_at: Moment.from_seconds(row.published),
-      audio_url: "https://audio.example",
-    }
+  // This leaves Ann's progress, fields and follows behind.
+  for show in @shows { if show.is_deleted { state.remove_show(show.id) } }
 
-    state.episodes.put(row.id, Episode { show: row.show.id, details })
-    store_fields(edit state, row.id, row.fields)
-
-    updated_at = Moment.from_seconds(row.finished else 9)
-    progress = Progress {
-      position: row.position,
-      is_finished: row.finished is not none,
-      updated_at,
-    }
-
-    state.progress.put(("ann", row.id), Private("ann", progress))
-    state.progress.put(("bo", row.id), Private("bo", Progress { ..progress, is_finished: true }))
-  }
-
-  for id, recipe in @recipes {
-    state.playlists.put("{id}", Private("bo", Playlist { recipe, is_shared: true }))
+  for id, listing in @playlists {
+    if listing.standing is :deleted { continue }
+    author = if listing.standing is :own { "ann" } else { "bo" }
+    playlist = Playlist { recipe: listing.recipe, is_shared: listing.standing is :shared }
+    state.playlists.put("{id}", Private(author, playlist))
   }
 
   state
