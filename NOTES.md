@@ -51,6 +51,9 @@ Playlists
 - A cycle is refused with 409 when it's saved, or when it's played if its author couldn't see it all.
 - An explanation blames the last playlist that had the episode. If several sources each left it
   out, it gives a reason for each.
+- If several reasons apply at one step, the first of these is given: heard, not released, filtered
+  out, the limit on episodes, the limit for each show, the time, an earlier episode. `waits_for` is
+  the serial's earliest unheard episode that's missing there.
 
 Quotas
 - A member has at most 200 shows, 500 playlists, 2,000 follows, progress in 200,000 episodes and

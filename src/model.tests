@@ -1,5 +1,5 @@
 // Compares queues and explanations with a slow, plain model, in thousands of small random worlds.
-// The model shares the recipe's types with the program, but calls none of its code.
+// The model shares some types with the program, but calls none of its code.
 import error
 import random
 import server/saved_state
@@ -12,6 +12,7 @@ import ./playback
 import ./queue { Limits }
 import ./recipe { Recipe, Source, Step }
 import ./state { State }
+import ./tracing { Omission, Place }
 import ./worlds { now, random_limits, random_world, Row, Series, World }
 
 fn Row.is_heard(self) -> Bool { @finished is not none or @position >= @length }
@@ -24,24 +25,37 @@ fn Row.seconds_left(self) -> Int {
   seconds
 }
 
-fn World.would_spoil(self, queue: [Row], next: Row) -> Bool {
-  next.show.is_serial and @rows.any(row => {
+// Returns the first episode that `next` would spoil, if it were played after the queue.
+fn World.spoiled(self, queue: [Row], next: Row) -> Row? {
+  if not next.show.is_serial { return none }
+  @rows.first_where(row => {
     row.show == next.show and row.number < next.number and not row.is_heard() and not queue.has(row)
   })
 }
 
+fn World.refusal(self, queue: [Row], row: Row, limits: Limits) -> Text? {
+  longer = queue + [row]
+  for (reason, applies) in [
+    ("heard", row.is_heard()),
+    ("not_released", row.published > now),
+    ("repeated", queue.has(row)),
+    ("episode_limit", is_over(longer.size, limits.episodes)),
+    ("show_limit", is_over(longer.count(it => it.show == row.show), limits.per_show)),
+    ("does_not_fit", is_over(longer.sum(it => it.seconds_left()), limits.seconds)),
+    ("waits_for_earlier_episode", @spoiled(queue, row) is not none),
+  ] {
+    if applies { return reason }
+  }
+
+  none
+}
+
+fn is_over(amount: Int, limit: Int?) -> Bool { limit is some(most) and amount > most }
+
 fn World.capped(self, rows: [Row], limits: Limits = Limits {}) -> List<Row> {
   var queue = List<Row>()
   for row in rows {
-    longer = queue + [row]
-    is_refused = row.is_heard()
-      or row.published > now
-      or queue.has(row)
-      or @would_spoil(queue, row)
-      or (limits.seconds is some(most) and longer.sum(it => it.seconds_left()) > most)
-      or (limits.episodes is some(most) and longer.size > most)
-      or (limits.per_show is some(most) and longer.count(it => it.show == row.show) > most)
-    if not is_refused { queue = longer }
+    if @refusal(queue, row, limits) is none { queue.push(row) }
   }
 
   queue
@@ -153,12 +167,15 @@ fn World.offered_by(self, source: Source) -> List<Row> {
   }
 }
 
+fn World.mixed(self, recipe: Recipe) -> List<Row> {
+  lanes = recipe.sources.map(source => @offered_by(source))
+  if recipe.mix is :in_order { lanes.flat_map(lane => lane) } else { interleaved(lanes) }
+}
+
 // Returns a playlist's queue after only its first steps.
 fn World.queue(self, id: Str, step_count: Int = 99) -> List<Row> {
   recipe = @recipe(id) else return []
-  lanes = recipe.sources.map(source => @offered_by(source))
-  var rows =
-    @capped(if recipe.mix is :in_order { lanes.flat_map(lane => lane) } else { interleaved(lanes) })
+  var rows = @capped(@mixed(recipe))
   for step in recipe.steps.first_items(step_count) { rows = @after(rows, step) }
   rows
 }
@@ -170,6 +187,56 @@ fn World.unavailable(self, source: Source) -> List<Source> {
     :playlist(id) => (@recipe(id) else return [source]).sources.flat_map(it => @unavailable(it))
     :following => []
   }
+}
+
+// Says why a row that was offered at that place didn't get through.
+fn World.omission(self, at: Place, offered: [Row], limits: Limits, row: Row) -> Omission {
+  turn = offered.find(row) else panic("the row was offered")
+  reason = @refusal(@capped(offered[..turn], limits), row, limits) else panic("it was refused")
+  if reason != "waits_for_earlier_episode" { return Omission { at, reason } }
+  Omission { at, reason, waits_for: @spoiled(@capped(offered, limits), row)?.id }
+}
+
+// Lists every place where a row was lost on its way to a queue that lacks it.
+fn World.omissions(self, id: Str, row: Row) -> List<Omission> {
+  recipe = @recipe(id) else return []
+  for step_index, step in reverse recipe.steps {
+    offered = @queue(id, step_index)
+    if not offered.has(row) { continue }
+    at = Place { playlist: id, stage: :step, step_index, step }
+    omission = match step {
+      :cap(limits) => @omission(at, offered, limits, row)
+      :filter(filter) if not row.passes(filter) => Omission { at, reason: "filtered_out" }
+      :filter(filter) => @omission(at, offered.filter(it => it.passes(filter)), Limits {}, row)
+      :sort(_) | :rotate_shows => panic("putting rows in order loses none")
+    }
+
+    return [omission]
+  }
+
+  if @mixed(recipe).has(row) {
+    return [@omission(Place { playlist: id, stage: :sources }, @mixed(recipe), Limits {}, row)]
+  }
+
+  var found = List<Omission>()
+  for source in recipe.sources {
+    :playlist(part) = source else continue
+    for omission in @omissions(part, row) { found.push_unique(omission) }
+  }
+
+  found
+}
+
+fn World.left_out(self, id: Str, asked: Limits, row: Row) -> List<Omission> {
+  whole = @queue(id)
+  if @capped(whole, asked).has(row) { return [] }
+  if whole.has(row) {
+    return [@omission(Place { playlist: id, stage: :request }, whole, asked, row)]
+  }
+
+  found = @omissions(id, row)
+  if not found.is_empty() { return found }
+  [Omission { at: Place { playlist: id, stage: :sources }, reason: "not_in_sources" }]
 }
 
 fn plan_for_ann(state: State, id: Str) -> plan.Plan {
@@ -209,39 +276,27 @@ test "a queue is the one that the model makes" {
   expect long_queues > 3_500 and partial_queues > 1_000
 }
 
-test "the step that's blamed is one that had the episode, and lost it" {
-  for seed in 0..500 {
+test "an explanation is the one that the model gives" {
+  set_time_limit(120s)
+  var reasons = Map<Text, Int>(), lost_twice = 0
+  for seed in 0..2_000 {
     var rng = random.new(seed)
     (world, asked) = (random_world(edit rng), random_limits(edit rng))
-    if world.recipe("3") is none { continue }
-    loaded = plan_for_ann(world.stored(), "3")
-    for row in world.rows {
-      told = playback.explanation(loaded, asked, row.id)
-      expect told.index == world.capped(world.queue("3"), asked).find(row)
-      expect told.in_queue == told.left_out.is_empty()
-      for omission in told.left_out {
-        id = omission.at.playlist
-        match omission.at.stage {
-          :request => expect world.queue("3").has(row)
-          :step => {
-            index = try omission.at.step_index
-            expect world.queue(id, index).has(row) and not world.queue(id, index + 1).has(row)
-          }
-          :sources => {
-            expect not world.queue(id, 0).has(row)
-            expect (omission.reason == "not_in_sources") == not world.reaches(id, row)
-          }
-        }
+    for id in playlist_ids.filter(id => world.recipe(id) is not none) {
+      loaded = plan_for_ann(world.stored(), id)
+      for row in world.rows {
+        told = playback.explanation(loaded, asked, row.id)
+        expect told.index == world.capped(world.queue(id), asked).find(row)
+        expect told.left_out == world.left_out(id, asked, row)
+        expect told.in_queue == told.left_out.is_empty()
+        expect Set.of(told.unavailable) == Set.of(world.unavailable(:playlist(id)))
+
+        for omission in told.left_out { reasons.increment(omission.reason) }
+        if told.left_out.size > 1 { lost_twice += 1 }
       }
     }
   }
-}
 
-fn World.reaches(self, id: Str, row: Row) -> Bool {
-  if row.show.is_deleted { return false }
-  (@recipe(id) else return false).sources.any(source => match source {
-    :show(show) => row.show.id == show
-    :playlist(part) => @reaches(part, row)
-    :following => row.show.is_followed
-  })
+  // The worlds reach each of README.md's eight reasons, and episodes that several sources lose.
+  expect reasons.size == 8 and reasons.all((_, count) => count > 500) and lost_twice > 500
 }
