@@ -20,13 +20,10 @@ expect take_turns([[1, 2, 3], [], [4], [5, 6]]) == [1, 4, 5, 2, 6, 3]
 // Lets the shows take turns, starting with the one that has waited longest. If the first show
 // always went first, a listener with time for one episode would never get to the others.
 pub fn rotate_shows(library: Library, items: [Size]) -> List<Size> {
-  var lanes = items.group_by(at => library.entries[at].shelf).values()
-  lanes.sort_by(lane => {
-    finished_at = library.shelves[library.entries[lane[0]].shelf].last_finished_at
-    (finished_at is not none, finished_at else Moment.epoch())
-  })
-
-  take_turns(lanes)
+  lanes = items.group_by(at => library.entries[at].shelf)
+  var turns = lanes.keys().map(shelf => (library.last_finished_at(shelf), shelf))
+  turns.sort_by(((finished_at, _)) => (finished_at is not none, finished_at else Moment.epoch()))
+  take_turns(turns.map(((_, shelf)) => lanes[shelf]))
 }
 
 pub data Sort is Json { by: Field, descending: Bool = false }

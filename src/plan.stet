@@ -69,45 +69,46 @@ fn load_library(state: State, viewer: Viewer, shows: [Text], now: Moment) -> Lib
     fail error.new(422, "A queue can draw on at most {max_episodes} episodes.", code: "too_large")
   }
 
-  var shelves = List<Shelf>(), entries = List<Entry>()
-  for at, id in shows {
-    show = state.shows.get(id) else panic("only shows that exist are loaded")
-    speed = viewer.find(state.follows, id)?.speed else viewer.usual_speed(state)
-    var last_finished_at: Moment? = none
-    for row in state.episodes.all_by(it => it.place).under(id) {
-      (episode_id, details) = (row.key(), row.value().details)
-      progress = viewer.find(state.progress, episode_id)
-      if progress is some(made) and made.is_finished {
-        last_finished_at = max(made.updated_at, last_finished_at else made.updated_at)
-      }
-
-      left = audio_left(details.length_seconds, progress)
-      entries.push(Entry {
-        id: episode_id,
-        shelf: at,
-        number: details.number,
-        is_heard: left == 0,
-        is_released: details.published_at <= now,
-        position: details.length_seconds - left,
-        seconds_left: seconds_to_play(left, speed),
-        title: fold(details.title),
-        length_seconds: details.length_seconds,
-        age_seconds: (now - details.published_at).seconds(),
-        own_fields: own_fields(state, viewer, episode_id),
-      })
-    }
-
-    shelves.push(Shelf {
-      is_serial: show.is_serial,
-      speed,
-      last_finished_at,
-      title: fold(show.title),
-      category: fold(show.category),
-      own_fields: own_fields(state, viewer, id),
-    })
-  }
-
+  shelves = shows.map(id => load_shelf(state, viewer, id))
+  entries = List
+    .filled_by(shelves.size, at => Size(at))
+    .flat_map(at => load_entries(state, viewer, at, shelves[at], now))
   Library(shelves, entries)
+}
+
+fn load_shelf(state: State, viewer: Viewer, id: Str) -> Shelf {
+  show = state.shows.get(id) else panic("only shows that exist are loaded")
+  Shelf {
+    id,
+    is_serial: show.is_serial,
+    speed: viewer.find(state.follows, id)?.speed else viewer.usual_speed(state),
+    title: fold(show.title),
+    category: fold(show.category),
+    own_fields: own_fields(state, viewer, id),
+  }
+}
+
+fn load_entries(state: State, viewer: Viewer, at: Size, shelf: Shelf, now: Moment) -> List<Entry> {
+  rows = state.episodes.all_by(it => it.place).under(shelf.id).to_list()
+  rows.map(((id, episode)) => {
+    details = episode.details
+    progress = viewer.find(state.progress, id)
+    left = audio_left(details.length_seconds, progress)
+    Entry {
+      id,
+      shelf: at,
+      number: details.number,
+      is_heard: left == 0,
+      is_released: details.published_at <= now,
+      position: details.length_seconds - left,
+      finished_at: if progress is some(made) and made.is_finished { made.updated_at } else { none },
+      seconds_left: seconds_to_play(left, shelf.speed),
+      title: fold(details.title),
+      length_seconds: details.length_seconds,
+      age_seconds: (now - details.published_at).seconds(),
+      own_fields: own_fields(state, viewer, id),
+    }
+  })
 }
 
 fn own_fields(state: State, viewer: Viewer, subject: Str) -> Map<Text, Folded> {

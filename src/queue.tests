@@ -10,7 +10,7 @@ fn entry(shelf: Size, number: Int, seconds_left: Size) -> Entry {
 // Indexes 0 to 4 are a serial, and 5 to 7 are news.
 fn sample() -> Library {
   Library(
-    [Shelf { is_serial: true }, Shelf { is_serial: false }],
+    [Shelf { id: "saga", is_serial: true }, Shelf { id: "news", is_serial: false }],
     [
       entry(saga, 1, 100),
       Entry { ..entry(saga, 2, 0), is_heard: true },

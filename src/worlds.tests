@@ -229,7 +229,9 @@ pub fn World.stored(self) -> State {
   for row in @rows { store_row(edit state, row) }
 
   // This leaves Ann's progress, fields and follows behind.
-  for show in @shows { if show.is_deleted { state.remove_show(show.id) } }
+  for show in @shows {
+    if show.is_deleted { state.remove_show(show.id) }
+  }
 
   for id, listing in @playlists {
     if listing.standing is :deleted { continue }
