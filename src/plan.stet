@@ -9,6 +9,7 @@ import ./listening { audio_left, seconds_to_play }
 import ./nesting
 import ./recipe { Recipe, Source }
 import ./state { State }
+import ./stored
 
 const max_episodes = 200_000
 
@@ -22,8 +23,52 @@ pub data Plan {
   unavailable: List<Source>,  // sources that were deleted, or are no longer shared
 }
 
+spec fn is_true_shelf(shelf: Shelf, state: State, viewer: Viewer) -> Bool {
+  state.shows.row(shelf.id)?.is_serial == shelf.is_serial
+    and shelf.speed.units == stored.percent_speed(state, viewer, shelf.id)
+}
+
+spec fn is_true_entry(
+  entry: Entry,
+  shelf: Shelf,
+  state: State,
+  viewer: Viewer,
+  now: Moment,
+) -> Bool {
+  episode = state.episodes.row(entry.id) else return false
+  audio = episode.details.length_seconds - entry.position
+  episode.show == shelf.id
+    and entry.number == episode.details.number
+    and entry.is_released == (episode.details.published_at <= now)
+    and entry.is_heard != stored.is_unheard(state, viewer, entry.id)
+    and (entry.is_heard or entry.position == stored.position(state, viewer, entry.id))
+    and stored.is_time_to_play(entry.seconds_left, audio, shelf.speed.units)
+}
+
+spec fn has_every_episode(entries: [Entry], state: State, show: Str) -> Bool {
+  every id: Text {
+    if state.episodes.row(id) is some(episode) and episode.show == show {
+      any entry in entries { entry.id == id }
+    }
+  }
+}
+
+// The library has every episode of each of its shows, once, as it stands for this listener.
+pub spec fn is_true_library(library: Library, state: State, viewer: Viewer, now: Moment) -> Bool {
+  library.shelves.all_distinct(shelf => shelf.id)
+    and library.entries.all_distinct(entry => entry.id)
+    and every shelf in library.shelves {
+      is_true_shelf(shelf, state, viewer) and has_every_episode(library.entries, state, shelf.id)
+    }
+    and every entry in library.entries {
+      is_true_entry(entry, library.shelves[entry.shelf], state, viewer, now)
+    }
+}
+
 // Fails with 404 if the viewer may not see the playlist.
 pub fn load(state: State, viewer: Viewer, id: Str, now: Moment) -> Plan {
+  claim if succeeds { is_true_library(result.library, state, viewer, now) }
+
   recipe = error.found(access.playlist(state, viewer, id)).recipe
   parts = nesting.parts_of(state, viewer, id, recipe)
   var sources = Set.of(recipe.sources)
@@ -65,6 +110,9 @@ fn followed_shows(state: State, viewer: Viewer) -> List<Text> {
 }
 
 fn load_library(state: State, viewer: Viewer, shows: [Text], now: Moment) -> Library {
+  proved require shows.all_distinct(id => id)
+  claim if succeeds { is_true_library(result, state, viewer, now) }
+
   if shows.sum(id => state.episodes.count_by(it => it.show, id)) > max_episodes {
     fail error.new(422, "A queue can draw on at most {max_episodes} episodes.", code: "too_large")
   }
@@ -77,6 +125,8 @@ fn load_library(state: State, viewer: Viewer, shows: [Text], now: Moment) -> Lib
 }
 
 fn load_shelf(state: State, viewer: Viewer, id: Str) -> Shelf {
+  claim result.id == id and is_true_shelf(result, state, viewer)
+
   show = state.shows.get(id) else panic("only shows that exist are loaded")
   Shelf {
     id,
@@ -89,6 +139,11 @@ fn load_shelf(state: State, viewer: Viewer, id: Str) -> Shelf {
 }
 
 fn load_entries(state: State, viewer: Viewer, at: Size, shelf: Shelf, now: Moment) -> List<Entry> {
+  claim has_every_episode(result, state, shelf.id)
+  claim every entry in result {
+    entry.shelf == at and is_true_entry(entry, shelf, state, viewer, now)
+  }
+
   rows = state.episodes.all_by(it => it.place).under(shelf.id).to_list()
   rows.map(((id, episode)) => {
     details = episode.details

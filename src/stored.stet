@@ -1,0 +1,36 @@
+// What the store says of one listener, in the terms of NOTES.md. Only claims use these, and they
+// read the tables for themselves, so that they don't share a slip with the code that they judge.
+import ./access { Viewer }
+import ./listening { Progress }
+import ./state { State }
+
+spec fn progress(state: State, viewer: Viewer, episode: Str) -> Progress? {
+  viewer.read(try state.progress.row((viewer.id(), episode)))
+}
+
+pub spec fn position(state: State, viewer: Viewer, episode: Str) -> Int {
+  progress(state, viewer, episode)?.position else 0
+}
+
+pub spec fn is_unheard(state: State, viewer: Viewer, id: Str) -> Bool {
+  state.episodes.row(id) is some(episode)
+    and progress(state, viewer, id)?.is_finished != true
+    and position(state, viewer, id) < episode.details.length_seconds
+}
+
+pub spec fn percent_speed(state: State, viewer: Viewer, show: Str) -> Int {
+  if state.follows.row((viewer.id(), show)) is some(row) and viewer.read(row)?.speed is some(own) {
+    return own.units
+  }
+
+  if state.speeds.row(viewer.id()) is some(row) and viewer.read(row) is some(usual) {
+    return usual.units
+  }
+
+  100
+}
+
+// Whether that's the least whole number of seconds in which the audio can be played.
+pub spec fn is_time_to_play(seconds: Int, audio: Int, percent: Int) -> Bool {
+  (seconds - 1) * percent < audio * 100 <= seconds * percent
+}
