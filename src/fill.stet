@@ -38,6 +38,7 @@ spec fn respects(queue: Queue, budget: Amount?) -> Bool {
 // `asked` has the request's own limits, which apply after the playlist's steps.
 pub fn queue_for(plan: Plan, asked: Limits, edit trace: Trace) -> Queue {
   from plan
+  claim if succeeds { identical(result.library, plan.library) }
 
   // The queue fits the time that was asked for, and every cap in the playlist, wherever it stands.
   claim if succeeds and asked.seconds is some(budget) { result.seconds <= budget }
@@ -57,7 +58,9 @@ pub fn queue_for(plan: Plan, asked: Limits, edit trace: Trace) -> Queue {
 
 fn Run.fill(edit self, plan: Plan, id: Str, recipe: Recipe, edit trace: Trace) -> Queue {
   from plan
-  claim if succeeds { fits_caps(result, recipe.steps) }
+  claim if succeeds {
+    identical(result.library, plan.library) and fits_caps(result, recipe.steps)
+  }
 
   var queue = admit(plan.library, @mix(plan, recipe), Limits {})
   trace.after_mix(id, recipe, queue)
@@ -98,6 +101,7 @@ fn Run.episodes_from(self, plan: Plan, source: Source) -> List<Size> {
 // A budget is carried from one step to the next, so the last queue knows the tightest.
 fn apply(library: Library, queue: Queue, step: Step) -> Queue {
   from library
+  claim identical(result.library, library)
   claim respects(result, queue.limits.seconds)
   claim if step is :cap(limits) { respects(result, limits.seconds) }
 
@@ -118,7 +122,7 @@ fn tighter(first: Amount?, second: Amount?) -> Amount? {
 
 fn admit(library: Library, proposed: [Size], limits: Limits) -> Queue {
   from library
-  claim result.limits == limits
+  claim identical(result.library, library) and result.limits == limits
 
   var queue = Queue(library, limits)
   for at in proposed { _ = queue.offer(at) }

@@ -239,9 +239,12 @@ fn World.left_out(self, id: Str, asked: Limits, row: Row) -> List<Omission> {
   [Omission { at: Place { playlist: id, stage: :sources }, reason: "not_in_sources" }]
 }
 
-fn plan_for_ann(state: State, id: Str) -> plan.Plan {
-  viewer = access.writer_for(saved_state.fake_tx("ann", Moment.epoch()))
-  plan.load(state, viewer, id, Moment.from_seconds(now))
+fn ann() -> access.Viewer {
+  access.writer_for(saved_state.fake_tx("ann", Moment.epoch()))
+}
+
+fn reply_for_ann(state: State, id: Str, asked: Limits) -> playback.QueueReply {
+  playback.queue_reply(state, ann(), id, asked, Moment.from_seconds(now))
 }
 
 const playlist_ids: List<Text> = ["0", "1", "2", "3"]
@@ -254,11 +257,11 @@ test "a queue is the one that the model makes" {
     state = world.stored()
     for id in playlist_ids {
       if world.recipe(id) is none {
-        expect plan_for_ann(state, id) fails error.Error { status: 404, .. }
+        expect reply_for_ann(state, id, asked) fails error.Error { status: 404, .. }
         continue
       }
 
-      reply = playback.queue_reply(state, plan_for_ann(state, id), asked)
+      reply = reply_for_ann(state, id, asked)
       expect reply.items.map(
         it => (it.episode.value.id, it.position_seconds, it.speed.units, it.seconds_left)
       )
@@ -283,7 +286,7 @@ test "an explanation is the one that the model gives" {
     var rng = random.new(seed)
     (world, asked) = (random_world(edit rng), random_limits(edit rng))
     for id in playlist_ids.filter(id => world.recipe(id) is not none) {
-      loaded = plan_for_ann(world.stored(), id)
+      loaded = plan.load(world.stored(), ann(), id, Moment.from_seconds(now))
       for row in world.rows {
         told = playback.explanation(loaded, asked, row.id)
         expect told.index == world.capped(world.queue(id), asked).find(row)

@@ -68,6 +68,7 @@ pub spec fn is_true_library(library: Library, state: State, viewer: Viewer, now:
 // Fails with 404 if the viewer may not see the playlist.
 pub fn load(state: State, viewer: Viewer, id: Str, now: Moment) -> Plan {
   claim if succeeds { is_true_library(result.library, state, viewer, now) }
+  claim if succeeds { stored.recipe(state, viewer, id) == result.recipe }
 
   recipe = error.found(access.playlist(state, viewer, id)).recipe
   parts = nesting.parts_of(state, viewer, id, recipe)

@@ -4,7 +4,7 @@ import format { Flat }
 import json { Json }
 import server/http { Request, SignedIn }
 import server/verbs { Verbs }
-import ./access
+import ./access { Viewer }
 import ./episodes { EpisodeReply }
 import ./fill
 import ./library { Library }
@@ -13,6 +13,7 @@ import ./plan { Plan }
 import ./queue { Amount, Limits, Queue }
 import ./recipe { Source }
 import ./state { database, State }
+import ./stored
 import ./tracing { Omission, Trace }
 
 pub fn add_routes(edit router: http.Router<Text>) {
@@ -51,31 +52,88 @@ pub QueueReply is Json { writes_null = true }
 fn get_queue(caller: SignedIn<Text>, request: Request, id: Str, asked: Asked) -> QueueReply {
   now = Clock.now()
   database.read(request, state => {
-    queue_reply(state, plan.load(state, access.viewer_for(caller), id, now), asked.limits())
+    queue_reply(state, access.viewer_for(caller), id, asked.limits(), now)
   })
 }
 
-pub fn queue_reply(state: State, loaded: Plan, asked: Limits) -> QueueReply {
-  // The times that are sent add up, and fit both the request and each of the playlist's caps.
+fn Item.id(self) -> Str { @episode.value.id }
+
+// The item is a stored episode that's ready to play, and its time is what this listener has left.
+spec fn Item.is_true(self, state: State, viewer: Viewer, now: Moment) -> Bool {
+  EpisodeReply { id, show, details } = @episode.value
+  audio = details.value.length_seconds - @position_seconds
+  state.episodes.row(id) is some(episode)
+    and show == episode.show
+    and details.value == episode.details
+    and episode.details.published_at <= now
+    and stored.is_unheard(state, viewer, id)
+    and @position_seconds == stored.position(state, viewer, id)
+    and @speed.units == stored.percent_speed(state, viewer, show)
+    and stored.is_time_to_play(@seconds_left, audio, @speed.units)
+}
+
+pub fn queue_reply(
+  state: State,
+  viewer: Viewer,
+  id: Str,
+  asked: Limits,
+  now: Moment,
+) -> QueueReply {
+  // A serial's episode comes after every earlier one in the store that this listener hasn't heard.
+  claim if succeeds {
+    every place, item in result.items {
+      every earlier: Text {
+        if stored.spoils(state, viewer, item.id(), earlier) {
+          any ahead in 0..place { result.items[ahead].id() == earlier }
+        }
+      }
+    }
+  }
+
+  // No episode is sent twice.
+  claim if succeeds { result.items.all_distinct(item => item.id()) }
+
+  // Each item goes by this listener's own progress and speed, whoever wrote the playlist.
+  claim if succeeds {
+    every item in result.items { item.is_true(state, viewer, now) }
+  }
+
+  // The times that are sent add up, and fit the budget that's sent, the request's, and each of the
+  // stored playlist's caps.
   claim if succeeds {
     result.total_seconds == result.items.sum(item => item.seconds_left)
   }
 
+  claim if succeeds and result.budget_seconds is some(budget) { result.total_seconds <= budget }
   claim if succeeds and asked.seconds is some(budget) { result.total_seconds <= budget }
-  claim every step in loaded.recipe.steps {
-    if succeeds and step is :cap(limits) and limits.seconds is some(budget) {
-      result.total_seconds <= budget
+  claim if succeeds {
+    stored.recipe(state, viewer, id) is some(recipe) and every step in recipe.steps {
+      if step is :cap(limits) and limits.seconds is some(budget) { result.total_seconds <= budget }
     }
   }
 
+  loaded = plan.load(state, viewer, id, now)
   var unused = Trace(none)
   reply_for(state, fill.queue_for(loaded, asked, edit unused), loaded.unavailable)
 }
 
+spec fn Item.is_entry(self, state: State, library: Library, at: Int) -> Bool {
+  entry = library.entries.get(at) else return false
+  episode = state.episodes.row(entry.id) else return false
+  @id() == entry.id
+    and @episode.value.show == episode.show
+    and @episode.value.details.value == episode.details
+    and @position_seconds == entry.position
+    and @speed == library.shelves[entry.shelf].speed
+    and @seconds_left == entry.seconds_left
+}
+
 fn reply_for(state: State, queue: Queue, unavailable: [Source]) -> QueueReply {
   // What's sent is the queue itself, in its order, so the Queue's rules hold for the listener.
-  claim result.items.map(item => item.episode.value.id)
-    == queue.items.map(at => queue.library.entries[at].id)
+  claim result.items.map(item => item.id()) == queue.items.map(at => queue.library.entries[at].id)
+  claim result.items.size == queue.items.size
+  claim every place, at in queue.items { result.items[place].is_entry(state, queue.library, at) }
+  claim result.total_seconds == result.items.sum(item => item.seconds_left)
 
   QueueReply {
     items: queue.items.map(at => item_for(state, queue.library, at)),
@@ -86,6 +144,8 @@ fn reply_for(state: State, queue: Queue, unavailable: [Source]) -> QueueReply {
 }
 
 fn item_for(state: State, library: Library, at: Size) -> Item {
+  claim result.is_entry(state, library, at)
+
   entry = library.entries[at]
   episode = state.episodes.get(entry.id) else panic("the library was read from this state")
   Item {

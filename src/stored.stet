@@ -1,7 +1,9 @@
 // What the store says of one listener, in the terms of NOTES.md. Only claims use these, and they
 // read the tables for themselves, so that they don't share a slip with the code that they judge.
+import server/private_rows
 import ./access { Viewer }
 import ./listening { Progress }
+import ./recipe { Recipe }
 import ./state { State }
 
 spec fn progress(state: State, viewer: Viewer, episode: Str) -> Progress? {
@@ -16,6 +18,16 @@ pub spec fn is_unheard(state: State, viewer: Viewer, id: Str) -> Bool {
   state.episodes.row(id) is some(episode)
     and progress(state, viewer, id)?.is_finished != true
     and position(state, viewer, id) < episode.details.length_seconds
+}
+
+// Whether hearing the episode `later` now would spoil `earlier`.
+pub spec fn spoils(state: State, viewer: Viewer, later: Str, earlier: Str) -> Bool {
+  state.episodes.row(earlier) is some(first)
+    and state.episodes.row(later) is some(second)
+    and first.show == second.show
+    and state.shows.row(first.show)?.is_serial == true
+    and first.details.number < second.details.number
+    and is_unheard(state, viewer, earlier)
 }
 
 pub spec fn percent_speed(state: State, viewer: Viewer, show: Str) -> Int {
@@ -33,4 +45,11 @@ pub spec fn percent_speed(state: State, viewer: Viewer, show: Str) -> Int {
 // Whether that's the least whole number of seconds in which the audio can be played.
 pub spec fn is_time_to_play(seconds: Int, audio: Int, percent: Int) -> Bool {
   (seconds - 1) * percent < audio * 100 <= seconds * percent
+}
+
+// It's none unless the playlist is the listener's own, or is shared.
+pub spec fn recipe(state: State, viewer: Viewer, id: Str) -> Recipe? {
+  row = try state.playlists.row(id)
+  playlist = try row.read(private_rows.read_as(row.owner))
+  if row.owner == viewer.id() or playlist.is_shared { playlist.recipe } else { none }
 }
