@@ -7,7 +7,6 @@ import ./access
 import ./fields { Field, Value }
 import ./filters { Condition, Filter }
 import ./ordering { Sort }
-import ./plan
 import ./playback
 import ./queue { Limits }
 import ./recipe { Recipe, Source, Step }
@@ -247,6 +246,10 @@ fn reply_for_ann(state: State, id: Str, asked: Limits) -> playback.QueueReply {
   playback.queue_reply(state, ann(), id, asked, Moment.from_seconds(now))
 }
 
+fn explain_to_ann(state: State, id: Str, row: Row, asked: Limits) -> playback.Explanation {
+  playback.explanation(state, ann(), id, row.id, asked, Moment.from_seconds(now))
+}
+
 const playlist_ids: List<Text> = ["0", "1", "2", "3"]
 
 test "a queue is the one that the model makes" {
@@ -285,10 +288,15 @@ test "an explanation is the one that the model gives" {
   for seed in 0..2_000 {
     var rng = random.new(seed)
     (world, asked) = (random_world(edit rng), random_limits(edit rng))
+    state = world.stored()
     for id in playlist_ids.filter(id => world.recipe(id) is not none) {
-      loaded = plan.load(world.stored(), ann(), id, Moment.from_seconds(now))
       for row in world.rows {
-        told = playback.explanation(loaded, asked, row.id)
+        if row.show.is_deleted {
+          expect explain_to_ann(state, id, row, asked) fails error.Error { status: 404, .. }
+          continue
+        }
+
+        told = explain_to_ann(state, id, row, asked)
         expect told.index == world.capped(world.queue(id), asked).find(row)
         expect told.left_out == world.left_out(id, asked, row)
         expect told.in_queue == told.left_out.is_empty()

@@ -50,6 +50,16 @@ pub data QueueReply {
 pub QueueReply is Json { writes_null = true }
 
 fn get_queue(caller: SignedIn<Text>, request: Request, id: Str, asked: Asked) -> QueueReply {
+  // What's sent is just what `queue_reply` made, for this caller, playlist and budget.
+  claim if succeeds {
+    any queue_reply(_, viewer, playlist, limits, _) returned reply {
+      identical(result, reply)
+        and viewer.id() == caller.id
+        and playlist == id
+        and limits.seconds == asked.seconds
+    }
+  }
+
   now = Clock.now()
   database.read(request, state => {
     queue_reply(state, access.viewer_for(caller), id, asked.limits(), now)
@@ -172,14 +182,37 @@ fn explain(
   episode: Str,
   asked: Asked,
 ) -> Explanation {
+  claim if succeeds {
+    any explanation(_, viewer, playlist, watched, limits, _) returned reply {
+      identical(result, reply)
+        and viewer.id() == caller.id
+        and playlist == id
+        and watched == episode
+        and limits.seconds == asked.seconds
+    }
+  }
+
   now = Clock.now()
   database.read(request, state => {
-    if not state.episodes.has(episode) { fail error.not_found() }
-    explanation(plan.load(state, access.viewer_for(caller), id, now), asked.limits(), episode)
+    explanation(state, access.viewer_for(caller), id, episode, asked.limits(), now)
   })
 }
 
-pub fn explanation(loaded: Plan, asked: Limits, episode: Str) -> Explanation {
+pub fn explanation(
+  state: State,
+  viewer: Viewer,
+  id: Str,
+  episode: Str,
+  asked: Limits,
+  now: Moment,
+) -> Explanation {
+  // A listener is told where the episode is or why it's left out, and never both or neither.
+  claim if succeeds {
+    result.in_queue == (result.index is not none) and result.in_queue == result.left_out.is_empty()
+  }
+
+  if not state.episodes.has(episode) { fail error.not_found() }
+  loaded = plan.load(state, viewer, id, now)
   watched = loaded.library.entries.find_where(entry => entry.id == episode)
   var trace = Trace(watched)
   index = fill.queue_for(loaded, asked, edit trace).items.find_where(at => at == watched)
