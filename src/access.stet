@@ -6,7 +6,7 @@ import server/saved_state { Tx }
 import ./catalog { Episode, Show }
 import ./listening { normal_speed, Speed }
 import ./recipe { Playlist }
-import ./state { PerListener, State }
+import ./state { PerListener, Playlists, State }
 
 // Who is asking. The field is private, so that handlers can't read a row themselves.
 pub check Viewer { reader: Reader }
@@ -71,8 +71,8 @@ pub fn read_if_shared(stored: Private<Playlist>) -> Playlist? {
 }
 
 // Returns none for someone else's private playlist, as if it didn't exist.
-pub fn playlist(state: State, viewer: Viewer, id: Str) -> Playlist? {
-  stored = try state.playlists.get(id)
+pub fn playlist(playlists: Playlists, viewer: Viewer, id: Str) -> Playlist? {
+  stored = try playlists.get(id)
   viewer.read(stored) else read_if_shared(stored)
 }
 

@@ -17,6 +17,7 @@ import ./episodes
 import ./playback
 import ./playlists
 import ./preferences
+import ./privacy
 import ./progress
 import ./shows
 import ./state { database }

@@ -2,29 +2,35 @@
 import error
 import ./access { Viewer }
 import ./recipe { Recipe }
-import ./state { State }
+import ./state { Playlists }
 
 const max_playlists = 100
 
 type Search { started: Set<Text> = Set(), finished: Map<Text, Recipe> = Map() }
 
 // Returns each playlist that `id` draws on, however indirectly, after those that it draws on in
-// turn. It leaves out any that the viewer can't see, and doesn't look inside them.
-pub fn parts_of(state: State, viewer: Viewer, id: Str, recipe: Recipe) -> Map<Text, Recipe> {
+// turn. It leaves out any that the viewer can't see, and doesn't look inside them. It takes just
+// the one table, so that privacy.stet's proof needn't follow the recursion.
+pub fn parts_of(
+  playlists: Playlists,
+  viewer: Viewer,
+  id: Str,
+  recipe: Recipe,
+) -> Map<Text, Recipe> {
   var search = Search {}
   search.started.add(id)
-  search.visit_sources(state, viewer, recipe)
+  search.visit_sources(playlists, viewer, recipe)
   take search.finished
 }
 
-fn Search.visit_sources(edit self, state: State, viewer: Viewer, recipe: Recipe) {
+fn Search.visit_sources(edit self, playlists: Playlists, viewer: Viewer, recipe: Recipe) {
   claim @started.size >= (old @started).size
   decreases max_playlists - @started.size
 
   for source in recipe.sources {
     :playlist(id) = source else continue
     if @finished.has(id) { continue }
-    part = access.playlist(state, viewer, id) else continue
+    part = access.playlist(playlists, viewer, id) else continue
     if not @started.add(id) {
       fail error.conflict("A playlist can't draw on itself.", code: "cycle")
     }
@@ -37,7 +43,7 @@ fn Search.visit_sources(edit self, state: State, viewer: Viewer, recipe: Recipe)
       )
     }
 
-    @visit_sources(state, viewer, part.recipe)
+    @visit_sources(playlists, viewer, part.recipe)
     @finished[id] = part.recipe
   }
 }

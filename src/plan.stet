@@ -1,11 +1,14 @@
 // Reads all that a playlist needs from the store, for one listener. It can only see their own
 // progress, speed and fields, because it reads through their Viewer.
+part proofs/plan
+
 import error
 import unicode
 import ./access { Viewer }
-import ./fields { fold, Folded }
+import ./catalog { Episode, EpisodeDetails }
+import ./fields { Fields, fold, Folded }
 import ./library { Entry, Library, Shelf }
-import ./listening { audio_left, seconds_to_play }
+import ./listening { audio_left, Progress, seconds_to_play, Speed }
 import ./nesting
 import ./recipe { Recipe, Source }
 import ./state { State }
@@ -70,12 +73,51 @@ pub fn load(state: State, viewer: Viewer, id: Str, now: Moment) -> Plan {
   claim if succeeds { is_true_library(result.library, state, viewer, now) }
   claim if succeeds { stored.recipe(state, viewer, id) == result.recipe }
 
-  recipe = error.found(access.playlist(state, viewer, id)).recipe
-  parts = nesting.parts_of(state, viewer, id, recipe)
+  recipe = error.found(access.playlist(state.playlists, viewer, id)).recipe
+  parts = nesting.parts_of(state.playlists, viewer, id, recipe)
+  assemble(state, viewer, id, recipe, parts, now)
+}
+
+// Loops are left to helpers that read no listening data, since proofs/plan.stet compares two runs.
+fn assemble(
+  state: State,
+  viewer: Viewer,
+  id: Str,
+  take recipe: Recipe,
+  take parts: Map<Text, Recipe>,
+  now: Moment,
+) -> Plan {
+  sources = sources_of(recipe, parts)
+  follows = if sources.has(:following) { state.follows.keys_in(:under(viewer.id())) } else { [] }
+  scope = scope_of(state, sources, parts, follows)
+  library = load_library(state, viewer, scope.shows, now)
+  Scope { shelf_of, following, unavailable, .. } = take scope
+  Plan { id, recipe, parts, library, shelf_of, following, unavailable }
+}
+
+fn sources_of(recipe: Recipe, parts: Map<Text, Recipe>) -> Set<Source> {
   var sources = Set.of(recipe.sources)
   for _, part in parts { sources.extend(part.sources) }
+  sources
+}
 
-  var show_ids = Set<Text>(), unavailable = List<Source>(), followed = List<Text>()
+// The shows that a playlist draws on. The other fields are as in a Plan.
+data Scope {
+  shows: List<Text>,
+  shelf_of: Map<Text, Size>,
+  following: List<Size>,
+  unavailable: List<Source>,
+}
+
+fn scope_of(
+  state: State,
+  sources: Set<Source>,
+  parts: Map<Text, Recipe>,
+  follows: [(Text, Text)],
+) -> Scope {
+  claim if succeeds { result.shows.all_distinct(id => id) }
+
+  var show_ids = Set<Text>(), unavailable = List<Source>()
   for source in sources {
     match source {
       :show(show) => if state.shows.has(show) {
@@ -84,45 +126,47 @@ pub fn load(state: State, viewer: Viewer, id: Str, now: Moment) -> Plan {
         unavailable.push(source)
       }
       :playlist(part) => if not parts.has(part) { unavailable.push(source) }
-      :following => followed = followed_shows(state, viewer)
+      :following => {}
     }
   }
 
+  followed = followed_shows(state, follows)
   show_ids.extend(followed)
   shows = show_ids.keys()
+  if shows.sum(id => state.episodes.count_by(it => it.show, id)) > max_episodes {
+    fail error.new(422, "A queue can draw on at most {max_episodes} episodes.", code: "too_large")
+  }
+
   shelf_of = Map.of_pairs(List.filled_by(shows.size, at => (shows[at], Size(at))))
   following = followed.map(show => shelf_of[show])
-  Plan {
-    id,
-    recipe,
-    parts,
-    library: load_library(state, viewer, shows, now),
-    shelf_of,
-    following,
-    unavailable,
-  }
+  Scope { shows, shelf_of, following, unavailable }
 }
 
 // Leaves out shows that have been deleted.
-fn followed_shows(state: State, viewer: Viewer) -> List<Text> {
-  keys = state.follows.all().under(viewer.id()).keys()
+fn followed_shows(state: State, keys: [(Text, Text)]) -> List<Text> {
   titled = keys.filter_map(((_, id)) => (unicode.name_key((try state.shows.get(id)).title), id))
   titled.sorted().map(((_, id)) => id)
 }
 
 fn load_library(state: State, viewer: Viewer, shows: [Text], now: Moment) -> Library {
   proved require shows.all_distinct(id => id)
-  claim if succeeds { is_true_library(result, state, viewer, now) }
-
-  if shows.sum(id => state.episodes.count_by(it => it.show, id)) > max_episodes {
-    fail error.new(422, "A queue can draw on at most {max_episodes} episodes.", code: "too_large")
-  }
+  claim is_true_library(result, state, viewer, now)
 
   shelves = shows.map(id => load_shelf(state, viewer, id))
-  entries = List
-    .filled_by(shelves.size, at => Size(at))
-    .flat_map(at => load_entries(state, viewer, at, shelves[at], now))
+  entries = indexes(shelves.size).flat_map(at => load_entries(state, viewer, at, shelves[at], now))
+  prove every entry in entries {
+    entry.shelf < shelves.size and is_true_entry(entry, shelves[entry.shelf], state, viewer, now)
+  }
+
+  prove every shelf in shelves { has_every_episode(entries, state, shelf.id) }
+  prove shelves.all_distinct(shelf => shelf.id)
   Library(shelves, entries)
+}
+
+fn indexes(count: Size) -> List<Size> {
+  claim result.size == count and every at, index in result { index == at }
+
+  List.filled_by(count, at => at)
 }
 
 fn load_shelf(state: State, viewer: Viewer, id: Str) -> Shelf {
@@ -135,8 +179,13 @@ fn load_shelf(state: State, viewer: Viewer, id: Str) -> Shelf {
     speed: viewer.find(state.follows, id)?.speed else viewer.usual_speed(state),
     title: fold(show.title),
     category: fold(show.category),
-    own_fields: own_fields(state, viewer, id),
+    own_fields: folded(viewer.find(state.fields, id)),
   }
+}
+
+// Returns a show's episodes with their ids, by number.
+fn episodes_of(state: State, show: Str) -> List<(Text, Episode)> {
+  state.episodes.all_by(it => it.place).under(show).to_list()
 }
 
 fn load_entries(state: State, viewer: Viewer, at: Size, shelf: Shelf, now: Moment) -> List<Entry> {
@@ -145,33 +194,43 @@ fn load_entries(state: State, viewer: Viewer, at: Size, shelf: Shelf, now: Momen
     entry.shelf == at and is_true_entry(entry, shelf, state, viewer, now)
   }
 
-  rows = state.episodes.all_by(it => it.place).under(shelf.id).to_list()
-  rows.map(((id, episode)) => {
-    details = episode.details
-    progress = viewer.find(state.progress, id)
-    left = audio_left(details.length_seconds, progress)
-    Entry {
-      id,
-      shelf: at,
-      number: details.number,
-      is_heard: left == 0,
-      is_released: details.published_at <= now,
-      position: details.length_seconds - left,
-      finished_at: if progress is some(made) and made.is_finished { made.updated_at } else { none },
-      seconds_left: seconds_to_play(left, shelf.speed),
-      title: fold(details.title),
-      length_seconds: details.length_seconds,
-      age_seconds: (now - details.published_at).seconds(),
-      own_fields: own_fields(state, viewer, id),
-    }
+  episodes_of(state, shelf.id).map(((id, episode)) => {
+    (progress, own) = (viewer.find(state.progress, id), viewer.find(state.fields, id))
+    entry_for(id, episode.details, at, shelf.speed, progress, own, now)
   })
 }
 
-fn own_fields(state: State, viewer: Viewer, subject: Str) -> Map<Text, Folded> {
-  var folded = Map<Text, Folded>()
-  if viewer.find(state.fields, subject) is some(fields) {
-    for name, value in fields { folded[name] = value.folded() }
+fn entry_for(
+  id: Str,
+  details: EpisodeDetails,
+  shelf: Size,
+  speed: Speed,
+  progress: Progress?,
+  own: Fields?,
+  now: Moment,
+) -> Entry {
+  left = audio_left(details.length_seconds, progress)
+  Entry {
+    id,
+    shelf,
+    number: details.number,
+    is_heard: left == 0,
+    is_released: details.published_at <= now,
+    position: details.length_seconds - left,
+    finished_at: if progress is some(made) and made.is_finished { made.updated_at } else { none },
+    seconds_left: seconds_to_play(left, speed),
+    title: fold(details.title),
+    length_seconds: details.length_seconds,
+    age_seconds: (now - details.published_at).seconds(),
+    own_fields: folded(own),
+  }
+}
+
+fn folded(own: Fields?) -> Map<Text, Folded> {
+  var values = Map<Text, Folded>()
+  if own is some(fields) {
+    for name, value in fields { values[name] = value.folded() }
   }
 
-  folded
+  values
 }

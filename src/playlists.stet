@@ -39,7 +39,7 @@ fn list(caller: SignedIn<Text>, request: Request, wanted: Wanted) -> Page<Playli
 
 fn get(caller: SignedIn<Text>, request: Request, id: Str) -> PlaylistReply {
   database.read(request, state => {
-    reply_for(id, error.found(access.playlist(state, access.viewer_for(caller), id)))
+    reply_for(id, error.found(access.playlist(state.playlists, access.viewer_for(caller), id)))
   })
 }
 
@@ -49,7 +49,7 @@ fn save(edit state: State, viewer: Viewer, id: Str, playlist: Playlist) {
     match source {
       :show(show) => if not state.shows.has(show) { fail unknown }
       :playlist(part_id) => {
-        part = access.playlist(state, viewer, part_id) else fail unknown
+        part = access.playlist(state.playlists, viewer, part_id) else fail unknown
         if playlist.is_shared and not part.is_shared {
           fail error.conflict("sources[{at}] has to be shared first.", code: "private_source")
         }
@@ -58,7 +58,8 @@ fn save(edit state: State, viewer: Viewer, id: Str, playlist: Playlist) {
     }
   }
 
-  _ = nesting.parts_of(state, viewer, id, playlist.recipe)  // This fails if there's a cycle.
+  // This fails if there's a cycle.
+  _ = nesting.parts_of(state.playlists, viewer, id, playlist.recipe)
   state.playlists.put(id, Private(viewer.id(), playlist))
 }
 

@@ -34,6 +34,8 @@ pub PlaylistIndexes is store.Indexes<Text, Private<Playlist>> {
   fn add_keys(edit self, _id: Text, stored: Private<Playlist>) { @author.add(stored.owner) }
 }
 
+pub type Playlists = store.Table<Text, Private<Playlist>, store.InMemory, PlaylistIndexes>
+
 // A row's key is its listener's id, and then the id of the show or the episode that it's about.
 pub type PerListener<T: Copy + Owned> = store.Table<(Text, Text), Private<T>>
 

@@ -53,3 +53,16 @@ pub spec fn recipe(state: State, viewer: Viewer, id: Str) -> Recipe? {
   playlist = try row.read(private_rows.read_as(row.owner))
   if row.owner == viewer.id() or playlist.is_shared { playlist.recipe } else { none }
 }
+
+// Whether two states differ only in other members' progress, follows, fields and speeds.
+pub spec fn are_alike(a: State, b: State, viewer: Viewer) -> Bool {
+  identical(a.shows, b.shows)
+    and identical(a.episodes, b.episodes)
+    and identical(a.playlists, b.playlists)
+    and identical(a.speeds.row(viewer.id()), b.speeds.row(viewer.id()))
+    and every id: Text {
+      identical(a.progress.row((viewer.id(), id)), b.progress.row((viewer.id(), id)))
+        and identical(a.follows.row((viewer.id(), id)), b.follows.row((viewer.id(), id)))
+        and identical(a.fields.row((viewer.id(), id)), b.fields.row((viewer.id(), id)))
+    }
+}
