@@ -120,9 +120,31 @@ fn tighter(first: Amount?, second: Amount?) -> Amount? {
   if first is some(a) and second is some(b) { min(a, b) } else { first else second }
 }
 
+// Whether the episode is ready to play, and the queue's limits would let it be added.
+spec fn has_room(queue: Queue, at: Int) -> Bool {
+  entry = queue.library.entries.get(at) else return false
+  from_show = queue.items.count(other => queue.library.entries[other].shelf == entry.shelf)
+  entry.is_released
+    and not entry.is_heard
+    and (if queue.limits.seconds is some(most) { queue.seconds + entry.seconds_left <= most })
+    and (if queue.limits.episodes is some(most) { queue.items.size < most })
+    and (if queue.limits.per_show is some(most) { from_show < most })
+}
+
 fn admit(library: Library, proposed: [Size], limits: Limits) -> Queue {
   from library
   claim identical(result.library, library) and result.limits == limits
+
+  // An empty queue would keep every other rule. So if there's room left for an episode that was
+  // proposed, it's there, unless it would spoil one that's missing or was proposed after it.
+  claim every turn, at in proposed {
+    result.items.has(at) or not has_room(result, at) or any earlier in 0..library.entries.size {
+      library.spoils(at, earlier)
+        and (not result.items.has(earlier) or proposed[turn..].has(earlier))
+    }
+  }
+
+  claim every at in result.items { proposed.has(at) }
 
   var queue = Queue(library, limits)
   for at in proposed { _ = queue.offer(at) }

@@ -113,6 +113,7 @@ pub fn Queue.offer(edit self, at: Size) -> Refusal? {
   require at < @library.entries.size
   claim result == (old self).refusal(at)
   claim @items == if result is none { old @items + [at] } else { old @items }
+  claim if result is not none { @past_refusal(at) == result }
 
   if @refusal(at) is some(refusal) {
     @refusals[at] = refusal
