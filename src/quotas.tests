@@ -1,0 +1,107 @@
+// Tries the limits on a request and on a queue from both sides. state.tests has those on rows.
+import error
+import tasks
+import server/private_rows { Private }
+import server/saved_state
+import server/scenarios { set_disk_fault }
+import ./access
+import ./catalog { Episode, EpisodeDetails, Show }
+import ./filters { Condition, Filter }
+import ./playback
+import ./queue { Limits }
+import ./recipe { Playlist, Recipe, Source, Step }
+import ./scenes { add_show, recipe_json, sign_up, with_server }
+import ./state { State }
+
+test "a playlist has at most 100 sources, 20 steps, and 20 conditions in a list" with scenarios {
+  with_server(() => {
+    ann = sign_up("ann")
+    for (extra, status) in [(0, 201), (1, 400)] {
+      conditions = List<Text>.filled(20 + extra, `{"field":"serial","op":"equals","value":true}`)
+      filter = `{"filter":{"any_of":[ALL]}}`.replace("ALL", conditions.join(","))
+      for recipe in [
+        recipe_json("Wide", List<Text>.filled(100 + extra, `"following"`)),
+        recipe_json("Long", [`"following"`], List<Text>.filled(20 + extra, `"rotate_shows"`)),
+        recipe_json("Picky", [`"following"`], [filter]),
+      ] {
+        expect ann.post("/playlists", recipe).status() == status
+      }
+    }
+  })
+}
+
+test "a subject has at most 20 fields of 200 bytes, and a body 64 KiB" with scenarios {
+  with_server(() => {
+    ann = sign_up("ann")
+    path = "/me/fields/{add_show(ann, "Saga")}"
+    for (extra, status, body_status) in [(0, 200, 200), (1, 400, 413)] {
+      many = List.filled_by(20 + extra, at => "\"f{at}\":1").join(",")
+      long = "\"note\":\"{"é".repeat(100)}{"a".repeat(extra)}\""
+      for fields in [many, long] {
+        expect ann.put(path, `{"fields":{ALL}}`.replace("ALL", fields)).status() == status
+      }
+
+      expect ann.put(path, `{"fields":{}}`.pad_end(65_536 + extra)).status() == body_status
+    }
+  })
+}
+
+test "a member has at most 16 requests open, which doesn't hold up another" with scenarios {
+  with_server(() => {
+    callers = List.filled(17, sign_up("ann")) + [sign_up("bo")]
+    set_disk_fault(:slow(2s))
+    statuses = tasks.map_index(18, at => callers[at].put("/me/speed", `{"speed":2}`).status())
+    expect statuses[..17].sorted() == List.filled(16, 200) + [429] and statuses[17] == 200
+  })
+}
+
+fn publish(edit state: State, show: Str, count: Int) -> Source {
+  state.shows.put(show, Show { publisher: "pat", title: show, category: "", is_serial: true })
+  for number in 0..count {
+    details = EpisodeDetails {
+      number,
+      title: "Part",
+      length_seconds: 60,
+      published_at: Moment.epoch(),
+      audio_url: "https://a.example",
+    }
+
+    state.episodes.put("{show}-{number}", Episode { show, details })
+  }
+
+  :show(show)
+}
+
+fn play(edit state: State, sources: [Source], steps: [Step] = []) {
+  recipe = Recipe { name: "Large", sources: copy sources, steps: copy steps }
+  state.playlists.put("large", Private("ann", Playlist { recipe }))
+  ann = access.writer_for(saved_state.fake_tx("ann", Moment.epoch()))
+  reply = playback.queue_reply(state, ann, "large", Limits { seconds: 2400 }, Moment.epoch())
+  expect reply.items.size == 40
+}
+
+test "a queue draws on at most 200,000 episodes" {
+  set_time_limit(120s)
+  var state = State {}
+  shows = List.filled_by(20, at => publish(edit state, "{at}", 10_000))
+  extra = publish(edit state, "extra", 1)
+  play(edit state, shows + [shows[0]])
+  expect play(edit state, shows + [extra]) fails error.Error { status: 422, .. }
+}
+
+test "a queue looks at an episode at most ten million times" {
+  set_time_limit(120s)
+  var state = State {}
+  (show, extra) = (publish(edit state, "saga", 10_000), publish(edit state, "extra", 1))
+  serial = Condition { field: :built_in(:serial), op: :equals, value: :flag(true) }
+  filter = Filter { all_of: List.filled(20, serial), any_of: List.filled(20, serial) }
+  standalone = Condition { ..serial, value: :flag(false) }
+  steps = List.filled(20, Step.filter(Filter { ..filter, none_of: List.filled(5, standalone) }))
+
+  // 80 sources, 20 steps and 900 conditions make 1,000 looks at each episode.
+  play(edit state, List.filled(80, show), steps)
+  expect play(edit state, List.filled(80, show) + [extra], steps) fails error.Error {
+    status: 422,
+    ..,
+  }
+}
