@@ -1,3 +1,4 @@
+import tasks
 import server/scenarios { day, wait }
 import ./scenes {
   add_episode, add_playlist, add_series, add_show, episode_json, finish, queue_of, show_source,
@@ -80,5 +81,42 @@ test "a queue follows the publisher's edits" {
     _ = ann.delete("/shows/{b.show}")
     queue = ann.get("/playlists/{id}/queue")
     expect titles(queue) == "A3" and queue.json_at("unavailable.0") == b.source()
+  })
+}
+
+test "what holds a serial back changes as its publisher edits it" {
+  with_server(() => {
+    (pat, ann) = (sign_up("pat"), sign_up("ann"))
+    saga = add_series(pat, "S", [900, 60, 60])
+    id = add_playlist(ann, "Ten", [saga.source()], [`{"cap":{"seconds":600}}`])
+    expect queue_of(ann, id) == "S2 S3"
+    _ = pat.put("/shows/{saga.show}", `{"title":"S","serial":true}`)
+    expect queue_of(ann, id) == ""
+    _ = pat.put("/episodes/{saga.episodes[2]}", episode_json("S3", 0, 60))
+    expect queue_of(ann, id) == "S3"
+    _ = pat.delete("/episodes/{saga.episodes[0]}")
+    expect queue_of(ann, id) == "S3 S2"
+  })
+}
+
+test "a queue that's asked for during a renumbering and a report sees each whole or not at all" {
+  with_server(() => {
+    (pat, ann) = (sign_up("pat"), sign_up("ann"))
+    saga = add_series(pat, "S", [100, 200, 400], serial: true)
+    id = add_playlist(ann, "Ten", [saga.source()], [`{"cap":{"seconds":600}}`])
+    replies = simulate(only: [], () => tasks.map_index(4, at => match at {
+      0 => pat.put("/episodes/{saga.episodes[0]}", episode_json("S1", 9, 100))
+      1 => finish(ann, saga.episodes[1])
+      else => ann.get("/playlists/{id}/queue")
+    }))
+
+    expect replies.all(reply => reply.status() == 200)
+    for reply in replies[2..] {
+      expect ["S1 S2 in 300", "S2 S3 in 600", "S1 S3 in 500", "S3 S1 in 500"].has(
+        "{titles(reply)} in {reply.int_at("total_seconds")}"
+      )
+    }
+
+    expect queue_of(ann, id) == "S3 S1"
   })
 }

@@ -1,6 +1,8 @@
 import tasks
-import server/scenarios
-import ./scenes { add_episode, add_show, finish, sign_up, with_server }
+import server/scenarios { checkpoint, wait }
+import ./scenes {
+  add_episode, add_playlist, add_series, add_show, finish, sign_up, titles, with_server,
+}
 
 with scenarios
 
@@ -30,5 +32,43 @@ test "whatever fails, progress that was acknowledged is kept" {
         expect ann.get("/me/progress/{episodes[at]}").json_at("finished") == "true"
       }
     }
+  })
+}
+
+test "the latest report replaces the one before, even if it's further back" {
+  with_server(() => {
+    ann = sign_up("ann")
+    saga = add_series(ann, "S", [600, 600], serial: true)
+    queue = "/playlists/{add_playlist(ann, "Saga", [saga.source()])}/queue"
+    for (report, expected, seconds) in [
+      (`{"finished":true}`, "S2", 600),
+      (`{"position_seconds":500}`, "S1 S2", 700),
+      (`{"position_seconds":100}`, "S1 S2", 1100),
+      (`{}`, "S1 S2", 1200),
+    ] {
+      expect ann.put("/me/progress/{saga.episodes[0]}", report).status() == 200
+      reply = ann.get(queue)
+      expect titles(reply) == expected and reply.int_at("total_seconds") == seconds
+    }
+  })
+}
+
+test "the log doesn't say what a listener has heard, rated or followed" {
+  with_server(() => {
+    (pat, ann) = (sign_up("pat"), sign_up("ann"))
+    saga = add_series(pat, "S", [600])
+    episode = saga.episodes[0]
+    wait(10s)
+    since = checkpoint()
+    expect finish(ann, episode).status() == 200
+    expect ann.put("/me/fields/{episode}", `{"fields":{"rating":5}}`).status() == 200
+    expect ann.put("/me/following/{saga.show}", `{}`).status() == 200
+    wait(10s)
+    expect since.places_reached(episode).is_empty() and since.places_reached(saga.show).is_empty()
+
+    // A publisher's change is logged, so this test would have seen an id.
+    expect pat.delete("/episodes/{episode}").status() == 204
+    wait(10s)
+    expect since.places_reached(episode) == [:log]
   })
 }

@@ -95,3 +95,27 @@ test "nobody can tell how the author of a shared playlist listens" {
     _ = add_playlist(bo, "Copy", [playlist_source(id)])
   })
 }
+
+test "a member who leaves takes their shows and playlists, and other listeners keep their rows" {
+  with_server(() => {
+    (ann, bo) = (sign_up("ann"), sign_up("bo"))
+    (gone, kept) = (add_series(ann, "A", [60, 60]), add_series(bo, "B", [60]))
+    picks = add_playlist(ann, "Picks", [kept.source()])
+    expect share(ann, picks) == 204
+    own = add_playlist(bo, "Bo's", [`"following"`, playlist_source(picks)])
+    rows = [
+      ("/me/progress/{gone.episodes[0]}", `{"finished":true}`),
+      ("/me/fields/{gone.show}", `{"fields":{"rating":5}}`),
+      ("/me/following/{gone.show}", `{}`),
+    ]
+
+    for (path, body) in rows { expect bo.put(path, body).status() == 200 }
+    expect queue_of(bo, own) == "A2 B1"
+
+    expect ann.delete("/me").status() == 204
+    expect scenarios.becomes_true(1m, () => bo.get("/shows/{gone.show}").status() == 404)
+    expect queue_of(bo, own) == ""
+    expect bo.get("/playlists/{own}/queue").json_at("unavailable") == "[{playlist_source(picks)}]"
+    for (path, _) in rows { expect bo.delete(path).status() == 204 }
+  })
+}
