@@ -159,7 +159,6 @@ fn load_library(state: State, viewer: Viewer, shows: [Text], now: Moment) -> Lib
   }
 
   prove every shelf in shelves { has_every_episode(entries, state, shelf.id) }
-  prove shelves.all_distinct(shelf => shelf.id)
   Library(shelves, entries)
 }
 

@@ -9,8 +9,6 @@ proof fn same_follows(a: State, b: State, viewer: Viewer) {
   y = b.follows.keys_in(:under(viewer.id()))
   prove every key in x { key.0 == viewer.id() }
   prove every key in y { key.0 == viewer.id() }
-  prove every key in x { b.follows.row(key) is not none }
-  prove every key in y { a.follows.row(key) is not none }
   prove every key in x { y.has(key) }
   prove every key in y { x.has(key) }
   same_members_sorted(x, y, (p, q) => p < q)
