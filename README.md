@@ -85,23 +85,44 @@ from 0. Its reason is `not_in_sources`, `heard`, `not_released`, `filtered_out`,
 
 ## What's proved, and what's only tested
 
-Proved of every queue, given the episodes that were read for the listener:
-- A serial's episode comes after every earlier one that's unheard, and no episode appears twice.
-- The seconds that are sent add up to the total. That's within the request's budget and each of the
-  playlist's own caps.
-- A queue refuses an episode that it's offered only for a reason that's true.
+The proofs trust sign-in, the store, and the library's reading of requests and writing of JSON. They
+don't rule out a panic.
 
-The arithmetic is proved too: the time for an episode is its unheard audio at the given speed,
-rounded up to a whole second.
+Proved of every queue that's sent, against what's stored for the caller (src/playback.stet):
+- A serial's episode comes after every earlier one in the store that they haven't heard.
+- No episode's id appears twice.
+- Each item is a stored episode that's released and unheard. Its position and speed are the
+  caller's own, and `seconds_left` is the rest of its audio at that speed, rounded up. That the
+  release is compared with the present time is only tested.
+- Those seconds add up to the total. That's within the `budget_seconds` that's sent, the request's
+  budget, and each of the playlist's own caps on time.
+- The playlist is the caller's own, or is shared.
 
-Proved of every route, trusting sign-in and the store:
-- The contents of progress, speeds, follows, fields and unshared playlists are read only for their
-  owner. That no reply gives away which of them exist is only tested.
-- Nobody changes another member's shows, episodes, playlists or listening data.
+An empty queue would keep those rules, so it's also proved that a step leaves out no playable episode
+that it's offered and has room for, unless an earlier one of its serial is missing or is offered
+later. The reason that it records for a refusal is true. What a step is offered is only tested, and
+so is that a valid request gets a queue at all.
 
-Only tested, by examples and mostly against a plain model too: reading the right episodes, progress
-and speed from the store; what filters, sorts and turn-taking offer to the queue; which step an
-explanation blames; and that data survives crashes. Quotas are checked on every change.
+Proved of every explanation: it gives either an index or at least one reason. That they're the right
+ones is only tested.
+
+Proved about privacy:
+- A queue or an explanation, or the refusal of one, is the same whatever other members' progress,
+  speeds, follows and fields are (src/privacy.stet). Nothing checks how long a reply takes.
+- On every route, the contents of those rows and of unshared playlists are read only for their owner.
+  It's only tested that the other routes don't give away which rows exist, that no route gives away
+  a private playlist, and that the log doesn't name what's been heard.
+- No route lets anyone change another member's shows, episodes, playlists or listening data.
+
+Checked as the server runs, and tested: the quotas, that numbers are unique within a show, and that
+a show's episodes are deleted with it. Each queue also checks that the store gave it a show's
+episodes in order of number, with no number twice, which the first two proofs rely on.
+
+Only tested:
+- Against a plain model (src/model.tests): mixing, nesting, rotation, caps within a source, filters
+  and sorts on every field, sources that are deleted or unshared, and every part of an explanation.
+- By examples: that each route saves what it's sent, that cycles are refused, requests that overlap,
+  and that data survives crashes.
 
 `slow/largest.py tmp/main` fills a server to its quotas. On four cores, a queue from 200,000
 episodes with the longest texts took 2 seconds, or 9 with 40 sorts.
