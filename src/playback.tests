@@ -16,6 +16,16 @@ test "sources follow each other or take turns, and no episode comes twice" {
   })
 }
 
+test "a show keeps its turns however much of it has been heard" {
+  with_server(() => {
+    ann = sign_up("ann")
+    (a, b) = (add_series(ann, "A", [600; 7]), add_series(ann, "B", [600; 7]))
+    for episode in a.episodes[..5] { _ = finish(ann, episode) }
+    id = add_playlist(ann, "Mixed", [a.source(), b.source()], mix: "take_turns")
+    expect titles(ann.get("/playlists/{id}/queue?seconds=2400")) == "A6 B1 A7 B2"
+  })
+}
+
 test "a cap passes over what doesn't fit, along with the rest of its serial" {
   with_server(() => {
     ann = sign_up("ann")
