@@ -167,7 +167,7 @@ fn World.offered_by(self, source: Source) -> List<Row> {
 }
 
 fn World.mixed(self, recipe: Recipe) -> List<Row> {
-  lanes = recipe.sources.map(source => @offered_by(source))
+  lanes = recipe.sources.map(source => @capped(@offered_by(source)))
   if recipe.mix is :in_order { lanes.flat_map(lane => lane) } else { interleaved(lanes) }
 }
 
@@ -213,8 +213,9 @@ fn World.omissions(self, id: Str, row: Row) -> List<Omission> {
     return [omission]
   }
 
-  if @mixed(recipe).has(row) {
-    return [@omission(Place { playlist: id, stage: :sources }, @mixed(recipe), Limits {}, row)]
+  sourced = recipe.sources.flat_map(source => @offered_by(source))
+  if sourced.has(row) {
+    return [@omission(Place { playlist: id, stage: :sources }, sourced, Limits {}, row)]
   }
 
   var found = List<Omission>()
