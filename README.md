@@ -67,7 +67,8 @@ Bodies are JSON. All but `/join`, `/login` and `/healthz` need a bearer token. A
 
 A source is `{"show": ID}`, `{"playlist": ID}` or `"following"`, which is every show that the
 listener follows. `mix` is `"in_order"`, the default, or `"take_turns"`, for one episode from each
-source in turn. Episodes that are heard, not yet released or repeated are dropped. Then the steps run:
+source in turn. Episodes that are heard, not yet released or behind an unreleased part of their serial
+are dropped, and use up no turn. Repeats are dropped after mixing. Then the steps run:
 
 | Step | What it does |
 |-|-|

@@ -13,8 +13,18 @@ const max_visits = 10_000_000
 // One request's work so far.
 type Run {
   following: List<Size>,                  // the episodes of the shows that the listener follows
+  is_playable: List<Bool>,                // for each entry of the library
   filled: Map<Text, List<Size>> = Map(),  // the queue of each playlist that's done, by its id
   visits_left: Int = max_visits,
+}
+
+fn Run.new(plan: Plan) -> Run {
+  every_episode = List.filled_by(plan.library.entries.size, at => Size(at))
+  playable = admit(plan.library, every_episode, Limits {})
+  Run {
+    following: plan.following.flat_map(shelf => plan.library.episodes_on(shelf)),
+    is_playable: every_episode.map(at => playable.has(at)),
+  }
 }
 
 fn Run.spend(edit self, visits: Int) {
@@ -48,7 +58,7 @@ pub fn queue_for(plan: Plan, asked: Limits, edit trace: Trace) -> Queue {
     }
   }
 
-  var run = Run { following: plan.following.flat_map(shelf => plan.library.episodes_on(shelf)) }
+  var run = Run(plan)
   for id, part in plan.parts { run.filled[id] = run.fill(plan, id, part, edit trace).items }
   whole = run.fill(plan, plan.id, plan.recipe, edit trace)
   queue = apply(plan.library, whole, :cap(asked))
@@ -85,8 +95,14 @@ fn Run.mix(edit self, plan: Plan, recipe: Recipe) -> List<Size> {
 
   match recipe.mix {
     :in_order => lanes.flat_map(lane => lane)
-    :take_turns => ordering.take_turns(lanes)
+    :take_turns => ordering.take_turns(lanes.map(lane => @playable_first(lane)))
   }
+}
+
+// An episode that can't be played mustn't use up its source's turn. It's still offered, at the end,
+// so that an explanation can say why it was refused.
+fn Run.playable_first(self, lane: [Size]) -> List<Size> {
+  lane.filter(at => @is_playable[at]) + lane.filter(at => not @is_playable[at])
 }
 
 // A source that the plan lists as unavailable has none.
