@@ -1,5 +1,5 @@
 import server/scenarios
-import ./scenes { add_playlist, add_series, finish, queue_of, sign_up, with_server }
+import ./scenes { add_episode, add_playlist, add_series, finish, queue_of, sign_up, with_server }
 
 test "a sort gives a serial its places, but not its order" with scenarios {
   with_server(() => {
@@ -43,5 +43,21 @@ test "a rotation goes on from one commute to the next" with scenarios {
       _ = finish(ann, episode)
       scenarios.wait(scenarios.day)
     }
+  })
+}
+
+test "a show that keeps only its latest episode still waits for its turn" with scenarios {
+  with_server(() => {
+    (pat, ann) = (sign_up("pat"), sign_up("ann"))
+    (daily, saga) = (add_series(pat, "D", [1800]), add_series(pat, "S", [1800]))
+    id = add_playlist(ann, "Long", [daily.source(), saga.source()], [`"rotate_shows"`])
+    _ = finish(ann, daily.episodes[0])
+    _ = add_episode(pat, daily.show, "D2", 2, 1800)
+    expect pat.delete("/episodes/{daily.episodes[0]}").status() == 204
+    expect queue_of(ann, id) == "S1 D2"
+
+    // Only the listener can give the turn back.
+    expect ann.delete("/me/progress/{daily.episodes[0]}").status() == 204
+    expect queue_of(ann, id) == "D2 S1"
   })
 }
