@@ -39,3 +39,18 @@ test "a source gives the same as a playlist of just that source" {
     }
   }
 }
+
+test "deleting the episodes that a listener has heard changes none of their queues" {
+  for seed in 0..2_000 {
+    var rng = random.new(seed)
+    world = random_world(edit rng)
+    var whole = world.stored(), pruned = world.stored()
+    for row in world.rows {
+      if row.finished is not none or row.position >= row.length { pruned.episodes.remove(row.id) }
+    }
+
+    for listing in world.playlists {
+      expect play(edit pruned, listing.recipe) == play(edit whole, listing.recipe)
+    }
+  }
+}
