@@ -34,7 +34,8 @@ Listening
   longer. If it's cut to end at or before the listener's position, it counts as heard while that lasts.
 - The latest report of progress replaces the one before, even if it's further back. A position past
   the end is refused.
-- Marking an episode as finished uses up its show's turn in a rotation. Starting one doesn't.
+- Marking an episode as finished uses up its show's turn in a rotation, even if the episode is later
+  deleted, unless the first release saved that progress. Starting one doesn't.
 - An episode takes any of the listener's fields that it lacks from its show.
 
 Playlists

@@ -61,7 +61,7 @@ pub fn queue_for(plan: Plan, asked: Limits, edit trace: Trace) -> Queue {
   var run = Run(plan)
   for id, part in plan.parts { run.filled[id] = run.fill(plan, id, part, edit trace).items }
   whole = run.fill(plan, plan.id, plan.recipe, edit trace)
-  queue = apply(plan.library, whole, :cap(asked))
+  queue = apply(plan, whole, :cap(asked))
   trace.after_step(Place { playlist: plan.id, stage: :request }, whole, queue)
   queue
 }
@@ -77,7 +77,7 @@ fn Run.fill(edit self, plan: Plan, id: Str, recipe: Recipe, edit trace: Trace) -
   for done, step in recipe.steps {
     conditions = if step is :filter(filter) { filter.condition_count() } else { 0 }
     @spend(queue.items.size * (1 + conditions))
-    next = apply(plan.library, queue, step)
+    next = apply(plan, queue, step)
     trace.after_step(Place { playlist: id, stage: :step, step_index: done, step }, queue, next)
     queue = next
   }
@@ -115,16 +115,17 @@ fn Run.episodes_from(self, plan: Plan, source: Source) -> List<Size> {
 }
 
 // A budget is carried from one step to the next, so the last queue knows the tightest.
-fn apply(library: Library, queue: Queue, step: Step) -> Queue {
-  from library
-  claim identical(result.library, library)
+fn apply(plan: Plan, queue: Queue, step: Step) -> Queue {
+  from plan
+  claim identical(result.library, plan.library)
   claim respects(result, queue.limits.seconds)
   claim if step is :cap(limits) { respects(result, limits.seconds) }
 
+  library = plan.library
   proposed = match step {
     :filter(filter) => filter.keep(library, queue.items)
     :sort(sort) => sort.arrange(library, queue.items)
-    :rotate_shows => ordering.rotate_shows(library, queue.items)
+    :rotate_shows => ordering.rotate_shows(library, plan.last_turns, queue.items)
     :cap(_) => queue.items
   }
 

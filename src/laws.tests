@@ -4,11 +4,16 @@ import random
 import server/private_rows { Private }
 import server/saved_state
 import ./access
+import ./listening { Progress }
 import ./playback
 import ./queue { Limits }
 import ./recipe { Playlist, Recipe, Source }
 import ./state { State }
 import ./worlds { now, random_world }
+
+fn ann() -> access.Viewer {
+  access.writer_for(saved_state.fake_tx("ann", Moment.epoch()))
+}
 
 fn save(edit state: State, recipe: Recipe) -> Text {
   id = "new {state.playlists.size()}"
@@ -19,8 +24,7 @@ fn save(edit state: State, recipe: Recipe) -> Text {
 // Returns the ids of the episodes in Ann's queue.
 fn play(edit state: State, recipe: Recipe) -> List<Text> {
   id = save(edit state, recipe)
-  ann = access.writer_for(saved_state.fake_tx("ann", Moment.epoch()))
-  reply = playback.queue_reply(state, ann, id, Limits {}, Moment.from_seconds(now))
+  reply = playback.queue_reply(state, ann(), id, Limits {}, Moment.from_seconds(now))
   reply.items.map(item => item.episode.value.id)
 }
 
@@ -51,6 +55,22 @@ test "deleting the episodes that a listener has heard changes none of their queu
 
     for listing in world.playlists {
       expect play(edit pruned, listing.recipe) == play(edit whole, listing.recipe)
+    }
+  }
+}
+
+test "progress that was saved without its show gives the same queues" {
+  for seed in 0..2_000 {
+    var rng = random.new(seed)
+    world = random_world(edit rng)
+    var current = world.stored(), older = world.stored()
+    for (key, stored) in current.progress.all().under("ann").to_list() {
+      progress = ann().read(stored) else panic("the row is Ann's")
+      older.progress.put(key, Private("ann", Progress { ..progress, show: none }))
+    }
+
+    for listing in world.playlists {
+      expect play(edit older, listing.recipe) == play(edit current, listing.recipe)
     }
   }
 }

@@ -21,7 +21,6 @@ pub data Entry {
   is_released: Bool,
   seconds_left: Size,  // at the listener's speed
   position: Position = 0,
-  finished_at: Moment? = none,
   title: Text = "",
   length_seconds: Int = 0,
   age_seconds: Int = 0,
@@ -51,11 +50,6 @@ pub fn Library.episodes_on(self, shelf: Size) -> List<Size> {
   first = @entries.partition_point(entry => entry.shelf < shelf)
   end = @entries.partition_point(entry => entry.shelf <= shelf)
   List.filled_by(end - first, offset => first + offset)
-}
-
-// Returns when the listener last finished one of a show's episodes.
-pub fn Library.last_finished_at(self, shelf: Size) -> Moment? {
-  @episodes_on(shelf).filter_map(at => @entries[at].finished_at).max()
 }
 
 // An episode that lacks one of the listener's own fields takes it from its show.

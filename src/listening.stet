@@ -12,7 +12,12 @@ pub data Follow { speed: Speed? }
 pub type Position = Int where 0 <= it <= longest_episode
 
 // `is_finished` is saved, so that an episode stays heard if its publisher makes it longer.
-pub data Progress { position: Position, is_finished: Bool, updated_at: Moment }
+pub data Progress {
+  position: Position,
+  is_finished: Bool,
+  updated_at: Moment,
+  show: Text? = none,  // in case the episode is deleted. Rows from the first release lack it.
+}
 
 // Returns how many seconds of the audio are still to be heard.
 pub fn audio_left(length: Length, progress: Progress?) -> Position {

@@ -19,9 +19,9 @@ expect take_turns([[1, 2, 3], [], [4], [5, 6]]) == [1, 4, 5, 2, 6, 3]
 
 // Lets the shows take turns, starting with the one that has waited longest. If the first show
 // always went first, a listener with time for one episode would never get to the others.
-pub fn rotate_shows(library: Library, items: [Size]) -> List<Size> {
+pub fn rotate_shows(library: Library, last_turns: Map<Text, Moment>, items: [Size]) -> List<Size> {
   lanes = items.group_by(at => library.entries[at].shelf)
-  var turns = lanes.keys().map(shelf => (library.last_finished_at(shelf), shelf))
+  var turns = lanes.keys().map(shelf => (last_turns.get(library.shelves[shelf].id), shelf))
   turns.sort_by(((finished_at, _)) => (finished_at is not none, finished_at else Moment.epoch()))
   take_turns(turns.map(((_, shelf)) => lanes[shelf]))
 }

@@ -13,6 +13,7 @@ import ./nesting
 import ./recipe { Recipe, Source }
 import ./state { State }
 import ./stored
+import ./turns
 
 const max_episodes = 200_000
 
@@ -21,9 +22,10 @@ pub data Plan {
   recipe: Recipe,
   parts: Map<Text, Recipe>,  // the playlists that it draws on, each after its own sources
   library: Library,
-  shelf_of: Map<Text, Size>,  // by show id
-  following: List<Size>,      // the shelves of the shows that the listener follows, by title
-  unavailable: List<Source>,  // sources that were deleted, or are no longer shared
+  shelf_of: Map<Text, Size>,      // by show id
+  following: List<Size>,          // the shelves of the shows that the listener follows, by title
+  unavailable: List<Source>,      // sources that were deleted, or are no longer shared
+  last_turns: Map<Text, Moment>,  // by show id, and only loaded if a step rotates shows
 }
 
 spec fn is_true_shelf(shelf: Shelf, state: State, viewer: Viewer) -> Bool {
@@ -92,7 +94,12 @@ fn assemble(
   scope = scope_of(state, sources, parts, follows)
   library = load_library(state, viewer, scope.shows, now)
   Scope { shelf_of, following, unavailable, .. } = take scope
-  Plan { id, recipe, parts, library, shelf_of, following, unavailable }
+  last_turns = if rotates(recipe, parts) { turns.last_turns(state, viewer) } else { Map() }
+  Plan { id, recipe, parts, library, shelf_of, following, unavailable, last_turns }
+}
+
+fn rotates(recipe: Recipe, parts: Map<Text, Recipe>) -> Bool {
+  recipe.steps.has(:rotate_shows) or parts.any((_, part) => part.steps.has(:rotate_shows))
 }
 
 fn sources_of(recipe: Recipe, parts: Map<Text, Recipe>) -> Set<Source> {
@@ -216,7 +223,6 @@ fn entry_for(
     is_heard: left == 0,
     is_released: details.published_at <= now,
     position: details.length_seconds - left,
-    finished_at: if progress is some(made) and made.is_finished { made.updated_at } else { none },
     seconds_left: seconds_to_play(left, speed),
     title: fold(details.title),
     length_seconds: details.length_seconds,

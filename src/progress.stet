@@ -5,6 +5,7 @@ import server/http { Request, Response, SignedIn }
 import server/private_rows { Private }
 import server/verbs { Verbs }
 import ./access
+import ./catalog { Episode }
 import ./listening { Position, Progress }
 import ./paging { Page, Wanted }
 import ./state { database }
@@ -24,7 +25,7 @@ data ProgressReply is Json {
 }
 
 fn reply_for(episode: Str, progress: Progress) -> ProgressReply {
-  Progress { position, is_finished, updated_at } = progress
+  Progress { position, is_finished, updated_at, .. } = progress
   ProgressReply { episode, position_seconds: position, finished: is_finished, updated_at }
 }
 
@@ -48,7 +49,8 @@ data Report is Json { position_seconds: Position = 0, finished: Bool = false }
 
 fn report(caller: SignedIn<Text>, request: Request, episode: Str, sent: Report) -> Response {
   database.write(request, caller, (state, tx) => {
-    length = error.found(state.episodes.get(episode)).details.length_seconds
+    Episode { show, details } = error.found(state.episodes.get(episode))
+    length = details.length_seconds
     position = sent.position_seconds
     error.check(
       position <= length,
@@ -60,6 +62,7 @@ fn report(caller: SignedIn<Text>, request: Request, episode: Str, sent: Report) 
       position,
       is_finished: sent.finished or position == length,
       updated_at: tx.now,
+      show,
     }
 
     state.progress.put((tx.user_id, episode), Private(tx.user_id, progress))

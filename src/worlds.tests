@@ -214,7 +214,13 @@ fn store_row(edit state: State, row: Row) {
   store_fields(edit state, row.id, row.fields)
 
   updated_at = Moment.from_seconds(row.finished else 9)
-  progress = Progress { position: row.position, is_finished: row.finished is not none, updated_at }
+  progress = Progress {
+    position: row.position,
+    is_finished: row.finished is not none,
+    updated_at,
+    show: row.show.id,
+  }
+
   if progress.position > 0 or progress.is_finished {
     state.progress.put(("ann", row.id), Private("ann", progress))
   }

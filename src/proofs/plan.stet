@@ -86,6 +86,7 @@ proof fn same_assembly(
   claim not (first returns _ and second fails _)
 
   same_follows(a, b, viewer)
+  turns.same_turns(a, b, viewer)
   prove every shows: List<Text> {
     if shows.all_distinct(show => show)
         and load_library(a, viewer, shows, now) returns x
