@@ -7,6 +7,7 @@ import server/scenarios { set_disk_fault }
 import ./access
 import ./catalog { Episode, EpisodeDetails, Show }
 import ./filters { Condition, Filter }
+import ./nesting
 import ./playback
 import ./queue { Limits }
 import ./recipe { Playlist, Recipe, Source, Step }
@@ -104,4 +105,27 @@ test "a queue looks at an episode at most ten million times" {
     status: 422,
     ..,
   }
+}
+
+// A save can meet 10,000 such sources while other writers wait, so it mustn't copy each one.
+test "finding that a source is private takes less memory than its recipe" {
+  condition = Condition { field: :own("note"), op: :equals, value: :text("a".repeat(10)) }
+  conditions = List.filled(20, condition)
+  filter = Filter { all_of: conditions, any_of: conditions, none_of: conditions }
+  large = Recipe {
+    name: "Large",
+    sources: [:following],
+    steps: List.filled(20, Step.filter(filter)),
+  }
+
+  var state = State {}
+  state.playlists.put("large", Private("bo", Playlist { recipe: large }))
+
+  ann = access.writer_for(saved_state.fake_tx("ann", Moment.epoch()))
+  own = Recipe { name: "Own", sources: [:playlist("large")] }
+  parts = tasks.isolated(limits: tasks.Limits { memory: 32_768 }, () => {
+    nesting.parts_of(state.playlists, ann, "own", own)
+  })
+
+  expect parts.is_empty()
 }
