@@ -72,8 +72,7 @@ pub fn read_if_shared(stored: Private<Playlist>) -> Playlist? {
 
 // Returns none for someone else's private playlist, as if it didn't exist.
 pub fn playlist(playlists: Playlists, viewer: Viewer, id: Str) -> Playlist? {
-  stored = try playlists.get(id)
-  viewer.read(stored) else read_if_shared(stored)
+  try playlists.read(id, stored => viewer.read(stored) else read_if_shared(stored))
 }
 
 pub fn playlist_to_edit(state: State, viewer: Viewer, id: Str) -> Playlist {
