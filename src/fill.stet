@@ -121,6 +121,11 @@ fn apply(plan: Plan, queue: Queue, step: Step) -> Queue {
   claim respects(result, queue.limits.seconds)
   claim if step is :cap(limits) { respects(result, limits.seconds) }
 
+  // It makes up no limit, so the room that `admit` fills is all that the listener allowed.
+  spec allowed = if step is :cap(limits) { limits } else { Limits {} }
+  claim result.limits.episodes == allowed.episodes and result.limits.per_show == allowed.per_show
+  claim result.limits.seconds == allowed.seconds or result.limits.seconds == queue.limits.seconds
+
   library = plan.library
   proposed = match step {
     :filter(filter) => filter.keep(library, queue.items)

@@ -31,6 +31,9 @@ claim never uses private_rows.read_as except [
   access.read_if_shared,
 ]
 
+// Any route can search an index, so none may hold what's inside a private row.
+claim never uses private_rows.Private.read_for_index
+
 fn add_routes(edit router: http.Router<Text>) {
   accounts.add_routes(edit router)
   shows.add_routes(edit router)

@@ -50,13 +50,14 @@ pub data QueueReply {
 pub QueueReply is Json { writes_null = true }
 
 fn get_queue(caller: SignedIn<Text>, request: Request, id: Str, asked: Asked) -> QueueReply {
-  // What's sent is just what `queue_reply` made, for this caller, playlist and budget.
+  // What's sent is just what `queue_reply` made, for this caller, playlist and limits, at present.
   claim if succeeds {
-    any queue_reply(_, viewer, playlist, limits, _) returned reply {
+    any queue_reply(_, viewer, playlist, limits, moment) returned reply {
       identical(result, reply)
         and viewer.id() == caller.id
         and playlist == id
-        and limits.seconds == asked.seconds
+        and limits == Limits { seconds: asked.seconds, episodes: asked.episodes }
+        and any Clock.now() returned time { moment == time }
     }
   }
 
@@ -183,12 +184,13 @@ fn explain(
   asked: Asked,
 ) -> Explanation {
   claim if succeeds {
-    any explanation(_, viewer, playlist, watched, limits, _) returned reply {
+    any explanation(_, viewer, playlist, watched, limits, moment) returned reply {
       identical(result, reply)
         and viewer.id() == caller.id
         and playlist == id
         and watched == episode
-        and limits.seconds == asked.seconds
+        and limits == Limits { seconds: asked.seconds, episodes: asked.episodes }
+        and any Clock.now() returned time { moment == time }
     }
   }
 
