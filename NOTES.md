@@ -6,9 +6,26 @@
   If a filter or a budget leaves out an unheard episode of a serial, the later ones are left out
   too. A listener who wants to skip an episode marks it as finished.
 - **Whose own fields does a shared playlist read?** The listener's, like their progress and speed.
-  An author's fields could give away what they have heard.
+  An author's fields could give away what they have heard. So a shared "my five stars" is empty for
+  someone who has rated nothing.
 - **May a queue end with part of an episode?** We say no. An episode whose remainder doesn't fit is
   passed over, and later ones that do fit are taken.
+- **Should `take_turns` go on from one commute to the next?** We say no. It always starts with the
+  first source, so with time for one episode, the others wait until that runs out. It could start
+  with the source that has waited longest, as `rotate_shows` does for shows.
+- **Should one source be able to stop a whole queue?** Today it can. If its author grows a shared
+  source past a queue's limits, or a publisher a show, playlists that use it get 422. It could be
+  listed as `unavailable` instead.
+- **How strictly should an episode be checked?** An `audio_url` need only begin with `http://` or
+  `https://`, and may hold line breaks. A time that's outside the years 0 to 9999 in UTC is taken, and
+  sent on as in `+010000-01-01T04:59:59.000Z`, which a strict client can't read. Both could get 400.
+- **Should text sort as in a dictionary?** It sorts by code point, so "Émile" follows "Zoo", and "10"
+  is before "9".
+- **Are members trusted not to fill the server?** We say yes. Anyone can join, and the quotas let one
+  member store about 6 GB of episodes. Once memory is nearly full, nobody can add anything. Joining
+  could need an invitation, or a member could have a quota in bytes.
+- **Does it matter that others may notice when someone listens?** We say no. The log has who reported
+  progress and when, though not in what, and nothing hides how long a reply takes.
 
 ## Rules that must always hold
 
@@ -41,6 +58,7 @@ Listening
 Playlists
 - A playlist that's used as a source gives the queue that it would give by itself, so it can't
   supply the later part of a serial for another source to complete.
+- In `take_turns`, an episode that another source has already given still uses up its source's turn.
 - A show's episodes start out in order of number, and followed shows in order of title.
 - Text is compared and sorted without regard to case. A condition on a field that's missing, or that
   holds another kind of value, is false. An empty list of conditions asks for nothing.
@@ -61,6 +79,6 @@ Quotas
   fields on 20,000 subjects, and a show has at most 10,000 episodes. More get 409.
 - A playlist has at most 100 sources and 20 steps, and each of a filter's lists 20 conditions. A
   subject has at most 20 fields, whose texts have at most 200 bytes. A body has at most 64 KiB.
-- A queue draws on at most 100 playlists and 200,000 episodes, and looks at an episode at most ten
-  million times in all, counting each source, step and condition. More gets 422.
+- A queue draws on at most 100 playlists and 200,000 episodes, heard or not. Its sources, steps and
+  conditions are handed at most ten million episodes in all. More gets 422.
 - A member has at most 16 requests open at once. More get 429.

@@ -93,16 +93,15 @@ Proved of every queue that's sent, against what's stored for the caller (src/pla
 - A serial's episode comes after every earlier one in the store that they haven't heard.
 - No episode's id appears twice.
 - Each item is a stored episode that's released and unheard. Its position and speed are the
-  caller's own, and `seconds_left` is the rest of its audio at that speed, rounded up. That the
-  release is compared with the present time is only tested.
+  caller's own, and `seconds_left` is the rest of its audio at that speed, rounded up.
 - Those seconds add up to the total. That's within the `budget_seconds` that's sent, the request's
   budget, and each of the playlist's own caps on time.
 - The playlist is the caller's own, or is shared.
 
 An empty queue would keep those rules, so it's also proved that a step leaves out no playable episode
 that it's offered and has room for, unless an earlier one of its serial is missing or is offered
-later. The reason that it records for a refusal is true. What a step is offered is only tested, and
-so is that a valid request gets a queue at all.
+later. It makes up no limit of its own, and the reason that it records for a refusal is true. What a
+step is offered is only tested, and so is that a valid request gets a queue at all.
 
 Proved of every explanation: it gives either an index or at least one reason. That they're the right
 ones is only tested.
@@ -122,8 +121,11 @@ episodes in order of number, with no number twice, which the first two proofs re
 Only tested:
 - Against a plain model (src/model.tests): mixing, nesting, rotation, caps within a source, filters
   and sorts on every field, sources that are deleted or unshared, and every part of an explanation.
+- By laws (src/laws.tests): a source gives the same as a playlist of just that source, and deleting
+  heard episodes changes no queue.
 - By examples: that each route saves what it's sent, that cycles are refused, requests that overlap,
   and that data survives crashes.
 
 `slow/largest.py tmp/main` fills a server to its quotas. On four cores, a queue from 200,000
-episodes with the longest texts took 2 seconds, or 9 with 40 sorts.
+episodes with long accented texts took 2 seconds, or 14 with 40 sorts. Titles that are made of the
+costliest characters add about 10.
