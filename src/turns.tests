@@ -1,0 +1,80 @@
+// Tests of whose turn it is in a `take_turns` mix.
+import server/scenarios { TestClient, kill, start, wait }
+import ./scenes {
+  add_playlist, add_series, finish, playlist_source, queue_of, sign_up, titles, with_server,
+}
+
+with scenarios
+
+// Without the wait, two reports could be saved in the same millisecond, and their turns would tie.
+fn finish_later(listener: TestClient, episode: Str) {
+  wait(1s)
+  expect finish(listener, episode).status() == 200
+}
+
+test "sources' turns go on from one commute to the next, for each listener" {
+  with_server(() => {
+    (ann, bob) = (sign_up("ann"), sign_up("bob"))
+    shows = ["A", "B", "C"].map(title => add_series(ann, title, [1800; 10]))
+    sources = shows.map(show => show.source())
+    commute = add_playlist(ann, "Commute", sources, [`{"cap":{"seconds":2400}}`], "take_turns")
+    for title in ["A1", "B1", "C1", "A2", "B2", "C2"] {
+      queue = ann.get("/playlists/{commute}/queue")
+      expect titles(queue) == title
+      finish_later(ann, queue.text_at("items.0.id"))
+    }
+
+    finish_later(ann, shows[0].episodes[2])
+    kill()
+    start([])
+    open = add_playlist(ann, "Open", sources, mix: "take_turns")
+    first_six = "/playlists/{open}/queue?episodes=6"
+    expect titles(ann.get(first_six)) == "B3 C3 A4 B4 C4 A5"
+
+    // Starting an episode uses up no turn, and `in_order` has none.
+    wait(1s)
+    expect ann.put("/me/progress/{shows[1].episodes[2]}", `{"position_seconds":100}`).status()
+      == 200
+    expect titles(ann.get(first_six)) == "B3 C3 A4 B4 C4 A5"
+    expect queue_of(ann, add_playlist(ann, "Joined", sources)).starts_with("A4 A5 ")
+
+    expect ann.put("/playlists/{open}/sharing", "").status() == 204
+    expect titles(bob.get(first_six)) == "A1 B1 C1 A2 B2 C2"
+  })
+}
+
+test "a source's last turn is the latest of its shows', also in a playlist that's a source" {
+  with_server(() => {
+    ann = sign_up("ann")
+    (d, e) = (add_series(ann, "D", [1800; 3]), add_series(ann, "E", [1800; 3]))
+    h = add_series(ann, "H", [1800; 3], serial: true)
+    comedy = add_playlist(ann, "Comedy", [d.source(), e.source()])
+    evening = add_playlist(ann, "Evening", [playlist_source(comedy), h.source()], mix: "take_turns")
+    outer = add_playlist(ann, "Outer", [playlist_source(evening)])
+    expect queue_of(ann, evening) == "D1 H1 D2 H2 D3 H3 E1 E2 E3"
+
+    finish_later(ann, h.episodes[0])
+    finish_later(ann, e.episodes[0])
+    for id in [evening, outer] {
+      expect queue_of(ann, id) == "H2 D1 H3 D2 D3 E2 E3"
+      expect ann.get("/playlists/{id}/explain/{d.episodes[0]}").int_at("index") == 1
+    }
+
+    // Comedy can give no more of E, so E's turn no longer counts against it.
+    for episode in e.episodes[1..] { finish_later(ann, episode) }
+    expect queue_of(ann, evening) == "D1 H2 D2 H3 D3"
+  })
+}
+
+test "two sources that draw on one show tie, and the first leads" {
+  with_server(() => {
+    ann = sign_up("ann")
+    f = add_series(ann, "F", [1800; 4])
+    from_three = `{"filter":{"all_of":[{"field":"number","op":"at_least","value":3}]}}`
+    up_to_two = `{"filter":{"all_of":[{"field":"number","op":"at_most","value":2}]}}`
+    late = playlist_source(add_playlist(ann, "Late", [f.source()], [from_three]))
+    early = playlist_source(add_playlist(ann, "Early", [f.source()], [up_to_two]))
+    finish_later(ann, f.episodes[2])
+    expect queue_of(ann, add_playlist(ann, "Both", [late, early], mix: "take_turns")) == "F4 F1 F2"
+  })
+}
