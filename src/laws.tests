@@ -1,6 +1,6 @@
-// Changes to a random world that mustn't change a queue. These compare the program with itself, so
-// they catch mistakes that model.tests shares with it.
-import random
+// Laws that hold of queues in any random world. They don't use the model, so they catch mistakes
+// that model.tests shares with the program.
+import random { Rng }
 import server/private_rows { Private }
 import server/saved_state
 import ./access
@@ -9,7 +9,7 @@ import ./playback
 import ./queue { Limits }
 import ./recipe { Playlist, Recipe, Source }
 import ./state { State }
-import ./worlds { now, random_world }
+import ./worlds { now, random_world, World }
 
 fn ann() -> access.Viewer {
   access.writer_for(saved_state.fake_tx("ann", Moment.epoch()))
@@ -73,4 +73,61 @@ test "progress that was saved without its show gives the same queues" {
       expect play(edit older, listing.recipe) == play(edit current, listing.recipe)
     }
   }
+}
+
+// Deals the shows out to sources, so that no two share one. Each is a show, or a playlist that has
+// the mix and the steps of one of the world's.
+fn separate_sources(edit state: State, edit rng: Rng, world: World) -> List<Source> {
+  var hands = List.filled(world.shows.size, List<Source>())
+  for show in world.shows { hands[rng.below(world.shows.size)].push(:show(show.id)) }
+
+  var sources = List<Source>()
+  for at, hand in hands {
+    if hand.size == 1 and rng.below(2) == 0 {
+      sources.push(hand[0])
+    } else if not hand.is_empty() {
+      recipe = Recipe { ..world.playlists[at].recipe, sources: hand }
+      sources.push(:playlist(save(edit state, recipe)))
+    }
+  }
+
+  sources
+}
+
+test "no show leads a mix twice while another source waits with something to play" {
+  var ended_waits = 0
+  for seed in 0..2_000 {
+    var rng = random.new(seed)
+    world = random_world(edit rng)
+    var state = world.stored()
+    sources = separate_sources(edit state, edit rng, world)
+    var mix = Recipe { name: "Mix", sources, mix: :take_turns }
+    if rng.below(2) == 0 {
+      mix = Recipe { name: "Outer", sources: [:playlist(save(edit state, mix))] }
+    }
+
+    // For each source, the shows that have led since it last did.
+    var ahead_of = List.filled(sources.size, Set<Text>()), day = 0
+    while play(edit state, mix).first() is some(episode) {
+      show = (state.episodes.get(episode) else panic("it's in a queue")).show
+      for at, source in sources {
+        offered = play(edit state, Recipe { name: "Just one", sources: [source] })
+        if offered.has(episode) {
+          if not ahead_of[at].is_empty() { ended_waits += 1 }
+          ahead_of[at] = Set()
+        } else if not offered.is_empty() {
+          expect not ahead_of[at].has(show)
+          ahead_of[at].add(show)
+        }
+      }
+
+      day += 1
+      updated_at = Moment.from_seconds(now + day)
+      progress = Progress { position: 0, is_finished: true, updated_at, show }
+      state.progress.put(("ann", episode), Private("ann", progress))
+    }
+  }
+
+  // Otherwise the worlds are too empty to show anything.
+  expect ended_waits > 3_000
 }

@@ -168,7 +168,8 @@ fn World.offered_by(self, source: Source) -> List<Row> {
 
 fn World.mixed(self, recipe: Recipe) -> List<Row> {
   lanes = recipe.sources.map(source => @capped(@offered_by(source)))
-  if recipe.mix is :in_order { lanes.flat_map(lane => lane) } else { interleaved(lanes) }
+  if recipe.mix is :in_order { return lanes.flat_map(lane => lane) }
+  interleaved(lanes.sorted_by(lane => lane.map(row => @last_finished(row.show)).max() else -1))
 }
 
 // Returns a playlist's queue after only its first steps.
