@@ -10,9 +10,6 @@
   someone who has rated nothing.
 - **May a queue end with part of an episode?** We say no. An episode whose remainder doesn't fit is
   passed over, and later ones that do fit are taken.
-- **Should `take_turns` go on from one commute to the next?** We say no. It always starts with the
-  first source, so with time for one episode, the others wait until that runs out. It could start
-  with the source that has waited longest, as `rotate_shows` does for shows.
 - **Should one source be able to stop a whole queue?** Today it can. If its author grows a shared
   source past a queue's limits, or a publisher a show, playlists that use it get 422. It could be
   listed as `unavailable` instead.
@@ -36,6 +33,9 @@
 4. A shared playlist runs on my own progress, and nobody else can learn what I've heard.
 5. If an episode isn't in my queue, I can find out which step left it out.
 6. Nobody else can change my shows, my playlists or my progress.
+7. If I keep finishing the first episode of a `take_turns` mix whose sources share no show, each
+   source with something to play gets to lead.
+8. Whose turn it is goes by my own listening alone, also in a shared playlist.
 
 ## Other rules
 
@@ -51,8 +51,8 @@ Listening
   longer. If it's cut to end at or before the listener's position, it counts as heard while that lasts.
 - The latest report of progress replaces the one before, even if it's further back. A position past
   the end is refused.
-- Marking an episode as finished uses up its show's turn in a rotation, even if the episode is later
-  deleted, unless the first release saved that progress. Starting one doesn't.
+- Marking an episode as finished uses up its show's turn in every rotation and mix, even if the
+  episode is later deleted, unless the first release saved that progress. Starting one doesn't.
 - An episode takes any of the listener's fields that it lacks from its show.
 
 Playlists

@@ -68,7 +68,15 @@ Bodies are JSON. All but `/join`, `/login` and `/healthz` need a bearer token. A
 A source is `{"show": ID}`, `{"playlist": ID}` or `"following"`, which is every show that the
 listener follows. `mix` is `"in_order"`, the default, or `"take_turns"`, for one episode from each
 source in turn. Episodes that are heard, not yet released or behind an unreleased part of their serial
-are dropped, and use up no turn. Repeats are dropped after mixing. Then the steps run:
+are dropped, and use up no turn.
+
+Turns go on from one commute to the next. The source that has waited longest goes first, and the
+sources keep that order in every round. A source's last turn is when you last finished an episode of
+any show that it can give you now. One that has had no turn comes before those that have, and ties
+keep the order in which they're written. So two sources that draw on one show can tie, and the first
+then leads each time.
+
+Repeats are dropped after mixing. Then the steps run:
 
 | Step | What it does |
 |-|-|

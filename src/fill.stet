@@ -95,14 +95,16 @@ fn Run.mix(edit self, plan: Plan, recipe: Recipe) -> List<Size> {
 
   match recipe.mix {
     :in_order => lanes.flat_map(lane => lane)
-    :take_turns => ordering.take_turns(lanes.map(lane => @playable_first(lane)))
+    :take_turns => @take_turns(plan, lanes)
   }
 }
 
-// An episode that can't be played mustn't use up its source's turn. It's still offered, at the end,
-// so that an explanation can say why it was refused.
-fn Run.playable_first(self, lane: [Size]) -> List<Size> {
-  lane.filter(at => @is_playable[at]) + lane.filter(at => not @is_playable[at])
+// An episode that can't be played has no part in the turns. It's still offered, at the end, so that
+// an explanation can say why it was refused.
+fn Run.take_turns(self, plan: Plan, lanes: [List<Size>]) -> List<Size> {
+  playable = lanes.map(lane => lane.filter(at => @is_playable[at]))
+  unplayable = lanes.flat_map(lane => lane.filter(at => not @is_playable[at]))
+  ordering.take_turns(plan.library, plan.last_turns, playable) + unplayable
 }
 
 // A source that the plan lists as unavailable has none.

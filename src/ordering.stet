@@ -4,7 +4,7 @@ import ./fields { Field, Folded }
 import ./library { Library }
 
 // Takes one item from each lane in turn. A lane that runs out loses its turn.
-pub fn take_turns(lanes: [List<Size>]) -> List<Size> {
+fn interleave(lanes: [List<Size>]) -> List<Size> {
   var mixed = List<Size>(), open = List.filled_by(lanes.size, at => at), round = 0
   while not open.is_empty() {
     open.retain(lane => round < lanes[lane].size)
@@ -15,15 +15,29 @@ pub fn take_turns(lanes: [List<Size>]) -> List<Size> {
   mixed
 }
 
-expect take_turns([[1, 2, 3], [], [4], [5, 6]]) == [1, 4, 5, 2, 6, 3]
+expect interleave([[1, 2, 3], [], [4], [5, 6]]) == [1, 4, 5, 2, 6, 3]
 
-// Lets the shows take turns, starting with the one that has waited longest. If the first show
-// always went first, a listener with time for one episode would never get to the others.
-pub fn rotate_shows(library: Library, last_turns: Map<Text, Moment>, items: [Size]) -> List<Size> {
-  lanes = items.group_by(at => library.entries[at].shelf)
-  var turns = lanes.keys().map(shelf => (last_turns.get(library.shelves[shelf].id), shelf))
+// Lets the lanes take turns, starting with the one that has waited longest. If the first always
+// went first, a listener with time for one episode would never get to the others. Ties keep their
+// order.
+pub fn take_turns(
+  library: Library,
+  last_turns: Map<Text, Moment>,
+  lanes: [List<Size>],
+) -> List<Size> {
+  var turns = List.filled_by(lanes.size, at => (last_turn(library, last_turns, lanes[at]), at))
   turns.sort_by(((finished_at, _)) => (finished_at is not none, finished_at else Moment.epoch()))
-  take_turns(turns.map(((_, shelf)) => lanes[shelf]))
+  interleave(turns.map(((_, at)) => lanes[at]))
+}
+
+// Returns the latest turn of any show that has an episode in the lane.
+fn last_turn(library: Library, last_turns: Map<Text, Moment>, lane: [Size]) -> Moment? {
+  shelves = Set.of(lane.map(at => library.entries[at].shelf))
+  shelves.filter_map(shelf => last_turns.get(library.shelves[shelf].id)).max()
+}
+
+pub fn rotate_shows(library: Library, last_turns: Map<Text, Moment>, items: [Size]) -> List<Size> {
+  take_turns(library, last_turns, items.group_by(at => library.entries[at].shelf).values())
 }
 
 pub data Sort is Json { by: Field, descending: Bool = false }

@@ -25,7 +25,7 @@ pub data Plan {
   shelf_of: Map<Text, Size>,      // by show id
   following: List<Size>,          // the shelves of the shows that the listener follows, by title
   unavailable: List<Source>,      // sources that were deleted, or are no longer shared
-  last_turns: Map<Text, Moment>,  // by show id, and only loaded if a step rotates shows
+  last_turns: Map<Text, Moment>,  // by show id, and only loaded if shows or sources take turns
 }
 
 spec fn is_true_shelf(shelf: Shelf, state: State, viewer: Viewer) -> Bool {
@@ -94,12 +94,12 @@ fn assemble(
   scope = scope_of(state, sources, parts, follows)
   library = load_library(state, viewer, scope.shows, now)
   Scope { shelf_of, following, unavailable, .. } = take scope
-  last_turns = if rotates(recipe, parts) { turns.last_turns(state, viewer) } else { Map() }
+  last_turns = if needs_turns(recipe, parts) { turns.last_turns(state, viewer) } else { Map() }
   Plan { id, recipe, parts, library, shelf_of, following, unavailable, last_turns }
 }
 
-fn rotates(recipe: Recipe, parts: Map<Text, Recipe>) -> Bool {
-  recipe.steps.has(:rotate_shows) or parts.any((_, part) => part.steps.has(:rotate_shows))
+fn needs_turns(recipe: Recipe, parts: Map<Text, Recipe>) -> Bool {
+  recipe.has_turns() or parts.any((_, part) => part.has_turns())
 }
 
 fn sources_of(recipe: Recipe, parts: Map<Text, Recipe>) -> Set<Source> {

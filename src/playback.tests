@@ -22,7 +22,7 @@ test "a show keeps its turns however much of it has been heard" {
     (a, b) = (add_series(ann, "A", [600; 7]), add_series(ann, "B", [600; 7]))
     for episode in a.episodes[..5] { _ = finish(ann, episode) }
     id = add_playlist(ann, "Mixed", [a.source(), b.source()], mix: "take_turns")
-    expect titles(ann.get("/playlists/{id}/queue?seconds=2400")) == "A6 B1 A7 B2"
+    expect titles(ann.get("/playlists/{id}/queue?seconds=2400")) == "B1 A6 B2 A7"
   })
 }
 

@@ -20,5 +20,7 @@ pub type Steps = List<Step> where it.size <= 20, "must have at most 20 steps"
 
 pub data Recipe is Json { name: Title, sources: Sources, mix: Mix = :in_order, steps: Steps = [] }
 
+pub fn Recipe.has_turns(self) -> Bool { @mix is :take_turns or @steps.has(:rotate_shows) }
+
 // Any member who has the id of a shared playlist can play it, or use it as a source.
 pub data Playlist { recipe: Recipe, is_shared: Bool = false }

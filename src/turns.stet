@@ -1,5 +1,5 @@
-// When each show last had its turn in a listener's rotations. That's read from their own progress,
-// which outlasts an episode that its publisher deletes.
+// When each show last had its turn in a listener's rotations and mixes. That's read from their own
+// progress, which outlasts an episode that its publisher deletes.
 part proofs/turns
 
 import ./access { Viewer }
