@@ -35,6 +35,53 @@ test "an episode needs a length and a web address" {
   })
 }
 
+// Sends the body both as a new episode and as a change to one, and expects neither to be saved.
+fn expect_refused(field: Str, body: Str) {
+  pat = sign_up("pat")
+  show = add_show(pat, "A")
+  list = "/shows/{show}/episodes"
+  ten = "/episodes/{add_episode(pat, show, "A10", 10, 1800)}"
+  before = pat.get(list).body
+  for reply in [pat.post(list, body), pat.put(ten, body)] {
+    expect reply.status() == 400 and reply.text_at("message").contains(field)
+  }
+
+  expect pat.get(list).body == before
+}
+
+// Sends the body as a new episode and then as a change to it, and expects it to be listed with that
+// value.
+fn expect_accepted(field: Str, body: Str, value: Str) {
+  pat = sign_up("pat")
+  list = "/shows/{add_show(pat, "A")}/episodes"
+  created = pat.post(list, body)
+  expect created.status() == 201 and created.text_at(field) == value
+  expect pat.put("/episodes/{created.text_at("id")}", body).status() == 200
+  expect pat.get(list).text_at("items.0.{field}") == value
+}
+
+test "an address that a player can't read is refused" {
+  audio_url = each(
+    "http://",
+    "https:///a.mp3",
+    "https://?x",
+    "https://#x",
+    "https://a.example/my file.mp3",
+    "https://a.example/1.mp3\r\nhttps://b.example/2.mp3",
+    "https://a.example/\u{0}",
+  )
+
+  with_server(
+    () => expect_refused("audio_url", episode_json("A11", 11, 1800, audio_url: audio_url))
+  )
+}
+
+test "any other address comes back as it was written" {
+  audio_url = each("https://a.example:8443/a%20b.mp3", "https://a.example/é.mp3?x=1#t=3")
+  body = episode_json("A11", 11, 1800, audio_url: audio_url)
+  with_server(() => expect_accepted("audio_url", body, audio_url))
+}
+
 test "when two requests take the same number, only one succeeds" {
   with_server(() => {
     pat = sign_up("pat")

@@ -25,13 +25,14 @@ pub fn episode_json(
   number: Int,
   seconds: Int,
   published_at: Str = "2027-02-01T09:00:00Z",
+  audio_url: Str = "https://audio.example/episode.mp3",
 ) -> Text {
   json.object()
     .put("number", number)
     .put("title", title)
     .put("length_seconds", seconds)
     .put("published_at", published_at)
-    .put("audio_url", "https://audio.example/{number}.mp3")
+    .put("audio_url", audio_url)
     .finish()
 }
 
