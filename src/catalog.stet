@@ -1,5 +1,6 @@
 // What publishers say about their shows and episodes. Every member may read it.
 import json { Json }
+import unicode
 
 pub type Title = Text
   where 1 <= it.char_count() <= 200 and not it.is_blank(),
@@ -18,6 +19,14 @@ pub type EpisodeNumber = Int where 0 <= it <= 1_000_000_000_000
 pub type AudioUrl = Text
   where it.size <= 2_000 and (it.starts_with("https://") or it.starts_with("http://")),
     "must be an http or https address of at most 2,000 bytes"
+
+// Whether a player can read the address. A stored one may be older than this rule.
+pub fn is_readable_url(url: Str) -> Bool {
+  after_slashes = url.cut_text("//").1 else return false
+  first = after_slashes.get(0) else return false
+  first is not '/' | '?' | '#'
+    and not url.chars.any(char => char.is_space() or unicode.category(char) is :control)
+}
 
 pub data EpisodeDetails is Json {
   number: EpisodeNumber,

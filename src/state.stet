@@ -116,6 +116,14 @@ pub State is saved_state.Stored {
       tx.keeps_rule("only its show's publisher can change an episode", only_own_episodes)
     proved require kept_only_own_episodes
 
+    // This looks only at rows that have changed, since older ones may break it.
+    only_readable = episodes.all_changes(before.episodes, (_, _, saved) => {
+      saved is not some(episode) or catalog.is_readable_url(episode.details.audio_url)
+    })
+
+    kept_only_readable = tx.keeps_rule("players can read each episode that's saved", only_readable)
+    proved require kept_only_readable
+
     no_orphans = shows.all_changes(
       before.shows,
       (id, _, _) => shows.has(id) or episodes.count_by(it => it.show, id) == 0,

@@ -1,20 +1,20 @@
 // These tests break each rule in `State.rules` on purpose. The routes never do, so nothing else
 // would notice if a rule were weakened or removed.
 
-import ./catalog { EpisodeDetails }
+import ./catalog { AudioUrl, EpisodeDetails }
 import ./recipe { Recipe }
 
 fn show_by(publisher: Str) -> Show {
   Show { publisher, title: "Saga", category: "", is_serial: true }
 }
 
-fn episode_of(show: Str, number: Int) -> Episode {
+fn episode_of(show: Str, number: Int, audio_url: AudioUrl = "https://a.example") -> Episode {
   details = EpisodeDetails {
     number,
     title: "One",
     length_seconds: 60,
     published_at: Moment.epoch(),
-    audio_url: "https://a.example",
+    audio_url,
   }
 
   Episode { show, details }
@@ -61,6 +61,12 @@ test "only its show's publisher can change an episode" {
   expect is_allowed(user, state => state.episodes.remove("ann")) == (user == "ann")
   expect is_allowed(user, state => state.episodes.put("new", episode_of("ann", 1)))
     == (user == "ann")
+}
+
+test "an episode is added or changed only with an address that players can read" {
+  (id, url) = (each("ann", "new"), each("http://a", "http://", "http://a b"))
+  expect is_allowed("ann", state => state.episodes.put(id, episode_of("ann", 1, url)))
+    == (url == "http://a")
 }
 
 test "a show's episodes are deleted with it" {
