@@ -63,6 +63,10 @@ Bodies are JSON. All but `/join`, `/login` and `/healthz` need a bearer token. A
 | `GET /playlists/:id/queue` | Takes `?seconds=` and `?episodes=` (1,000 by default, at most 10,000) as a last cap |
 | `GET /playlists/:id/explain/:episode` | Takes the same, and gives the episode's `index` or why it's `left_out` |
 
+An `audio_url` begins with `http://` or `https://`, and has at most 2,000 bytes. It's refused with 400
+if it holds white space or a control character, or has nothing between its `//` and the next `/`, `?`,
+`#` or its end.
+
 ## Playlists
 
 A source is `{"show": ID}`, `{"playlist": ID}` or `"following"`, which is every show that the

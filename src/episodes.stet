@@ -5,7 +5,7 @@ import json { Json }
 import server/http { Created, Reply, Request, Response, SignedIn }
 import server/verbs { Verbs }
 import ./access
-import ./catalog { Episode, EpisodeDetails }
+import ./catalog { AudioUrl, Episode, EpisodeDetails, EpisodeNumber, Length, Title }
 import ./paging { Page, Wanted }
 import ./state { database, random_id, State }
 
@@ -15,6 +15,23 @@ pub fn add_routes(edit router: http.Router<Text>) {
   router.read("GET /episodes/:id", get)
   router.write("PUT /episodes/:id", update)
   router.write("DELETE /episodes/:id", delete)
+}
+
+type ReadableUrl = AudioUrl
+  where catalog.is_readable_url(it), "must have a host, and no white space or control characters"
+
+// This is stricter than EpisodeDetails, which has to hold all that earlier releases saved.
+data Draft is Json {
+  number: EpisodeNumber,
+  title: Title,
+  length_seconds: Length,
+  published_at: Moment,
+  audio_url: ReadableUrl,
+}
+
+fn Draft.details(self) -> EpisodeDetails {
+  Draft { number, title, length_seconds, published_at, audio_url } = self
+  EpisodeDetails { number, title, length_seconds, published_at, audio_url }
 }
 
 pub data EpisodeReply is Json { id: Text, show: Text, details: Flat<EpisodeDetails> }
@@ -43,20 +60,20 @@ fn save(edit state: State, id: Str, episode: Episode) {
   state.episodes.put(id, episode)
 }
 
-fn create(caller: SignedIn<Text>, request: Request, id: Str, details: EpisodeDetails) -> Response {
+fn create(caller: SignedIn<Text>, request: Request, id: Str, draft: Draft) -> Response {
   episode_id = random_id()
   database.write(request, caller, (state, tx) => {
     _ = access.show_to_edit(state, tx, id)
     if state.episodes.has(episode_id) { panic("a random id is never in use") }
-    episode = Episode { show: id, details }
+    episode = Episode { show: id, details: draft.details() }
     save(edit state, episode_id, episode)
     Created(reply_for(episode_id, episode)).respond()
   })
 }
 
-fn update(caller: SignedIn<Text>, request: Request, id: Str, details: EpisodeDetails) -> Response {
+fn update(caller: SignedIn<Text>, request: Request, id: Str, draft: Draft) -> Response {
   database.write(request, caller, (state, tx) => {
-    episode = Episode { ..access.episode_to_edit(state, tx, id), details }
+    episode = Episode { ..access.episode_to_edit(state, tx, id), details: draft.details() }
     save(edit state, id, episode)
     http.json_of(200, reply_for(id, episode))
   })
