@@ -82,6 +82,30 @@ test "any other address comes back as it was written" {
   with_server(() => expect_accepted("audio_url", body, audio_url))
 }
 
+test "a time outside the years 1 to 9999 in UTC is refused" {
+  time = each(
+    "9999-12-31T23:59:59-05:00",
+    "0000-01-01T00:00:00+05:00",
+    "0001-01-01T00:00:00+05:00",
+    "+010000-01-01T04:59:59.000Z",
+    "0000-12-31T23:59:59.999999Z",
+    "9999-12-31T23:59:00-00:01",
+  )
+
+  with_server(() => expect_refused("published_at", episode_json("A11", 11, 1800, time)))
+}
+
+test "a time within those years is accepted, whatever year it's written in" {
+  (time, in_utc) = each(
+    ("0001-01-01T00:00:00Z", "0001-01-01T00:00:00.000Z"),
+    ("0000-12-31T19:00:00-05:00", "0001-01-01T00:00:00.000Z"),
+    ("9999-12-31T23:59:59Z", "9999-12-31T23:59:59.000Z"),
+    ("9999-12-31T23:59:59.9999999Z", "9999-12-31T23:59:59.999999Z"),
+  )
+
+  with_server(() => expect_accepted("published_at", episode_json("A11", 11, 1800, time), in_utc))
+}
+
 test "when two requests take the same number, only one succeeds" {
   with_server(() => {
     pat = sign_up("pat")
