@@ -20,7 +20,7 @@ pub type AudioUrl = Text
   where it.size <= 2_000 and (it.starts_with("https://") or it.starts_with("http://")),
     "must be an http or https address of at most 2,000 bytes"
 
-// Whether a player can read the address. A stored one may be older than this rule.
+// Whether a player can read the address.
 pub fn is_readable_url(url: Str) -> Bool {
   after_slashes = url.cut_text("//").1 else return false
   first = after_slashes.get(0) else return false
@@ -28,12 +28,23 @@ pub fn is_readable_url(url: Str) -> Bool {
     and not url.chars.any(char => char.is_space() or unicode.category(char) is :control)
 }
 
+const start_of_year_1 = Moment.from_seconds(-62_135_596_800)
+const start_of_year_10000 = Moment.from_seconds(253_402_300_800)
+
+// Whether a strict client can read the time once it's written in UTC.
+pub fn is_readable_time(time: Moment) -> Bool { start_of_year_1 <= time < start_of_year_10000 }
+
 pub data EpisodeDetails is Json {
   number: EpisodeNumber,
   title: Title,
   length_seconds: Length,
   published_at: Moment,
   audio_url: AudioUrl,
+}
+
+// A stored episode may not be, if an earlier release saved it.
+pub fn EpisodeDetails.is_readable(self) -> Bool {
+  is_readable_url(@audio_url) and is_readable_time(@published_at)
 }
 
 pub data Episode { show: Text, details: EpisodeDetails }

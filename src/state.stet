@@ -118,7 +118,7 @@ pub State is saved_state.Stored {
 
     // This looks only at rows that have changed, since older ones may break it.
     only_readable = episodes.all_changes(before.episodes, (_, _, saved) => {
-      saved is not some(episode) or catalog.is_readable_url(episode.details.audio_url)
+      saved is not some(episode) or episode.details.is_readable()
     })
 
     kept_only_readable = tx.keeps_rule("players can read each episode that's saved", only_readable)

@@ -69,6 +69,13 @@ test "an episode is added or changed only with an address that players can read"
     == (url == "http://a")
 }
 
+test "an episode is added or changed only with a time that players can read" {
+  (id, seconds) = (each("ann", "new"), each(0, -100_000_000_000, 300_000_000_000))
+  var episode = episode_of("ann", 1)
+  episode.details.published_at = Moment.from_seconds(seconds)
+  expect is_allowed("ann", state => state.episodes.put(id, episode)) == (seconds == 0)
+}
+
 test "a show's episodes are deleted with it" {
   expect not is_allowed("ann", state => state.shows.remove("ann"))
 }
