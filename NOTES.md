@@ -13,8 +13,6 @@
 - **Should one source be able to stop a whole queue?** Today it can. If its author grows a shared
   source past a queue's limits, or a publisher a show, playlists that use it get 422. It could be
   listed as `unavailable` instead.
-- **How strictly should an episode be checked?** A time that's outside the years 0 to 9999 in UTC is
-  taken, and sent on as in `+010000-01-01T04:59:59.000Z`, which a strict client can't read.
 - **Should text sort as in a dictionary?** It sorts by code point, so "Émile" follows "Zoo", and "10"
   is before "9".
 - **Are members trusted not to fill the server?** We say yes. Anyone can join, and the quotas let one
@@ -35,7 +33,7 @@
 7. If I keep finishing the first episode of a `take_turns` mix whose sources share no show, each
    source with something to play gets to lead.
 8. Whose turn it is goes by my own listening alone, also in a shared playlist.
-9. No episode is newly saved with an address that README.md says is refused.
+9. No episode is newly saved with an address or a time that README.md says is refused.
 
 ## Other rules
 

@@ -20,12 +20,15 @@ pub fn add_routes(edit router: http.Router<Text>) {
 type ReadableUrl = AudioUrl
   where catalog.is_readable_url(it), "must have a host, and no white space or control characters"
 
+type ReadableTime = Moment
+  where catalog.is_readable_time(it), "must be in the years 1 to 9999 in UTC"
+
 // This is stricter than EpisodeDetails, which has to hold all that earlier releases saved.
 data Draft is Json {
   number: EpisodeNumber,
   title: Title,
   length_seconds: Length,
-  published_at: Moment,
+  published_at: ReadableTime,
   audio_url: ReadableUrl,
 }
 
