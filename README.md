@@ -65,7 +65,8 @@ Bodies are JSON. All but `/join`, `/login` and `/healthz` need a bearer token. A
 
 An `audio_url` begins with `http://` or `https://`, and has at most 2,000 bytes. It's refused with 400
 if it holds white space or a control character, or has nothing between its `//` and the next `/`, `?`,
-`#` or its end. So is a `published_at` that's outside the years 1 to 9999 in UTC.
+`#` or its end. So is a `published_at` that's outside the years 1 to 9999 in UTC. An episode that was
+saved before these rules is listed and played as it is, until its publisher corrects or deletes it.
 
 ## Playlists
 

@@ -1,0 +1,2 @@
+
+291637369 5992 9 2 4736
