@@ -85,6 +85,13 @@ def measure(pat, ann, episodes):
     reply = ann.timed("the longest queue", f"/playlists/{whole}/queue?episodes=10000")
     assert len({item["id"] for item in reply["items"]}) == 10_000
 
+    # Each source changes show at every episode, and every show has had a turn.
+    firsts = episodes[::EPISODES_PER_SHOW]
+    ann.call_all([("PUT", f"/me/progress/{id}", {"finished": True}) for id in firsts])
+    rotation = ann.playlist(["following"], ["rotate_shows"])
+    turns = ann.playlist([{"playlist": rotation}] * 47, mix="take_turns")
+    ann.timed("47 rotations that take turns", f"/playlists/{turns}/queue")
+
     sorts = [{"sort": {"by": "title"}}, {"sort": {"by": "length_seconds"}}] * 10
     twice = ann.playlist([{"playlist": ann.playlist(["following"], sorts)}], sorts)
     ann.timed("40 sorts", f"/playlists/{twice}/queue")
