@@ -2,24 +2,10 @@
 
 ## Open questions about the spec
 
-- **Does an earlier episode hold a later one back if it isn't in the queue at all?** We say yes.
-  If a filter or a budget leaves out an unheard episode of a serial, the later ones are left out
-  too. A listener who wants to skip an episode marks it as finished.
-- **Whose own fields does a shared playlist read?** The listener's, like their progress and speed.
-  An author's fields could give away what they have heard. So a shared "my five stars" is empty for
-  someone who has rated nothing.
-- **May a queue end with part of an episode?** We say no. An episode whose remainder doesn't fit is
-  passed over, and later ones that do fit are taken.
-- **Should one source be able to stop a whole queue?** Today it can. If its author grows a shared
-  source past a queue's limits, or a publisher a show, playlists that use it get 422. It could be
-  listed as `unavailable` instead.
-- **Should text sort as in a dictionary?** It sorts by code point, so "Émile" follows "Zoo", and "10"
-  is before "9".
-- **Are members trusted not to fill the server?** We say yes. Anyone can join, and the quotas let one
-  member store about 6 GB of episodes. Once memory is nearly full, nobody can add anything. Joining
-  could need an invitation, or a member could have a quota in bytes.
-- **Does it matter that others may notice when someone listens?** We say no. The log has who reported
-  progress and when, though not in what, and nothing hides how long a reply takes.
+- **Should a source of many shows lead several commutes in a row?** Today it can, since only the shows
+  that it can give now count towards its last turn. If it gives one episode of a different show each
+  time, or each of its shows has just one left, it can lead once for every such show before another
+  source does. To stop that, the server would have to know which source an episode was played from.
 
 ## Rules that must always hold
 
@@ -54,12 +40,19 @@ Listening
 - An episode takes any of the listener's fields that it lacks from its show.
 
 Playlists
+- An unheard episode of a serial holds back the later ones, even if a filter or a budget keeps it out
+  of the queue. A listener who wants to skip it marks it as finished.
+- A shared playlist reads the listener's own fields. So a shared "my five stars" is empty for someone
+  who has rated nothing.
+- A queue never ends with part of an episode. One whose remainder doesn't fit is passed over, and
+  later ones that do fit are taken.
 - A playlist that's used as a source gives the queue that it would give by itself, so it can't
   supply the later part of a serial for another source to complete.
 - In `take_turns`, an episode that another source has already given still uses up its source's turn.
 - A show's episodes start out in order of number, and followed shows in order of title.
-- Text is compared and sorted without regard to case. A condition on a field that's missing, or that
-  holds another kind of value, is false. An empty list of conditions asks for nothing.
+- Text is compared without regard to case, and sorts by code point in the same way.
+- A condition on a field that's missing, or that holds another kind of value, is false. An empty list
+  of conditions asks for nothing.
 - A sort keeps ties in order and puts missing values last. Booleans go before numbers, and those
   before text.
 - A source has to exist when its playlist is saved or shared. If it's later deleted or unshared, it
@@ -78,5 +71,10 @@ Quotas
 - A playlist has at most 100 sources and 20 steps, and each of a filter's lists 20 conditions. A
   subject has at most 20 fields, whose texts have at most 200 bytes. A body has at most 64 KiB.
 - A queue draws on at most 100 playlists and 200,000 episodes, heard or not. Its sources, steps and
-  conditions are handed at most ten million episodes in all. More gets 422.
+  conditions are handed at most ten million episodes in all. More gets 422, whoever made its source
+  grow.
 - A member has at most 16 requests open at once. More get 429.
+
+The server
+- Members are trusted not to fill it, so there's no quota in bytes.
+- Its log may show when someone listens, but never to what.

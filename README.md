@@ -8,6 +8,11 @@ budgets, while serial shows always stay in order.
 
 `HOST`, `PORT` and `DATA` change those defaults, and `HOSTS` lists the names that it answers to.
 
+If you run it, know that:
+- Members are trusted not to fill the server. Anyone who can reach it can join, and the quotas let one
+  member store about 6 GB of episodes. Once memory is nearly full, nobody can add anything.
+- Its log may show when someone listens, but never to what.
+
 ## Forty minutes for the commute
 
 ```sh
@@ -91,7 +96,8 @@ Repeats are dropped after mixing. Then the steps run:
 | `{"cap": {seconds?, episodes?, per_show?}}` | Takes each episode that still fits, and passes over the others |
 
 The fields are `title`, `show_title`, `category`, `serial`, `started`, `number`, `length_seconds`,
-`seconds_left`, `age_seconds`, and `my.NAME` for your own.
+`seconds_left`, `age_seconds`, and `my.NAME` for your own. Text sorts by code point, without regard to
+case, so "Émile" follows "Zoo", and "10" is before "9".
 
 An explanation names the playlist, the stage (`sources`, `step` or `request`) and the step, counted
 from 0. Its reason is `not_in_sources`, `heard`, `not_released`, `filtered_out`, `does_not_fit`,
@@ -119,9 +125,13 @@ step is offered is only tested, and so is that a valid request gets a queue at a
 Proved of every explanation: it gives either an index or at least one reason. That they're the right
 ones is only tested.
 
+Proved of every route: it adds or changes no episode whose address or time fails the checks in
+src/catalog.stet. That those checks refuse just what's described above is only tested.
+
 Proved about privacy:
 - A queue or an explanation, or the refusal of one, is the same whatever other members' progress,
-  speeds, follows and fields are (src/privacy.stet). Nothing checks how long a reply takes.
+  speeds, follows and fields are (src/privacy.stet). So others' listening never changes whose turn it
+  is. Nothing checks how long a reply takes.
 - On every route, the contents of those rows and of unshared playlists are read only for their owner.
   It's only tested that the other routes don't give away which rows exist, that no route gives away
   a private playlist, and that the log doesn't name what's been heard.
@@ -132,12 +142,14 @@ a show's episodes are deleted with it. Each queue also checks that the store gav
 episodes in order of number, with no number twice, which the first two proofs rely on.
 
 Only tested:
-- Against a plain model (src/model.tests): mixing, nesting, rotation, caps within a source, filters
-  and sorts on every field, sources that are deleted or unshared, and every part of an explanation.
+- Against a plain model (src/model.tests): mixing, whose turn it is, nesting, rotation, caps within a
+  source, filters and sorts on every field, sources that are deleted or unshared, and every part of an
+  explanation.
 - By laws (src/laws.tests): a source gives the same as a playlist of just that source, and deleting
-  heard episodes changes no queue.
+  heard episodes changes no queue. If you keep finishing the first episode of a `take_turns` mix whose
+  sources share no show, no show leads twice while another source waits with something to play.
 - By examples: that each route saves what it's sent, that cycles are refused, requests that overlap,
-  and that data survives crashes.
+  that data survives crashes, and that an earlier release's episodes still open (test/upgrade.stet).
 
 `slow/largest.py tmp/main` fills a server to its quotas. On four cores, a queue from 200,000
 episodes with long accented texts took 2 seconds, or 14 with 40 sorts. Titles that are made of the
