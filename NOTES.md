@@ -50,7 +50,7 @@ Playlists
   supply the later part of a serial for another source to complete.
 - In `take_turns`, an episode that another source has already given still uses up its source's turn.
 - A show's episodes start out in order of number, and followed shows in order of title.
-- Text is compared without regard to case, and sorts by code point in the same way.
+- Text is compared and sorted by code point, without regard to case.
 - A condition on a field that's missing, or that holds another kind of value, is false. An empty list
   of conditions asks for nothing.
 - A sort keeps ties in order and puts missing values last. Booleans go before numbers, and those

@@ -42,7 +42,7 @@ pub data EpisodeDetails is Json {
   audio_url: AudioUrl,
 }
 
-// A stored episode may not be, if an earlier release saved it.
+// This can be false of an episode that an earlier release saved.
 pub fn EpisodeDetails.is_readable(self) -> Bool {
   is_readable_url(@audio_url) and is_readable_time(@published_at)
 }
