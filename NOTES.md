@@ -2,17 +2,14 @@
 
 ## Open questions about the spec
 
-- **Should a source of many shows lead several commutes in a row?** Today it can, since only the shows
-  that it can give now count towards its last turn. If it gives one episode of a different show each
-  time, or each of its shows has just one left, it can lead once for every such show before another
-  source does. To stop that, the server would have to know which source an episode was played from.
+None.
 
 ## Rules that must always hold
 
-1. I'm never given a serial's episode unless every earlier one that I haven't heard comes before it
-   in the same queue.
+1. I'm never given a serial's episode unless every earlier one that I haven't heard plays to its end
+   before it in the same queue.
 2. No episode is in my queue twice.
-3. My queue never takes longer than its budget, from where I left off and at my speed.
+3. If I play each item from its position to its stop, at my speed, I never run over any budget.
 4. A shared playlist runs on my own progress, and nobody else can learn what I've heard.
 5. If an episode isn't in my queue, I can find out which step left it out.
 6. Nobody else can change my shows, my playlists or my progress.
@@ -20,6 +17,8 @@
    source with something to play gets to lead.
 8. Whose turn it is goes by my own listening alone, also in a shared playlist.
 9. No episode is newly saved with an address or a time that README.md says is refused.
+10. I get a part only where a cap asked for one, and it's never shorter than the minimum of the cap
+    that last cut it.
 
 ## Other rules
 
@@ -44,8 +43,12 @@ Playlists
   of the queue. A listener who wants to skip it marks it as finished.
 - A shared playlist reads the listener's own fields. So a shared "my five stars" is empty for someone
   who has rated nothing.
-- A queue never ends with part of an episode. One whose remainder doesn't fit is passed over, and
-  later ones that do fit are taken.
+- A cap stops only at a part that it has cut itself. It goes on after one that it was handed and that
+  fits.
+- A serial's episode that doesn't fit, and also waits for an earlier one, isn't cut. Its reason is
+  `does_not_fit`.
+- `min_part_seconds` is playing time, and limits only the part. What's left for next time may be as
+  short as a second.
 - A playlist that's used as a source gives the queue that it would give by itself, so it can't
   supply the later part of a serial for another source to complete.
 - In `take_turns`, an episode that another source has already given still uses up its source's turn.
@@ -63,7 +66,7 @@ Playlists
   out, it gives a reason for each.
 - If several reasons apply at one step, the first of these is given: heard, not released, filtered
   out, the limit on episodes, the limit for each show, the time, an earlier episode. `waits_for` is
-  the serial's earliest unheard episode that's missing there.
+  the serial's earliest unheard episode that's missing there, or is there only in part.
 
 Quotas
 - A member has at most 200 shows, 500 playlists, 2,000 follows, progress in 200,000 episodes and

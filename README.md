@@ -84,7 +84,9 @@ Turns go on from one commute to the next. The source that has waited longest goe
 sources keep that order in every round. A source's last turn is when you last finished an episode of
 any show that it can give you now. One that has had no turn comes before those that have, and ties
 keep the order in which they're written. So two sources that draw on one show can tie, and the first
-then leads each time.
+then leads each time. And a source of many shows may lead several commutes in a row: if it gives a
+different show each time, or each of its shows has just one episode left, it can lead once for every
+such show before another source does.
 
 Repeats are dropped after mixing. Then the steps run:
 
