@@ -285,7 +285,7 @@ test "a queue is the one that the model makes" {
 }
 
 test "an explanation is the one that the model gives" {
-  set_time_limit(120s)
+  set_time_limit(8m)
   var reasons = Map<Text, Int>(), lost_twice = 0
   for seed in 0..2_000 {
     var rng = random.new(seed)

@@ -10,7 +10,7 @@ import ./fill
 import ./library { Library }
 import ./listening { Speed }
 import ./plan { Plan }
-import ./queue { Amount, Limits, Queue }
+import ./queue { Amount, Limits, PartSeconds, Queue }
 import ./recipe { Source }
 import ./state { database, State }
 import ./stored
@@ -28,10 +28,14 @@ type QueueSize = Int where 1 <= it <= 10_000
 
 // An empty `seconds=` is refused, since taking it as no budget would overrun the one that was
 // meant.
-data Asked { seconds: Amount?, episodes: QueueSize = 1_000 }
+data Asked { seconds: Amount?, episodes: QueueSize = 1_000, min_part_seconds: PartSeconds? }
+  where min_part_seconds is none or seconds is not none, "must have seconds beside min_part_seconds"
+
 Asked is http.Query { null_is_none = false }
 
-fn Asked.limits(self) -> Limits { Limits { seconds: @seconds, episodes: @episodes } }
+fn Asked.limits(self) -> Limits {
+  Limits { seconds: @seconds, episodes: @episodes, min_part_seconds: @min_part_seconds }
+}
 
 pub data Item {
   episode: Flat<EpisodeReply>,
@@ -56,7 +60,11 @@ fn get_queue(caller: SignedIn<Text>, request: Request, id: Str, asked: Asked) ->
       identical(result, reply)
         and viewer.id() == caller.id
         and playlist == id
-        and limits == Limits { seconds: asked.seconds, episodes: asked.episodes }
+        and limits == Limits {
+          seconds: asked.seconds,
+          episodes: asked.episodes,
+          min_part_seconds: asked.min_part_seconds,
+        }
         and any Clock.now() returned time { moment == time }
     }
   }
@@ -189,7 +197,11 @@ fn explain(
         and viewer.id() == caller.id
         and playlist == id
         and watched == episode
-        and limits == Limits { seconds: asked.seconds, episodes: asked.episodes }
+        and limits == Limits {
+          seconds: asked.seconds,
+          episodes: asked.episodes,
+          min_part_seconds: asked.min_part_seconds,
+        }
         and any Clock.now() returned time { moment == time }
     }
   }

@@ -4,8 +4,15 @@ import ./library { Library }
 
 pub type Amount = Int where 0 <= it <= 1_000_000_000
 
-// A limit that's none doesn't apply.
-pub data Limits { seconds: Amount? = none, episodes: Amount? = none, per_show: Amount? = none }
+pub type PartSeconds = Int where 1 <= it <= 1_000_000_000
+
+// A limit that's none doesn't apply. Without `min_part_seconds`, no episode is cut.
+pub data Limits {
+  seconds: Amount? = none,
+  episodes: Amount? = none,
+  per_show: Amount? = none,
+  min_part_seconds: PartSeconds? = none,
+} where min_part_seconds is none or seconds is not none, "must have seconds beside min_part_seconds"
 
 fn is_within(amount: Int, limit: Amount?) -> Bool { limit is not some(most) or amount <= most }
 

@@ -1,0 +1,2 @@
+
+837839624 6551 12 2 4736
