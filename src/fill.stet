@@ -3,24 +3,30 @@ import error
 import ./library { Library }
 import ./ordering
 import ./plan { Plan }
-import ./queue { Amount, Limits, Queue }
+import ./queue { Amount, Cut, Limits, Queue }
 import ./recipe { Recipe, Source, Step }
 import ./tracing { Place, Trace }
 
 // How often one request may look at an episode, counting each source, step and condition.
 const max_visits = 10_000_000
 
+// Episodes that a source or a step proposes, with a cut for each that it has only a part of.
+data Lane { items: List<Size> = [], cuts: Map<Size, Cut> = Map() }
+
+// One lane's copy of an episode. It's kept small, since a mix may hold ten million.
+data Offer { at: u32, lane: u32 }
+
 // One request's work so far.
 type Run {
-  following: List<Size>,                  // the episodes of the shows that the listener follows
-  is_playable: List<Bool>,                // for each entry of the library
-  filled: Map<Text, List<Size>> = Map(),  // the queue of each playlist that's done, by its id
+  following: List<Size>,            // the episodes of the shows that the listener follows
+  is_playable: List<Bool>,          // for each entry of the library
+  filled: Map<Text, Lane> = Map(),  // the queue of each playlist that's done, by its id
   visits_left: Int = max_visits,
 }
 
 fn Run.new(plan: Plan) -> Run {
   every_episode = List.filled_by(plan.library.entries.size, at => Size(at))
-  playable = admit(plan.library, every_episode, Limits {})
+  playable = admit(plan.library, Lane { items: every_episode }, Limits {})
   Run {
     following: plan.following.flat_map(shelf => plan.library.episodes_on(shelf)),
     is_playable: every_episode.map(at => playable.has(at)),
@@ -59,7 +65,11 @@ pub fn queue_for(plan: Plan, asked: Limits, edit trace: Trace) -> Queue {
   }
 
   var run = Run(plan)
-  for id, part in plan.parts { run.filled[id] = run.fill(plan, id, part, edit trace).items }
+  for id, part in plan.parts {
+    filled = run.fill(plan, id, part, edit trace)
+    run.filled[id] = Lane { items: filled.items, cuts: filled.cuts }
+  }
+
   whole = run.fill(plan, plan.id, plan.recipe, edit trace)
   queue = apply(plan, whole, :cap(asked))
   trace.after_step(Place { playlist: plan.id, stage: :request }, whole, queue)
@@ -85,34 +95,51 @@ fn Run.fill(edit self, plan: Plan, id: Str, recipe: Recipe, edit trace: Trace) -
   queue
 }
 
-fn Run.mix(edit self, plan: Plan, recipe: Recipe) -> List<Size> {
-  var lanes = List<List<Size>>()
-  for source in recipe.sources {
-    lane = @episodes_from(plan, source)
-    @spend(lane.size)
-    lanes.push(lane)
+fn Run.mix(edit self, plan: Plan, recipe: Recipe) -> Lane {
+  var lanes = List<List<Offer>>(), cuts = List<Map<Size, Cut>>()
+  for lane, source in recipe.sources {
+    given = @episodes_from(plan, source)
+    @spend(given.items.size)
+    lanes.push(given.items.map(at => Offer { at: u32(at), lane: u32(lane) }))
+    cuts.push(given.cuts)
   }
 
-  match recipe.mix {
+  mixed = match recipe.mix {
     :in_order => lanes.flat_map(lane => lane)
     :take_turns => @take_turns(plan, lanes)
   }
+
+  first_copies(plan.library, mixed, cuts)
 }
 
 // An episode that can't be played has no part in the turns. It's still offered, at the end, so that
 // an explanation can say why it was refused.
-fn Run.take_turns(self, plan: Plan, lanes: [List<Size>]) -> List<Size> {
-  playable = lanes.map(lane => lane.filter(at => @is_playable[at]))
-  unplayable = lanes.flat_map(lane => lane.filter(at => not @is_playable[at]))
-  ordering.take_turns(plan.library, plan.last_turns, playable) + unplayable
+fn Run.take_turns(self, plan: Plan, lanes: [List<Offer>]) -> List<Offer> {
+  playable = lanes.map(lane => lane.filter(offer => @is_playable[offer.at]))
+  unplayable = lanes.flat_map(lane => lane.filter(offer => not @is_playable[offer.at]))
+  ordering.take_turns(plan.library, plan.last_turns, playable, offer => offer.at) + unplayable
+}
+
+// Keeps the first copy of each episode, whether it's whole or a part. `cuts` has each lane's.
+fn first_copies(library: Library, mixed: [Offer], cuts: [Map<Size, Cut>]) -> Lane {
+  var kept = Lane {}, is_kept = List.filled(library.entries.size, false)
+  for offer in mixed {
+    at = Size(offer.at)
+    if is_kept[at] { continue }
+    is_kept[at] = true
+    kept.items.push(at)
+    if cuts[offer.lane].get(at) is some(cut) { kept.cuts[at] = cut }
+  }
+
+  kept
 }
 
 // A source that the plan lists as unavailable has none.
-fn Run.episodes_from(self, plan: Plan, source: Source) -> List<Size> {
+fn Run.episodes_from(self, plan: Plan, source: Source) -> Lane {
   match source {
-    :show(id) => plan.library.episodes_on(plan.shelf_of.get(id) else return [])
-    :playlist(id) => if plan.parts.has(id) { @filled[id] } else { [] }
-    :following => @following
+    :show(id) => Lane { items: plan.library.episodes_on(plan.shelf_of.get(id) else return Lane {}) }
+    :playlist(id) => if plan.parts.has(id) { @filled[id] } else { Lane {} }
+    :following => Lane { items: @following }
   }
 }
 
@@ -137,7 +164,8 @@ fn apply(plan: Plan, queue: Queue, step: Step) -> Queue {
   }
 
   own = if step is :cap(limits) { limits } else { Limits {} }
-  admit(library, proposed, Limits { ..own, seconds: tighter(own.seconds, queue.limits.seconds) })
+  seconds = tighter(own.seconds, queue.limits.seconds)
+  admit(library, Lane { items: proposed, cuts: queue.cuts }, Limits { ..own, seconds })
 }
 
 fn tighter(first: Amount?, second: Amount?) -> Amount? {
@@ -145,32 +173,42 @@ fn tighter(first: Amount?, second: Amount?) -> Amount? {
 }
 
 // Whether the episode is ready to play, and the queue's limits would let it be added.
-spec fn has_room(queue: Queue, at: Int) -> Bool {
+spec fn has_room(queue: Queue, at: Size, cut: Cut?) -> Bool {
   entry = queue.library.entries.get(at) else return false
   from_show = queue.items.count(other => queue.library.entries[other].shelf == entry.shelf)
   entry.is_released
     and not entry.is_heard
-    and (if queue.limits.seconds is some(most) { queue.seconds + entry.seconds_left <= most })
+    and not queue.is_closed
+    and (if queue.limits.seconds is some(most) {
+      queue.seconds + (cut?.play_seconds else entry.seconds_left) <= most
+    })
     and (if queue.limits.episodes is some(most) { queue.items.size < most })
     and (if queue.limits.per_show is some(most) { from_show < most })
 }
 
-fn admit(library: Library, proposed: [Size], limits: Limits) -> Queue {
+fn admit(library: Library, proposed: Lane, limits: Limits) -> Queue {
   from library
   claim identical(result.library, library) and result.limits == limits
 
   // An empty queue would keep every other rule. So if there's room left for an episode that was
-  // proposed, it's there, unless it would spoil one that's missing or was proposed after it.
-  claim every turn, at in proposed {
-    result.items.has(at) or not has_room(result, at) or any earlier in 0..library.entries.size {
-      library.spoils(at, earlier)
-        and (not result.items.has(earlier) or proposed[turn..].has(earlier))
-    }
+  // proposed, it's there, unless it would spoil one that's missing, cut or proposed after it.
+  claim every turn, at in proposed.items {
+    result.items.has(at)
+      or not has_room(result, at, proposed.cuts.get(at))
+      or any earlier in 0..library.entries.size {
+        library.spoils(at, earlier)
+          and (not result.items.has(earlier)
+            or result.cuts.has(earlier)
+            or proposed.items[turn..].has(earlier))
+      }
   }
 
-  claim every at in result.items { proposed.has(at) }
+  claim every at in result.items { proposed.items.has(at) }
 
   var queue = Queue(library, limits)
-  for at in proposed { _ = queue.offer(at) }
+  for at in proposed.items {
+    if queue.offer(at, proposed.cuts.get(at)) == :does_not_fit { queue.offer_part(at) }
+  }
+
   queue
 }

@@ -47,3 +47,12 @@ pub fn seconds_to_play(audio: Position, speed: Speed) -> Size {
 
 expect seconds_to_play(600, 1.5) == 400 and seconds_to_play(601, 1.5) == 401
 expect seconds_to_play(1, 5) == 1 and seconds_to_play(0, 0.25) == 0
+
+// Returns the most whole seconds of audio that can be played in that time.
+pub fn audio_within(seconds: Size, speed: Speed) -> Size {
+  claim result * 100 <= seconds * speed.units < (result + 1) * 100
+
+  seconds * speed.units / 100
+}
+
+expect audio_within(1001, 1.5) == 1501 and audio_within(3, 0.25) == 0

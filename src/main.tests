@@ -13,6 +13,7 @@ const steps: List<Text> = [
   `{"filter":{"none_of":[{"field":"my.kids","op":"equals","value":true}]}}`,
   `{"sort":{"by":"title","descending":true}}`,
   `{"cap":{"seconds":2400}}`,
+  `{"cap":{"seconds":200,"min_part_seconds":60}}`,
 ]
 
 fn set_up_customer(name: Str) -> Customer {
@@ -27,6 +28,10 @@ fn set_up_customer(name: Str) -> Customer {
   outer = add_playlist(owner, "{name}'s commute", [playlist_source(inner)])
   edited = recipe_json("{name}'s walk", [playlist_source(inner)], steps)
   expect owner.put("/playlists/{outer}", edited).status() == 200
+  for route in ["queue", "explain/{episode}"] {
+    expect owner.get("/playlists/{outer}/{route}?seconds=100&min_part_seconds=60").status() == 200
+  }
+
   Customer { people: [owner], leavers: [(spare, spare.new_request("POST", "/logout", ""))] }
 }
 

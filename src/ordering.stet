@@ -4,8 +4,8 @@ import ./fields { Field, Folded }
 import ./library { Library }
 
 // Takes one item from each lane in turn. A lane that runs out loses its turn.
-fn interleave(lanes: [List<Size>]) -> List<Size> {
-  var mixed = List<Size>(), open = List.filled_by(lanes.size, at => at), round = 0
+fn interleave<T: Copy>(lanes: [List<T>]) -> List<T> {
+  var mixed = List<T>(), open = List.filled_by(lanes.size, at => at), round = 0
   while not open.is_empty() {
     open.retain(lane => round < lanes[lane].size)
     for lane in open { mixed.push(lanes[lane][round]) }
@@ -20,12 +20,16 @@ expect interleave([[1, 2, 3], [], [4], [5, 6]]) == [1, 4, 5, 2, 6, 3]
 // Lets the lanes take turns, starting with the one that has waited longest. If the first always
 // went first, a listener with time for one episode would never get to the others. Ties keep their
 // order.
-pub fn take_turns(
+pub fn take_turns<T: Copy>(
   library: Library,
   last_turns: Map<Text, Moment>,
-  lanes: [List<Size>],
-) -> List<Size> {
-  var turns = List.filled_by(lanes.size, at => (last_turn(library, last_turns, lanes[at]), at))
+  lanes: [List<T>],
+  episode_of: fn(T) -> Size,
+) -> List<T> {
+  var turns = List.filled_by(
+    lanes.size,
+    at => (last_turn(library, last_turns, lanes[at].map(episode_of)), at),
+  )
   turns.sort_by(((finished_at, _)) => (finished_at is not none, finished_at else Moment.epoch()))
   interleave(turns.map(((_, at)) => lanes[at]))
 }
@@ -37,7 +41,12 @@ fn last_turn(library: Library, last_turns: Map<Text, Moment>, lane: [Size]) -> M
 }
 
 pub fn rotate_shows(library: Library, last_turns: Map<Text, Moment>, items: [Size]) -> List<Size> {
-  take_turns(library, last_turns, items.group_by(at => library.entries[at].shelf).values())
+  take_turns(
+    library,
+    last_turns,
+    items.group_by(at => library.entries[at].shelf).values(),
+    at => at,
+  )
 }
 
 pub data Sort is Json { by: Field, descending: Bool = false }

@@ -1,6 +1,8 @@
 // Tests of hearing a long episode in parts.
-import server/scenarios { Reply }
-import ./scenes { add_playlist, add_series, recipe_json, sign_up, with_server }
+import server/scenarios { Reply, TestClient, kill, start, wait }
+import ./scenes {
+  add_playlist, add_series, playlist_source, recipe_json, Series, sign_up, with_server,
+}
 
 with scenarios
 
@@ -8,6 +10,197 @@ fn cutting_cap(seconds: Int, minimum: Int) -> Text {
   `{"cap":{"seconds":TIME,"min_part_seconds":MINIMUM}}`
     .replace("TIME", "{seconds}")
     .replace("MINIMUM", "{minimum}")
+}
+
+data Shows { news: Series, talk: Series, quick: Series, saga: Series }
+
+fn publish() -> Shows {
+  pat = sign_up("pat")
+  Shows {
+    news: add_series(pat, "N", [600; 4]),
+    talk: add_series(pat, "T", [4000; 2]),
+    quick: add_series(pat, "Q", [200; 2]),
+    saga: add_series(pat, "S", [2520, 300, 900], serial: true),
+  }
+}
+
+// Describes a queue, as in "N1, T1 0-1800 in 2400". A bare title plays from its start to its end.
+fn played(listener: TestClient, playlist: Str, query: Str = "") -> Text {
+  reply = listener.get("/playlists/{playlist}/queue{query}")
+  items = List.filled_by(reply.int_at("items.size"), at => {
+    title = reply.text_at("items.{at}.title")
+    from = reply.int_at("items.{at}.position_seconds")
+    to = reply.int_at("items.{at}.stop_seconds")
+    is_whole = from == 0 and to == reply.int_at("items.{at}.length_seconds")
+    if is_whole { title } else { "{title} {from}-{to}" }
+  })
+
+  "{items.join(", ")} in {reply.int_at("total_seconds")}"
+}
+
+fn explain(listener: TestClient, playlist: Str, episode: Str, query: Str = "") -> Reply {
+  listener.get("/playlists/{playlist}/explain/{episode}{query}")
+}
+
+// Names a place, as in "ID step 0" or "ID request".
+fn place(reply: Reply, path: Str) -> Text {
+  stage = reply.text_at("{path}.stage")
+  index = if stage == "step" { " {reply.int_at("{path}.step_index")}" } else { "" }
+  "{reply.text_at("{path}.playlist")} {stage}{index}"
+}
+
+fn only_reason(reply: Reply) -> Text {
+  expect reply.int_at("left_out.size") == 1
+  "{place(reply, "left_out.0.at")}: {reply.text_at("left_out.0.reason")}"
+}
+
+fn report_stops(listener: TestClient, queue: Reply) {
+  for at in 0..queue.int_at("items.size") {
+    wait(1s)
+    report = `{"position_seconds":STOP}`.replace("STOP", queue.json_at("items.{at}.stop_seconds"))
+    expect listener.put("/me/progress/{queue.text_at("items.{at}.id")}", report).status() == 200
+  }
+}
+
+test "each commute resumes the part that ended the last, for each listener" {
+  with_server(() => {
+    Shows { news, talk, saga, .. } = publish()
+    (cara, dan) = (sign_up("cara"), sign_up("dan"))
+    fresh = add_playlist(cara, "Fresh", [news.source()], [`{"cap":{"episodes":1}}`])
+    long = add_playlist(cara, "Long", [talk.source(), saga.source()], [`"rotate_shows"`])
+    sources = [playlist_source(fresh), playlist_source(long)]
+    drive = add_playlist(cara, "Drive", sources, [cutting_cap(2400, 300)])
+
+    first = cara.get("/playlists/{drive}/queue")
+    expect first.int_at("items.0.play_seconds") == 600
+    expect first.int_at("items.1.play_seconds") == 1800
+    expect first.int_at("items.1.seconds_left") == 4000
+
+    for day, expected in [
+      "N1, T1 0-1800 in 2400",
+      "N2, T1 1800-3600 in 2400",
+      "N3, T1 3600-4000, S1 0-1400 in 2400",
+      "N4, S1 1400-2520, T2 0-680 in 2400",
+    ] {
+      if day == 2 {
+        kill()
+        start([])
+      }
+
+      queue = cara.get("/playlists/{drive}/queue")
+      expect cara.get("/playlists/{drive}/queue").body == queue.body
+      expect played(cara, drive) == expected
+      report_stops(cara, queue)
+    }
+
+    for id in [fresh, long, drive] {
+      expect cara.put("/playlists/{id}/sharing", "").status() == 204
+    }
+
+    expect played(dan, drive) == "N1, T1 0-1800 in 2400"
+    expect only_reason(explain(dan, drive, saga.episodes[0])) == "{drive} step 0: does_not_fit"
+  })
+}
+
+test "a cap ends with a part that's long enough, and otherwise goes on" {
+  with_server(() => {
+    Shows { news, talk, quick, .. } = publish()
+    dan = sign_up("dan")
+    fresh = add_playlist(dan, "Fresh", [news.source()], [`{"cap":{"episodes":1}}`])
+    errand = add_playlist(dan, "Errand", [playlist_source(fresh), talk.source(), quick.source()])
+    enough = "?seconds=900&min_part_seconds=300"
+    expect played(dan, errand, enough) == "N1, T1 0-300 in 900"
+    expect only_reason(explain(dan, errand, quick.episodes[0], enough))
+      == "{errand} request: does_not_fit"
+
+    just_one = "{enough}&episodes=1"
+    expect played(dan, errand, just_one) == "N1 in 600"
+    expect only_reason(explain(dan, errand, talk.episodes[0], just_one))
+      == "{errand} request: episode_limit"
+
+    expect played(dan, errand, "?seconds=899&min_part_seconds=300") == "N1, Q1 in 800"
+    expect played(dan, errand, "?seconds=900") == "N1, Q1 in 800"
+  })
+}
+
+test "a source's part never grows, and a later cap counts it, shortens it or passes it over" {
+  with_server(() => {
+    Shows { quick, saga, .. } = publish()
+    dan = sign_up("dan")
+    sample = add_playlist(dan, "Sample", [saga.source()], [cutting_cap(1000, 1)])
+    walk = add_playlist(dan, "Walk", [playlist_source(sample), quick.source()])
+    for (query, expected) in [
+      ("", "S1 0-1000, Q1, Q2 in 1400"),
+      ("?seconds=5000&min_part_seconds=60", "S1 0-1000, Q1, Q2 in 1400"),
+      ("?seconds=5000&min_part_seconds=2000", "S1 0-1000, Q1, Q2 in 1400"),
+      ("?seconds=1100&min_part_seconds=60", "S1 0-1000, Q1 0-100 in 1100"),
+      ("?seconds=700&min_part_seconds=60", "S1 0-700 in 700"),
+      ("?seconds=700", "Q1, Q2 in 400"),
+    ] {
+      expect played(dan, walk, query) == expected
+    }
+
+    short = `{"filter":{"all_of":[{"field":"seconds_left","op":"at_most","value":1500}]}}`
+    expect played(dan, add_playlist(dan, "Short", [playlist_source(walk)], [short]))
+      == "Q1, Q2 in 400"
+  })
+}
+
+test "the first copy of an episode is kept, and a part holds back its serial in every source" {
+  with_server(() => {
+    Shows { news, saga, .. } = publish()
+    dan = sign_up("dan")
+    sample = playlist_source(add_playlist(dan, "Sample", [saga.source()], [cutting_cap(1000, 1)]))
+    part_first = add_playlist(dan, "Part first", [sample, saga.source()])
+    expect played(dan, part_first) == "S1 0-1000 in 1000"
+    for later in saga.episodes[1..] {
+      held = explain(dan, part_first, later)
+      expect only_reason(held) == "{part_first} sources: waits_for_earlier_episode"
+      expect held.text_at("left_out.0.waits_for") == saga.episodes[0]
+    }
+
+    whole_first = add_playlist(dan, "Whole first", [saga.source(), sample])
+    expect played(dan, whole_first) == "S1, S2, S3 in 3720"
+
+    // The second source spends three turns on S1, S2 and S3 before it gets to O1.
+    both = add_playlist(dan, "Both", [saga.source(), add_series(dan, "O", [100]).source()])
+    sources = [sample, playlist_source(both), news.source()]
+    turns = add_playlist(dan, "Turns", sources, mix: "take_turns")
+    expect played(dan, turns) == "S1 0-1000, N1, N2, N3, O1, N4 in 3500"
+  })
+}
+
+test "a sort leaves a cut with its own episode" {
+  with_server(() => {
+    Shows { quick, saga, .. } = publish()
+    dan = sign_up("dan")
+    steps = [cutting_cap(2920, 1), `{"sort":{"by":"length_seconds"}}`]
+    id = add_playlist(dan, "Sorted", [saga.source(), quick.source()], steps, "take_turns")
+    expect played(dan, id) == "Q1, S1, S2 0-200 in 2920"
+  })
+}
+
+test "a part is cut at the listener's speed, and its minimum is playing time" {
+  with_server(() => {
+    Shows { talk, .. } = publish()
+    dan = sign_up("dan")
+    _ = dan.put("/me/progress/{talk.episodes[0]}", `{"position_seconds":100}`)
+    _ = dan.put("/me/speed", `{"speed":1.5}`)
+    id = add_playlist(dan, "Talk", [talk.source()])
+    expect played(dan, id, "?seconds=1001&min_part_seconds=1") == "T1 100-1601 in 1001"
+    fast = dan.get("/playlists/{id}/queue?seconds=1001&min_part_seconds=1")
+    expect fast.int_at("items.0.play_seconds") == 1001
+    expect fast.int_at("items.0.seconds_left") == 2600
+
+    _ = dan.put("/me/following/{talk.show}", `{"speed":0.25}`)
+    expect played(dan, id, "?seconds=1003&min_part_seconds=1000") == "T1 100-350 in 1000"
+    expect played(dan, id, "?seconds=1003&min_part_seconds=1001") == " in 0"
+    expect played(dan, id, "?seconds=3&min_part_seconds=1") == " in 0"
+
+    // J1 would fit in the three seconds that the part leaves over.
+    more = add_playlist(dan, "More", [talk.source(), add_series(dan, "J", [1]).source()])
+    expect played(dan, more, "?seconds=1003&min_part_seconds=1") == "T1 100-350 in 1000"
+  })
 }
 
 fn expect_bad_minimum(reply: Reply) {

@@ -10,7 +10,7 @@ import ./fill
 import ./library { Library }
 import ./listening { Speed }
 import ./plan { Plan }
-import ./queue { Amount, Limits, PartSeconds, Queue }
+import ./queue { Amount, Cut, Limits, PartSeconds, play_seconds, Queue }
 import ./recipe { Source }
 import ./state { database, State }
 import ./stored
@@ -40,8 +40,10 @@ fn Asked.limits(self) -> Limits {
 pub data Item {
   episode: Flat<EpisodeReply>,
   position_seconds: Int,
+  stop_seconds: Int,
   speed: Speed,
   seconds_left: Int,
+  play_seconds: Int,
 }
 
 pub data QueueReply {
@@ -120,7 +122,7 @@ pub fn queue_reply(
   // The times that are sent add up, and fit the budget that's sent, the request's, and each of the
   // stored playlist's caps.
   claim if succeeds {
-    result.total_seconds == result.items.sum(item => item.seconds_left)
+    result.total_seconds == result.items.sum(item => item.play_seconds)
   }
 
   claim if succeeds and result.budget_seconds is some(budget) { result.total_seconds <= budget }
@@ -136,7 +138,7 @@ pub fn queue_reply(
   reply_for(state, fill.queue_for(loaded, asked, edit unused), loaded.unavailable)
 }
 
-spec fn Item.is_entry(self, state: State, library: Library, at: Int) -> Bool {
+spec fn Item.is_entry(self, state: State, library: Library, at: Int, cut: Cut?) -> Bool {
   entry = library.entries.get(at) else return false
   episode = state.episodes.row(entry.id) else return false
   @id() == entry.id
@@ -145,33 +147,45 @@ spec fn Item.is_entry(self, state: State, library: Library, at: Int) -> Bool {
     and @position_seconds == entry.position
     and @speed == library.shelves[entry.shelf].speed
     and @seconds_left == entry.seconds_left
+    and @stop_seconds
+      == (if cut is some(kept) {
+        entry.position + kept.audio
+      } else {
+        episode.details.length_seconds
+      })
+    and @play_seconds == (cut?.play_seconds else entry.seconds_left)
 }
 
 fn reply_for(state: State, queue: Queue, unavailable: [Source]) -> QueueReply {
   // What's sent is the queue itself, in its order, so the Queue's rules hold for the listener.
   claim result.items.map(item => item.id()) == queue.items.map(at => queue.library.entries[at].id)
   claim result.items.size == queue.items.size
-  claim every place, at in queue.items { result.items[place].is_entry(state, queue.library, at) }
-  claim result.total_seconds == result.items.sum(item => item.seconds_left)
+  claim every place, at in queue.items {
+    result.items[place].is_entry(state, queue.library, at, queue.cuts.get(at))
+  }
+
+  claim result.total_seconds == result.items.sum(item => item.play_seconds)
 
   QueueReply {
-    items: queue.items.map(at => item_for(state, queue.library, at)),
+    items: queue.items.map(at => item_for(state, queue.library, at, queue.cuts.get(at))),
     total_seconds: queue.seconds,
     budget_seconds: queue.limits.seconds,
     unavailable,
   }
 }
 
-fn item_for(state: State, library: Library, at: Size) -> Item {
-  claim result.is_entry(state, library, at)
+fn item_for(state: State, library: Library, at: Size, cut: Cut?) -> Item {
+  claim result.is_entry(state, library, at, cut)
 
   entry = library.entries[at]
   episode = state.episodes.get(entry.id) else panic("the library was read from this state")
   Item {
     episode: Flat(episodes.reply_for(entry.id, episode)),
     position_seconds: entry.position,
+    stop_seconds: cut.map(kept => entry.position + kept.audio) else episode.details.length_seconds,
     speed: library.shelves[entry.shelf].speed,
     seconds_left: entry.seconds_left,
+    play_seconds: play_seconds(library, at, cut),
   }
 }
 

@@ -1,6 +1,7 @@
 // A queue that can't break the rules. Each step of a playlist only proposes episodes, in the order
 // that it would like, and a Queue decides which of them get in.
 import ./library { Library }
+import ./listening { audio_within, Position, seconds_to_play }
 
 pub type Amount = Int where 0 <= it <= 1_000_000_000
 
@@ -25,21 +26,32 @@ pub type Refusal =
   | show_limit
   | does_not_fit
 
+// What's kept of an episode that plays only in part, starting at the listener's position.
+pub data Cut { audio: Position, play_seconds: Size }
+
+// With no cut, all the rest of the episode plays.
+pub fn play_seconds(library: Library, at: Size, cut: Cut?) -> Size {
+  cut?.play_seconds else library.entries[at].seconds_left
+}
+
 pub type Queue {
   pub readonly library: read Library,
   pub readonly limits: Limits,
-  pub readonly items: List<Size>,  // indexes in the library, in the order of play
+  pub readonly items: List<Size>,     // indexes in the library, in the order of play
+  pub readonly cuts: Map<Size, Cut>,  // for each of the items that's a part
   pub readonly seconds: Int,
-  is_queued: List<Bool>,     // for each entry of the library
-  refusals: List<Refusal?>,  // for each entry, why it was last refused
-  shelf_counts: List<Int>,   // for each shelf
+  pub readonly is_closed: Bool,  // once it has cut an episode itself
+  is_queued: List<Bool>,         // for each entry of the library
+  refusals: List<Refusal?>,      // for each entry, why it was last refused
+  shelf_counts: List<Int>,       // for each shelf
 }
   claim every at in @items { at < @library.entries.size }
+  claim every at, _ in @cuts { @items.has(at) }
 
-  // A serial's episode comes after every earlier one that's unheard.
+  // A serial's episode comes after the end of every earlier one that's unheard.
   claim every place, at in @items {
     every earlier in 0..@library.entries.size {
-      if @library.spoils(at, earlier) { @items[..place].has(earlier) }
+      if @library.spoils(at, earlier) { @items[..place].has(earlier) and not @cuts.has(earlier) }
     }
   }
 
@@ -47,7 +59,7 @@ pub type Queue {
   claim @items.all_distinct(at => at)
 
   // The listening time never exceeds the budget.
-  claim @seconds == @items.sum(at => @library.entries[at].seconds_left)
+  claim @seconds == @items.sum(at => play_seconds(@library, at, @cuts.get(at)))
   claim if @limits.seconds is some(budget) { @seconds <= budget }
 
   claim if @limits.episodes is some(most) { @items.size <= most }
@@ -68,7 +80,9 @@ pub fn Queue.new(library: Library, limits: Limits) -> Queue {
     library,
     limits,
     items: [],
+    cuts: Map(),
     seconds: 0,
+    is_closed: false,
     is_queued: List.filled(library.entries.size, false),
     refusals: List<Refusal?>.filled(library.entries.size, none),
     shelf_counts: List.filled(library.shelves.size, 0),
@@ -77,10 +91,12 @@ pub fn Queue.new(library: Library, limits: Limits) -> Queue {
 
 pub fn Queue.has(self, at: Size) -> Bool { @is_queued[at] }
 
+pub fn Queue.has_whole(self, at: Size) -> Bool { @is_queued[at] and not @cuts.has(at) }
+
 // Returns none if the episode was never offered, or was never refused.
 pub fn Queue.past_refusal(self, at: Size) -> Refusal? { @refusals[at] }
 
-fn Queue.refusal(self, at: Size) -> Refusal? {
+fn Queue.refusal(self, at: Size, cut: Cut?) -> Refusal? {
   require at < @library.entries.size
 
   // Each reason that a listener is given is true, so nothing is refused without one.
@@ -91,12 +107,12 @@ fn Queue.refusal(self, at: Size) -> Refusal? {
     some(:not_released) => not offered.is_released
     some(:already_queued) => @items.has(at)
     some(:waits_for_earlier_episode) => any earlier in 0..@library.entries.size {
-      @library.spoils(at, earlier) and not @items.has(earlier)
+      @library.spoils(at, earlier) and (not @items.has(earlier) or @cuts.has(earlier))
     }
     some(:episode_limit) => @limits.episodes == @items.size
     some(:show_limit) => @limits.per_show == @shelf_counts[offered.shelf]
-    some(:does_not_fit) =>
-      @limits.seconds is some(budget) and @seconds + offered.seconds_left > budget
+    some(:does_not_fit) => @is_closed
+      or (@limits.seconds is some(budget) and @seconds + play_seconds(@library, at, cut) > budget)
   }
 
   entry = @library.entries[at]
@@ -105,31 +121,47 @@ fn Queue.refusal(self, at: Size) -> Refusal? {
   if @is_queued[at] { return :already_queued }
   if not is_within(@items.size + 1, @limits.episodes) { return :episode_limit }
   if not is_within(@shelf_counts[entry.shelf] + 1, @limits.per_show) { return :show_limit }
-  if not is_within(@seconds + entry.seconds_left, @limits.seconds) { return :does_not_fit }
+  if @is_closed or not is_within(@seconds + play_seconds(@library, at, cut), @limits.seconds) {
+    return :does_not_fit
+  }
 
   // The latest is enough to look for, since it only got in if the ones before it did.
-  if @library.prerequisite(at) is some(earlier) and not @is_queued[earlier] {
+  if @library.prerequisite(at) is some(earlier) and not @has_whole(earlier) {
     return :waits_for_earlier_episode
   }
 
   none
 }
 
-// Adds the episode at the end, or returns why it can't.
-pub fn Queue.offer(edit self, at: Size) -> Refusal? {
+// Adds the episode or that part of it at the end, or returns why it can't.
+pub fn Queue.offer(edit self, at: Size, cut: Cut? = none) -> Refusal? {
   require at < @library.entries.size
-  claim result == (old self).refusal(at)
+  claim result == (old self).refusal(at, cut)
   claim @items == if result is none { old @items + [at] } else { old @items }
   claim if result is not none { @past_refusal(at) == result }
 
-  if @refusal(at) is some(refusal) {
+  if @refusal(at, cut) is some(refusal) {
     @refusals[at] = refusal
     return refusal
   }
 
   @items.push(at)
   @is_queued[at] = true
-  @seconds += @library.entries[at].seconds_left
+  if cut is some(kept) { @cuts[at] = kept }
+  @seconds += play_seconds(@library, at, cut)
   @shelf_counts[@library.entries[at].shelf] += 1
   none
+}
+
+// Ends the queue with part of an episode that didn't fit, unless the limits ask for no part that
+// short, or something other than the time keeps the episode out.
+pub fn Queue.offer_part(edit self, at: Size) {
+  require at < @library.entries.size
+
+  if @is_closed { return }
+  (some(budget), some(minimum)) = (@limits.seconds, @limits.min_part_seconds) else return
+  speed = @library.shelves[@library.entries[at].shelf].speed
+  audio = audio_within(budget - @seconds, speed)
+  cut = Cut { audio, play_seconds: seconds_to_play(audio, speed) }
+  if cut.play_seconds >= minimum and @offer(at, cut) is none { @is_closed = true }
 }

@@ -9,7 +9,8 @@ pub type Stage = sources | step | request
 
 pub data Place { playlist: Text, stage: Stage, step_index: Int? = none, step: Step? = none }
 
-// `waits_for` is the first of the serial's unheard episodes that was also missing there.
+// `waits_for` is the first of the serial's unheard episodes that was also missing there, or was
+// cut.
 pub data Omission { at: Place, reason: Text, waits_for: Text? = none }
 pub Omission is Json
 
@@ -63,7 +64,7 @@ fn refused(queue: Queue, episode: Size, place: Place) -> Omission? {
 fn first_missing(queue: Queue, episode: Size) -> Text? {
   entries = queue.library.entries
   serial = queue.library.episodes_on(entries[episode].shelf)
-  entries[try serial.first_where(at => not entries[at].is_heard and not queue.has(at))].id
+  entries[try serial.first_where(at => not entries[at].is_heard and not queue.has_whole(at))].id
 }
 
 // Says why the episode isn't in that playlist's queue. There's one reason for each way by which it

@@ -10,7 +10,7 @@ data Joined is Json { token: Text }
 data Saved is Json { id: Text }
 data Listed<T> { items: List<T> }
 data Episode is Json { id: Text, published_at: Text, audio_url: Text }
-data Item is Json { title: Text, position_seconds: Int, seconds_left: Int }
+data Item is Json { title: Text, position_seconds: Int, stop_seconds: Int, play_seconds: Int }
 Listed<T: Json> is Json
 
 const old_data = embed "old_data/"
@@ -93,8 +93,8 @@ fn check_old_cap(api: web.Client) {
   if api.get("/playlists/{playlist}").body != wanted.bytes { panic("the playlist has changed") }
 
   whole = [
-    Item { title: "Old 1", position_seconds: 100, seconds_left: 500 },
-    Item { title: "Old 3", position_seconds: 0, seconds_left: 200 },
+    Item { title: "Old 1", position_seconds: 100, stop_seconds: 600, play_seconds: 500 },
+    Item { title: "Old 3", position_seconds: 0, stop_seconds: 200, play_seconds: 200 },
   ]
 
   if api.get_json<Listed<Item>>("/playlists/{playlist}/queue").items != whole {
