@@ -26,7 +26,8 @@ type Run {
 
 fn Run.new(plan: Plan) -> Run {
   every_episode = List.filled_by(plan.library.entries.size, at => Size(at))
-  playable = admit(plan.library, Lane { items: every_episode }, Limits {})
+  start = Place { playlist: plan.id, stage: :sources }
+  playable = admit(plan.library, Lane { items: every_episode }, Limits {}, start)
   Run {
     following: plan.following.flat_map(shelf => plan.library.episodes_on(shelf)),
     is_playable: every_episode.map(at => playable.has(at)),
@@ -71,8 +72,9 @@ pub fn queue_for(plan: Plan, asked: Limits, edit trace: Trace) -> Queue {
   }
 
   whole = run.fill(plan, plan.id, plan.recipe, edit trace)
-  queue = apply(plan, whole, :cap(asked))
-  trace.after_step(Place { playlist: plan.id, stage: :request }, whole, queue)
+  place = Place { playlist: plan.id, stage: :request }
+  queue = apply(plan, whole, :cap(asked), place)
+  trace.after_step(place, whole, queue)
   queue
 }
 
@@ -82,13 +84,15 @@ fn Run.fill(edit self, plan: Plan, id: Str, recipe: Recipe, edit trace: Trace) -
     identical(result.library, plan.library) and fits_caps(result, recipe.steps)
   }
 
-  var queue = admit(plan.library, @mix(plan, recipe), Limits {})
+  start = Place { playlist: id, stage: :sources }
+  var queue = admit(plan.library, @mix(plan, recipe), Limits {}, start)
   trace.after_mix(id, recipe, queue)
   for done, step in recipe.steps {
     conditions = if step is :filter(filter) { filter.condition_count() } else { 0 }
     @spend(queue.items.size * (1 + conditions))
-    next = apply(plan, queue, step)
-    trace.after_step(Place { playlist: id, stage: :step, step_index: done, step }, queue, next)
+    place = Place { playlist: id, stage: :step, step_index: done, step }
+    next = apply(plan, queue, step, place)
+    trace.after_step(place, queue, next)
     queue = next
   }
 
@@ -144,7 +148,7 @@ fn Run.episodes_from(self, plan: Plan, source: Source) -> Lane {
 }
 
 // A budget is carried from one step to the next, so the last queue knows the tightest.
-fn apply(plan: Plan, queue: Queue, step: Step) -> Queue {
+fn apply(plan: Plan, queue: Queue, step: Step, place: Place) -> Queue {
   from plan
   claim identical(result.library, plan.library)
   claim respects(result, queue.limits.seconds)
@@ -165,7 +169,7 @@ fn apply(plan: Plan, queue: Queue, step: Step) -> Queue {
 
   own = if step is :cap(limits) { limits } else { Limits {} }
   seconds = tighter(own.seconds, queue.limits.seconds)
-  admit(library, Lane { items: proposed, cuts: queue.cuts }, Limits { ..own, seconds })
+  admit(library, Lane { items: proposed, cuts: queue.cuts }, Limits { ..own, seconds }, place)
 }
 
 fn tighter(first: Amount?, second: Amount?) -> Amount? {
@@ -186,7 +190,7 @@ spec fn has_room(queue: Queue, at: Size, cut: Cut?) -> Bool {
     and (if queue.limits.per_show is some(most) { from_show < most })
 }
 
-fn admit(library: Library, proposed: Lane, limits: Limits) -> Queue {
+fn admit(library: Library, proposed: Lane, limits: Limits, place: Place) -> Queue {
   from library
   claim identical(result.library, library) and result.limits == limits
 
@@ -207,7 +211,7 @@ fn admit(library: Library, proposed: Lane, limits: Limits) -> Queue {
 
   var queue = Queue(library, limits)
   for at in proposed.items {
-    if queue.offer(at, proposed.cuts.get(at)) == :does_not_fit { queue.offer_part(at) }
+    if queue.offer(at, proposed.cuts.get(at)) == :does_not_fit { queue.offer_part(at, place) }
   }
 
   queue

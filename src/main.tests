@@ -28,10 +28,6 @@ fn set_up_customer(name: Str) -> Customer {
   outer = add_playlist(owner, "{name}'s commute", [playlist_source(inner)])
   edited = recipe_json("{name}'s walk", [playlist_source(inner)], steps)
   expect owner.put("/playlists/{outer}", edited).status() == 200
-  for route in ["queue", "explain/{episode}"] {
-    expect owner.get("/playlists/{outer}/{route}?seconds=100&min_part_seconds=60").status() == 200
-  }
-
   Customer { people: [owner], leavers: [(spare, spare.new_request("POST", "/logout", ""))] }
 }
 

@@ -49,8 +49,12 @@ fn place(reply: Reply, path: Str) -> Text {
   "{reply.text_at("{path}.playlist")} {stage}{index}"
 }
 
+fn cut_at(reply: Reply) -> Text? {
+  if reply.json_at("cut_at") == "null" { none } else { place(reply, "cut_at") }
+}
+
 fn only_reason(reply: Reply) -> Text {
-  expect reply.int_at("left_out.size") == 1
+  expect reply.int_at("left_out.size") == 1 and cut_at(reply) is none
   "{place(reply, "left_out.0.at")}: {reply.text_at("left_out.0.reason")}"
 }
 
@@ -85,6 +89,10 @@ test "each commute resumes the part that ended the last, for each listener" {
       if day == 2 {
         kill()
         start([])
+        expect cut_at(explain(cara, drive, talk.episodes[0])) is none
+        part = explain(cara, drive, saga.episodes[0])
+        expect cut_at(part) == "{drive} step 0"
+        expect part.int_at("index") == 2 and part.int_at("left_out.size") == 0
       }
 
       queue = cara.get("/playlists/{drive}/queue")
@@ -99,6 +107,8 @@ test "each commute resumes the part that ended the last, for each listener" {
 
     expect played(dan, drive) == "N1, T1 0-1800 in 2400"
     expect only_reason(explain(dan, drive, saga.episodes[0])) == "{drive} step 0: does_not_fit"
+    expect explain(dan, drive, talk.episodes[0]).json_at("cut_at")
+      == explain(dan, drive, saga.episodes[0]).json_at("left_out.0.at")
   })
 }
 
@@ -112,6 +122,8 @@ test "a cap ends with a part that's long enough, and otherwise goes on" {
     expect played(dan, errand, enough) == "N1, T1 0-300 in 900"
     expect only_reason(explain(dan, errand, quick.episodes[0], enough))
       == "{errand} request: does_not_fit"
+    expect explain(dan, errand, talk.episodes[0], enough).json_at("cut_at")
+      == explain(dan, errand, quick.episodes[0], enough).json_at("left_out.0.at")
 
     just_one = "{enough}&episodes=1"
     expect played(dan, errand, just_one) == "N1 in 600"
@@ -140,6 +152,15 @@ test "a source's part never grows, and a later cap counts it, shortens it or pas
       expect played(dan, walk, query) == expected
     }
 
+    for (query, expected) in [
+      ("", "{sample} step 0"),
+      ("?seconds=5000&min_part_seconds=60", "{sample} step 0"),
+      ("?seconds=1000&min_part_seconds=60", "{sample} step 0"),
+      ("?seconds=700&min_part_seconds=60", "{walk} request"),
+    ] {
+      expect cut_at(explain(dan, walk, saga.episodes[0], query)) == expected
+    }
+
     short = `{"filter":{"all_of":[{"field":"seconds_left","op":"at_most","value":1500}]}}`
     expect played(dan, add_playlist(dan, "Short", [playlist_source(walk)], [short]))
       == "Q1, Q2 in 400"
@@ -161,12 +182,26 @@ test "the first copy of an episode is kept, and a part holds back its serial in 
 
     whole_first = add_playlist(dan, "Whole first", [saga.source(), sample])
     expect played(dan, whole_first) == "S1, S2, S3 in 3720"
+    expect cut_at(explain(dan, whole_first, saga.episodes[0])) is none
 
     // The second source spends three turns on S1, S2 and S3 before it gets to O1.
     both = add_playlist(dan, "Both", [saga.source(), add_series(dan, "O", [100]).source()])
     sources = [sample, playlist_source(both), news.source()]
     turns = add_playlist(dan, "Turns", sources, mix: "take_turns")
     expect played(dan, turns) == "S1 0-1000, N1, N2, N3, O1, N4 in 3500"
+  })
+}
+
+test "of two equal parts, the one that the mix reaches first says where it was cut" {
+  with_server(() => {
+    Shows { talk, quick, .. } = publish()
+    dan = sign_up("dan")
+    late = add_playlist(dan, "Late", [quick.source(), talk.source()], [cutting_cap(900, 1)])
+    early = add_playlist(dan, "Early", [talk.source()], [cutting_cap(500, 1)])
+    for (mix, first) in [("in_order", late), ("take_turns", early)] {
+      id = add_playlist(dan, "Both", [playlist_source(late), playlist_source(early)], mix: mix)
+      expect cut_at(explain(dan, id, talk.episodes[0])) == "{first} step 0"
+    }
   })
 }
 
@@ -177,6 +212,7 @@ test "a sort leaves a cut with its own episode" {
     steps = [cutting_cap(2920, 1), `{"sort":{"by":"length_seconds"}}`]
     id = add_playlist(dan, "Sorted", [saga.source(), quick.source()], steps, "take_turns")
     expect played(dan, id) == "Q1, S1, S2 0-200 in 2920"
+    expect cut_at(explain(dan, id, saga.episodes[1])) == "{id} step 0"
   })
 }
 

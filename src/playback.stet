@@ -14,7 +14,7 @@ import ./queue { Amount, Cut, Limits, PartSeconds, play_seconds, Queue }
 import ./recipe { Source }
 import ./state { database, State }
 import ./stored
-import ./tracing { Omission, Trace }
+import ./tracing { Omission, Place, Trace }
 
 pub fn add_routes(edit router: http.Router<Text>) {
   // The default isn't enough for a listener who is at every quota, with the longest texts.
@@ -192,6 +192,7 @@ fn item_for(state: State, library: Library, at: Size, cut: Cut?) -> Item {
 pub data Explanation {
   in_queue: Bool,
   index: Int?,
+  cut_at: Place?,
   left_out: List<Omission>,
   unavailable: List<Source>,
 }
@@ -243,10 +244,12 @@ pub fn explanation(
   loaded = plan.load(state, viewer, id, now)
   watched = loaded.library.entries.find_where(entry => entry.id == episode)
   var trace = Trace(watched)
-  index = fill.queue_for(loaded, asked, edit trace).items.find_where(at => at == watched)
+  queue = fill.queue_for(loaded, asked, edit trace)
+  index = queue.items.find_where(at => at == watched)
   Explanation {
     in_queue: index is not none,
     index,
+    cut_at: if watched is some(at) { queue.cuts.get(at)?.place } else { none },
     left_out: if index is none { trace.reasons(loaded.id) } else { [] },
     unavailable: loaded.unavailable,
   }

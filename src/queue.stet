@@ -2,6 +2,7 @@
 // that it would like, and a Queue decides which of them get in.
 import ./library { Library }
 import ./listening { audio_within, Position, seconds_to_play }
+import ./tracing { Place }
 
 pub type Amount = Int where 0 <= it <= 1_000_000_000
 
@@ -27,7 +28,11 @@ pub type Refusal =
   | does_not_fit
 
 // What's kept of an episode that plays only in part, starting at the listener's position.
-pub data Cut { audio: Position, play_seconds: Size }
+pub data Cut {
+  audio: Position,
+  play_seconds: Size,
+  place: Place,  // where it was last shortened
+}
 
 // With no cut, all the rest of the episode plays.
 pub fn play_seconds(library: Library, at: Size, cut: Cut?) -> Size {
@@ -155,13 +160,13 @@ pub fn Queue.offer(edit self, at: Size, cut: Cut? = none) -> Refusal? {
 
 // Ends the queue with part of an episode that didn't fit, unless the limits ask for no part that
 // short, or something other than the time keeps the episode out.
-pub fn Queue.offer_part(edit self, at: Size) {
+pub fn Queue.offer_part(edit self, at: Size, place: Place) {
   require at < @library.entries.size
 
   if @is_closed { return }
   (some(budget), some(minimum)) = (@limits.seconds, @limits.min_part_seconds) else return
   speed = @library.shelves[@library.entries[at].shelf].speed
   audio = audio_within(budget - @seconds, speed)
-  cut = Cut { audio, play_seconds: seconds_to_play(audio, speed) }
+  cut = Cut { audio, play_seconds: seconds_to_play(audio, speed), place }
   if cut.play_seconds >= minimum and @offer(at, cut) is none { @is_closed = true }
 }

@@ -8,6 +8,7 @@ import ./recipe { Recipe, Step }
 pub type Stage = sources | step | request
 
 pub data Place { playlist: Text, stage: Stage, step_index: Int? = none, step: Step? = none }
+pub Place is Json
 
 // `waits_for` is the first of the serial's unheard episodes that was also missing there, or was
 // cut.
