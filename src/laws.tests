@@ -131,3 +131,47 @@ test "no show leads a mix twice while another source waits with something to pla
   // Otherwise the worlds are too empty to show anything.
   expect ended_waits > 3_000
 }
+
+test "commutes that end in parts play every second once, and a serial's seconds in order" {
+  var resumed = 0
+  for seed in 0..500 {
+    var rng = random.new(seed)
+    world = random_world(edit rng)
+    var state = world.stored()
+    sources = world.shows.map(show => Source.show(show.id))
+    recipe = Recipe { name: "All", sources, steps: [:rotate_shows] }
+    (id, offered) = (save(edit state, recipe), play(edit state, recipe))
+
+    // At the slowest speed, a second of audio takes four.
+    budget = 4 + rng.below(30)
+    asked = Limits { seconds: budget, min_part_seconds: 1 }
+    var unheard = world.rows.filter(row => offered.has(row.id)), reports = 0
+    while not unheard.is_empty() {
+      commute = playback.queue_reply(state, ann(), id, asked, Moment.from_seconds(now))
+      for item in commute.items {
+        at = unheard.find_where(row => row.id == item.episode.value.id) else panic("it was heard")
+        row = unheard[at]
+        expect row.position == item.position_seconds and row.position < item.stop_seconds
+        expect not (row.show.is_serial and unheard[..at].any(it => it.show == row.show))
+
+        reports += 1
+        progress = Progress {
+          position: item.stop_seconds,
+          is_finished: item.stop_seconds == row.length,
+          updated_at: Moment.from_seconds(now + reports),
+          show: row.show.id,
+        }
+
+        state.progress.put(("ann", row.id), Private("ann", progress))
+        unheard[at].position = progress.position
+        if progress.is_finished { _ = unheard.remove(at) } else { resumed += 1 }
+      }
+
+      expect commute.total_seconds <= budget
+      expect unheard.is_empty() or commute.total_seconds > budget - 4
+    }
+  }
+
+  // Otherwise the worlds are too empty to show anything.
+  expect resumed > 1_000
+}

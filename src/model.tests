@@ -12,35 +12,51 @@ import ./queue { Limits }
 import ./recipe { Recipe, Source, Step }
 import ./state { State }
 import ./tracing { Omission, Place }
-import ./worlds { now, random_limits, random_world, Row, Series, World }
+import ./worlds { now, random_limits, random_world, Row, Series, World, world_of_parts }
 
 fn Row.is_heard(self) -> Bool { @finished is not none or @position >= @length }
 
 fn Row.percent_speed(self) -> Int { @show.own_speed else @show.usual_speed else 100 }
 
-fn Row.seconds_left(self) -> Int {
+fn Row.seconds_until(self, stop: Int) -> Int {
   var seconds = 0
-  while seconds * @percent_speed() < (@length - @position) * 100 { seconds += 1 }
+  while seconds * @percent_speed() < (stop - @position) * 100 { seconds += 1 }
   seconds
 }
 
+fn Row.seconds_left(self) -> Int { @seconds_until(@length) }
+
+// An episode as it stands in a queue.
+data Play { row: Row, stop: Int, cut_at: Place? = none }
+
+fn Play.seconds(self) -> Int { @row.seconds_until(@stop) }
+
+fn index_of(queue: [Play], row: Row) -> Size? { queue.find_where(play => play.row.id == row.id) }
+
+fn holds(queue: [Play], row: Row) -> Bool { index_of(queue, row) is not none }
+
 // Returns the first episode that `next` would spoil, if it were played after the queue.
-fn World.spoiled(self, queue: [Row], next: Row) -> Row? {
+fn World.spoiled(self, queue: [Play], next: Row) -> Row? {
   if not next.show.is_serial { return none }
   @rows.first_where(row => {
-    row.show == next.show and row.number < next.number and not row.is_heard() and not queue.has(row)
+    row.show == next.show
+      and row.number < next.number
+      and not row.is_heard()
+      and not queue.any(play => play.row.id == row.id and play.stop == row.length)
   })
 }
 
-fn World.refusal(self, queue: [Row], row: Row, limits: Limits) -> Text? {
-  longer = queue + [row]
+// `at` is the place of the cap that has the limits, if there is one.
+fn World.refusal(self, queue: [Play], play: Play, limits: Limits, at: Place?) -> Text? {
+  (row, longer) = (play.row, queue + [play])
+  has_cut = at is not none and queue.any(it => it.cut_at == at)
   for (reason, applies) in [
     ("heard", row.is_heard()),
     ("not_released", row.published > now),
-    ("repeated", queue.has(row)),
+    ("repeated", holds(queue, row)),
     ("episode_limit", is_over(longer.size, limits.episodes)),
-    ("show_limit", is_over(longer.count(it => it.show == row.show), limits.per_show)),
-    ("does_not_fit", is_over(longer.sum(it => it.seconds_left()), limits.seconds)),
+    ("show_limit", is_over(longer.count(it => it.row.show == row.show), limits.per_show)),
+    ("does_not_fit", has_cut or is_over(longer.sum(it => it.seconds()), limits.seconds)),
     ("waits_for_earlier_episode", @spoiled(queue, row) is not none),
   ] {
     if applies { return reason }
@@ -51,16 +67,26 @@ fn World.refusal(self, queue: [Row], row: Row, limits: Limits) -> Text? {
 
 fn is_over(amount: Int, limit: Int?) -> Bool { limit is some(most) and amount > most }
 
-fn World.capped(self, rows: [Row], limits: Limits = Limits {}) -> List<Row> {
-  var queue = List<Row>()
-  for row in rows {
-    if @refusal(queue, row, limits) is none { queue.push(row) }
+fn World.capped(self, plays: [Play], limits: Limits = Limits {}, at: Place? = none) -> List<Play> {
+  var queue = List<Play>()
+  for play in plays {
+    if @refusal(queue, play, limits, at) is none {
+      queue.push(play)
+    } else if limits.min_part_seconds is some(minimum) {
+      timeless = Limits { episodes: limits.episodes, per_show: limits.per_show }
+      if @refusal(queue, play, timeless, at) is not none { continue }
+
+      var part = Play { ..play, cut_at: at }
+      used = queue.sum(it => it.seconds())
+      while is_over(used + part.seconds(), limits.seconds) { part.stop -= 1 }
+      if part.seconds() >= minimum { return queue + [part] }
+    }
   }
 
   queue
 }
 
-fn interleaved(lanes: [List<Row>]) -> List<Row> {
+fn interleaved(lanes: [List<Play>]) -> List<Play> {
   List.filled_by(100, round => lanes.filter_map(lane => lane.get(round))).flat_map(round => round)
 }
 
@@ -122,21 +148,22 @@ fn Row.goes_before(self, other: Row, sort: Sort) -> Bool {
   if sort.descending { is_less(theirs, own) } else { is_less(own, theirs) }
 }
 
-fn World.after(self, rows: [Row], step: Step) -> List<Row> {
+fn World.after(self, plays: [Play], step: Step, place: Place) -> List<Play> {
   match step {
-    :cap(limits) => @capped(rows, limits)
-    :filter(filter) => @capped(rows.filter(row => row.passes(filter)))
+    :cap(limits) => @capped(plays, limits, place)
+    :filter(filter) => @capped(plays.filter(play => play.row.passes(filter)))
     :sort(sort) => {
-      var sorted = List<Row>()
-      for row in rows {
-        sorted.insert(sorted.find_where(it => row.goes_before(it, sort)) else sorted.size, row)
+      var sorted = List<Play>()
+      for play in plays {
+        before = sorted.find_where(it => play.row.goes_before(it.row, sort))
+        sorted.insert(before else sorted.size, play)
       }
 
       List.filled_by(sorted.size, at => {
-        show = sorted[at].show
-        in_order = rows.filter(row => row.show == show).sorted_by(row => row.number)
+        show = sorted[at].row.show
+        in_order = plays.filter(play => play.row.show == show).sorted_by(play => play.row.number)
         if show.is_serial {
-          in_order[sorted[..at].count(row => row.show == show)]
+          in_order[sorted[..at].count(play => play.row.show == show)]
         } else {
           sorted[at]
         }
@@ -144,9 +171,9 @@ fn World.after(self, rows: [Row], step: Step) -> List<Row> {
     }
     :rotate_shows => {
       var shows = List<Series>()
-      for row in rows { shows.push_unique(row.show) }
+      for play in plays { shows.push_unique(play.row.show) }
       shows.sort_by(show => @last_finished(show))
-      interleaved(shows.map(show => rows.filter(row => row.show == show)))
+      interleaved(shows.map(show => plays.filter(play => play.row.show == show)))
     }
   }
 }
@@ -157,27 +184,36 @@ fn World.recipe(self, id: Str) -> Recipe? {
   if listing.standing is :own | :shared { listing.recipe } else { none }
 }
 
-fn World.offered_by(self, source: Source) -> List<Row> {
+fn World.offered_by(self, source: Source) -> List<Play> {
   rows = @rows.filter(row => not row.show.is_deleted)
-  match source {
+  offered = match source {
     :show(id) => rows.filter(row => row.show.id == id)
-    :playlist(id) => @queue(id)
+    :playlist(id) => return @queue(id)
     :following => rows.filter(row => row.show.is_followed).sorted_by(row => plain(row.show.title))
   }
+
+  offered.map(row => Play { row, stop: row.length })
 }
 
-fn World.mixed(self, recipe: Recipe) -> List<Row> {
+fn World.mixed(self, recipe: Recipe) -> List<Play> {
   lanes = recipe.sources.map(source => @capped(@offered_by(source)))
   if recipe.mix is :in_order { return lanes.flat_map(lane => lane) }
-  interleaved(lanes.sorted_by(lane => lane.map(row => @last_finished(row.show)).max() else -1))
+  interleaved(lanes.sorted_by(lane => lane.map(it => @last_finished(it.row.show)).max() else -1))
 }
 
 // Returns a playlist's queue after only its first steps.
-fn World.queue(self, id: Str, step_count: Int = 99) -> List<Row> {
+fn World.queue(self, id: Str, step_count: Int = 99) -> List<Play> {
   recipe = @recipe(id) else return []
-  var rows = @capped(@mixed(recipe))
-  for step in recipe.steps.first_items(step_count) { rows = @after(rows, step) }
-  rows
+  var plays = @capped(@mixed(recipe))
+  for step_index, step in recipe.steps.first_items(step_count) {
+    plays = @after(plays, step, Place { playlist: id, stage: :step, step_index, step })
+  }
+
+  plays
+}
+
+fn World.sent(self, id: Str, asked: Limits) -> List<Play> {
+  @capped(@queue(id), asked, Place { playlist: id, stage: :request })
 }
 
 // What's behind a playlist that Ann can't use isn't listed, since that's its author's business.
@@ -190,11 +226,12 @@ fn World.unavailable(self, source: Source) -> List<Source> {
 }
 
 // Says why a row that was offered at that place didn't get through.
-fn World.omission(self, at: Place, offered: [Row], limits: Limits, row: Row) -> Omission {
-  turn = offered.find(row) else panic("the row was offered")
-  reason = @refusal(@capped(offered[..turn], limits), row, limits) else panic("it was refused")
+fn World.omission(self, at: Place, offered: [Play], limits: Limits, row: Row) -> Omission {
+  turn = index_of(offered, row) else panic("the row was offered")
+  ahead = @capped(offered[..turn], limits, at)
+  reason = @refusal(ahead, offered[turn], limits, at) else panic("it was refused")
   if reason != "waits_for_earlier_episode" { return Omission { at, reason } }
-  Omission { at, reason, waits_for: @spoiled(@capped(offered, limits), row)?.id }
+  Omission { at, reason, waits_for: @spoiled(@capped(offered, limits, at), row)?.id }
 }
 
 // Lists every place where a row was lost on its way to a queue that lacks it.
@@ -202,12 +239,12 @@ fn World.omissions(self, id: Str, row: Row) -> List<Omission> {
   recipe = @recipe(id) else return []
   for step_index, step in reverse recipe.steps {
     offered = @queue(id, step_index)
-    if not offered.has(row) { continue }
+    if not holds(offered, row) { continue }
     at = Place { playlist: id, stage: :step, step_index, step }
     omission = match step {
       :cap(limits) => @omission(at, offered, limits, row)
       :filter(filter) if not row.passes(filter) => Omission { at, reason: "filtered_out" }
-      :filter(filter) => @omission(at, offered.filter(it => it.passes(filter)), Limits {}, row)
+      :filter(filter) => @omission(at, offered.filter(it => it.row.passes(filter)), Limits {}, row)
       :sort(_) | :rotate_shows => panic("putting rows in order loses none")
     }
 
@@ -215,8 +252,9 @@ fn World.omissions(self, id: Str, row: Row) -> List<Omission> {
   }
 
   sourced = recipe.sources.flat_map(source => @offered_by(source))
-  if sourced.has(row) {
-    return [@omission(Place { playlist: id, stage: :sources }, sourced, Limits {}, row)]
+  if holds(sourced, row) {
+    offered = @mixed(recipe) + sourced  // The mix lacks the rows that can't be played.
+    return [@omission(Place { playlist: id, stage: :sources }, offered, Limits {}, row)]
   }
 
   var found = List<Omission>()
@@ -229,9 +267,9 @@ fn World.omissions(self, id: Str, row: Row) -> List<Omission> {
 }
 
 fn World.left_out(self, id: Str, asked: Limits, row: Row) -> List<Omission> {
+  if holds(@sent(id, asked), row) { return [] }
   whole = @queue(id)
-  if @capped(whole, asked).has(row) { return [] }
-  if whole.has(row) {
+  if holds(whole, row) {
     return [@omission(Place { playlist: id, stage: :request }, whole, asked, row)]
   }
 
@@ -255,11 +293,12 @@ fn explain_to_ann(state: State, id: Str, row: Row, asked: Limits) -> playback.Ex
 const playlist_ids: List<Text> = ["0", "1", "2", "3"]
 
 test "a queue is the one that the model makes" {
-  var long_queues = 0, partial_queues = 0
-  for seed in 0..5_000 {
+  set_time_limit(2m)
+  var long_queues = 0, partial_queues = 0, parts = 0, inner_parts = 0
+  for seed in 0..7_000 {
     var rng = random.new(seed)
-    (world, asked) = (random_world(edit rng), random_limits(edit rng))
-    state = world.stored()
+    world = if seed < 5_000 { random_world(edit rng) } else { world_of_parts(edit rng) }
+    (state, asked) = (world.stored(), random_limits(edit rng))
     for id in playlist_ids {
       if world.recipe(id) is none {
         expect reply_for_ann(state, id, asked) fails error.Error { status: 404, .. }
@@ -267,11 +306,17 @@ test "a queue is the one that the model makes" {
       }
 
       reply = reply_for_ann(state, id, asked)
-      expect reply.items.map(
-        it => (it.episode.value.id, it.position_seconds, it.speed.units, it.seconds_left)
-      )
-        == world.capped(world.queue(id), asked)
-          .map(it => (it.id, it.position, it.percent_speed(), it.seconds_left()))
+      wanted = world.sent(id, asked)
+      expect reply.items.map(it => it.episode.value.id) == wanted.map(it => it.row.id)
+      expect reply.total_seconds == wanted.sum(it => it.seconds())
+      for at, item in reply.items {
+        Play { row, stop, .. } = wanted[at]
+        expect item.position_seconds == row.position and item.stop_seconds == stop
+        expect item.speed.units == row.percent_speed() and item.seconds_left == row.seconds_left()
+        expect item.play_seconds == row.seconds_until(stop)
+        if stop < row.length { parts += 1 }
+        if stop < row.length and at + 1 < wanted.size { inner_parts += 1 }
+      }
 
       missing = Set.of(world.unavailable(:playlist(id)))
       expect Set.of(reply.unavailable) == missing and reply.unavailable.size == missing.size
@@ -282,16 +327,18 @@ test "a queue is the one that the model makes" {
 
   // Otherwise the worlds are too empty to show anything.
   expect long_queues > 3_500 and partial_queues > 1_000
+  expect parts > 2_500 and inner_parts > 200
 }
 
 test "an explanation is the one that the model gives" {
   set_time_limit(8m)
-  var reasons = Map<Text, Int>(), lost_twice = 0
-  for seed in 0..2_000 {
+  var reasons = Map<Text, Int>(), lost_twice = 0, cut_in_source = 0
+  for seed in 0..2_700 {
     var rng = random.new(seed)
-    (world, asked) = (random_world(edit rng), random_limits(edit rng))
-    state = world.stored()
+    world = if seed < 2_000 { random_world(edit rng) } else { world_of_parts(edit rng) }
+    (state, asked) = (world.stored(), random_limits(edit rng))
     for id in playlist_ids.filter(id => world.recipe(id) is not none) {
+      wanted = world.sent(id, asked)
       for row in world.rows {
         if row.show.is_deleted {
           expect explain_to_ann(state, id, row, asked) fails error.Error { status: 404, .. }
@@ -299,17 +346,20 @@ test "an explanation is the one that the model gives" {
         }
 
         told = explain_to_ann(state, id, row, asked)
-        expect told.index == world.capped(world.queue(id), asked).find(row)
+        expect told.index == index_of(wanted, row)
+        expect told.cut_at == wanted.first_where(it => it.row == row)?.cut_at
         expect told.left_out == world.left_out(id, asked, row)
         expect told.in_queue == told.left_out.is_empty()
         expect Set.of(told.unavailable) == Set.of(world.unavailable(:playlist(id)))
 
         for omission in told.left_out { reasons.increment(omission.reason) }
         if told.left_out.size > 1 { lost_twice += 1 }
+        if told.cut_at is some(place) and place.playlist != id { cut_in_source += 1 }
       }
     }
   }
 
   // The worlds reach each of README.md's eight reasons, and episodes that several sources lose.
   expect reasons.size == 8 and reasons.all((_, count) => count > 500) and lost_twice > 500
+  expect cut_in_source > 100
 }

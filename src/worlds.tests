@@ -51,10 +51,16 @@ fn sometimes(edit rng: Rng, one_in: Int, below: Int) -> Int? {
 }
 
 pub fn random_limits(edit rng: Rng) -> Limits {
+  seconds = sometimes(edit rng, 2, 60)
   Limits {
-    seconds: sometimes(edit rng, 2, 60),
+    seconds,
     episodes: sometimes(edit rng, 4, 6),
     per_show: sometimes(edit rng, 4, 3),
+    min_part_seconds: if seconds is not none and rng.below(3) > 0 {
+      1 + rng.below(8)
+    } else {
+      none
+    },
   }
 }
 
@@ -178,6 +184,21 @@ pub fn random_world(edit rng: Rng) -> World {
   }
 
   World { shows, rows, playlists: List.filled_by(4, id => random_listing(edit rng, id, shows)) }
+}
+
+// In other worlds, a part seldom meets another source or a later step.
+pub fn world_of_parts(edit rng: Rng) -> World {
+  var world = random_world(edit rng)
+  shows = world.shows
+  for edit listing in world.playlists {
+    var steps = listing.recipe.steps.filter(step => step is not :filter(_))
+    cap = Limits { seconds: 5 + rng.below(50), min_part_seconds: 1 + rng.below(5) }
+    if rng.below(3) > 0 { steps.insert(rng.below(steps.size + 1), :cap(cap)) }
+    listing.recipe.steps = steps
+    listing.recipe.sources += [Source.show(one_of(edit rng, shows).id)]
+  }
+
+  world
 }
 
 fn store_fields(edit state: State, subject: Str, own: Fields) {
