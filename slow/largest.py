@@ -92,6 +92,24 @@ def measure(pat, ann, episodes):
     turns = ann.playlist([{"playlist": rotation}] * 47, mix="take_turns")
     ann.timed("47 rotations that take turns", f"/playlists/{turns}/queue")
 
+    # Every cap tries a part of every episode, and finds each too short.
+    picky = {"cap": {"seconds": 100, "min_part_seconds": 101}}
+    tries = ann.playlist([{"playlist": ann.playlist(["following"], [picky])} for _ in range(24)])
+    assert not ann.timed("24 caps that cut nothing", f"/playlists/{tries}/queue")["items"]
+
+    # Each of 99 playlists adds a part to the last one's, and they then join the largest mix.
+    chain, show = [], ann.call("GET", f"/episodes/{firsts[1]}")["show"]
+    for at in range(99):
+        number = {"field": "number", "op": "at_most", "value": at + 1}
+        cap = {"cap": {"seconds": at + 1, "min_part_seconds": 1}}
+        steps = [{"filter": {"all_of": [number]}}] + [cap] * 19
+        chain = [{"playlist": ann.playlist(chain + [{"show": show}], steps)}]
+    parts = ann.playlist(chain * 56 + ["following"] * 29, mix="take_turns")
+    reply = ann.timed("99 parts in a large mix", f"/playlists/{parts}/queue")
+    assert sum(item["play_seconds"] == 1 for item in reply["items"]) == 99
+    path = f"/playlists/{parts}/explain/{reply['items'][0]['id']}"
+    assert ann.timed("an explanation of a part", path)["cut_at"]["step_index"] == 1
+
     sorts = [{"sort": {"by": "title"}}, {"sort": {"by": "length_seconds"}}] * 10
     twice = ann.playlist([{"playlist": ann.playlist(["following"], sorts)}], sorts)
     ann.timed("40 sorts", f"/playlists/{twice}/queue")
