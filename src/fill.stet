@@ -52,6 +52,22 @@ spec fn respects(queue: Queue, budget: Amount?) -> Bool {
   if budget is some(seconds) { queue.limits.seconds is some(kept) and kept <= seconds }
 }
 
+spec fn is_cut_by(recipe: Recipe, cut: Cut) -> Bool {
+  cut.place.step_index is some(index)
+    and recipe.steps.get(index) is some(:cap(limits))
+    and limits.asks_for(cut)
+}
+
+spec fn is_cut_by_source(plan: Plan, cut: Cut) -> Bool {
+  plan.parts.get(cut.place.playlist) is some(recipe) and is_cut_by(recipe, cut)
+}
+
+spec fn are_from_sources(plan: Plan, cuts: Map<Size, Cut>) -> Bool {
+  every at, cut in cuts {
+    cut.is_part_of(plan.library, at) and is_cut_by_source(plan, cut)
+  }
+}
+
 // `asked` has the request's own limits, which apply after the playlist's steps.
 pub fn queue_for(plan: Plan, asked: Limits, edit trace: Trace) -> Queue {
   from plan
@@ -65,8 +81,19 @@ pub fn queue_for(plan: Plan, asked: Limits, edit trace: Trace) -> Queue {
     }
   }
 
+  // Each part names a cap that asks for parts, and is no shorter than that cap's minimum.
+  claim if succeeds {
+    every _, cut in result.cuts {
+      is_cut_by_source(plan, cut)
+        or (cut.place.playlist == plan.id and is_cut_by(plan.recipe, cut))
+        or (cut.place.stage is :request and asked.asks_for(cut))
+    }
+  }
+
   var run = Run(plan)
   for id, part in plan.parts {
+    invariant every _, lane in run.filled { are_from_sources(plan, lane.cuts) }
+
     filled = run.fill(plan, id, part, edit trace)
     run.filled[id] = Lane { items: filled.items, cuts: filled.cuts }
   }
@@ -80,8 +107,15 @@ pub fn queue_for(plan: Plan, asked: Limits, edit trace: Trace) -> Queue {
 
 fn Run.fill(edit self, plan: Plan, id: Str, recipe: Recipe, edit trace: Trace) -> Queue {
   from plan
+  proved require every _, lane in @filled { are_from_sources(plan, lane.cuts) }
   claim if succeeds {
     identical(result.library, plan.library) and fits_caps(result, recipe.steps)
+  }
+
+  claim if succeeds {
+    every _, cut in result.cuts {
+      is_cut_by_source(plan, cut) or (cut.place.playlist == id and is_cut_by(recipe, cut))
+    }
   }
 
   start = Place { playlist: id, stage: :sources }
@@ -100,8 +134,13 @@ fn Run.fill(edit self, plan: Plan, id: Str, recipe: Recipe, edit trace: Trace) -
 }
 
 fn Run.mix(edit self, plan: Plan, recipe: Recipe) -> Lane {
+  proved require every _, lane in @filled { are_from_sources(plan, lane.cuts) }
+  claim if succeeds { are_from_sources(plan, result.cuts) }
+
   var lanes = List<List<Offer>>(), cuts = List<Map<Size, Cut>>()
   for lane, source in recipe.sources {
+    invariant every own in cuts { are_from_sources(plan, own) }
+
     given = @episodes_from(plan, source)
     @spend(given.items.size)
     lanes.push(given.items.map(at => Offer { at: u32(at), lane: u32(lane) }))
@@ -126,6 +165,10 @@ fn Run.take_turns(self, plan: Plan, lanes: [List<Offer>]) -> List<Offer> {
 
 // Keeps the first copy of each episode, whether it's whole or a part. `cuts` has each lane's.
 fn first_copies(library: Library, mixed: [Offer], cuts: [Map<Size, Cut>]) -> Lane {
+  claim every at, cut in result.cuts {
+    any lane in cuts { lane.get(at) is some(own) and identical(own, cut) }
+  }
+
   var kept = Lane {}, is_kept = List.filled(library.entries.size, false)
   for offer in mixed {
     at = Size(offer.at)
@@ -147,9 +190,18 @@ fn Run.episodes_from(self, plan: Plan, source: Source) -> Lane {
   }
 }
 
+spec fn is_kept_or_made(cut: Cut, offered: Cut?, limits: Limits, place: Place) -> Bool {
+  if offered is some(earlier) and cut.play_seconds >= earlier.play_seconds {
+    identical(cut, earlier)
+  } else {
+    limits.asks_for(cut) and identical(cut.place, place)
+  }
+}
+
 // A budget is carried from one step to the next, so the last queue knows the tightest.
 fn apply(plan: Plan, queue: Queue, step: Step, place: Place) -> Queue {
   from plan
+  proved require identical(queue.library, plan.library)
   claim identical(result.library, plan.library)
   claim respects(result, queue.limits.seconds)
   claim if step is :cap(limits) { respects(result, limits.seconds) }
@@ -158,6 +210,14 @@ fn apply(plan: Plan, queue: Queue, step: Step, place: Place) -> Queue {
   spec allowed = if step is :cap(limits) { limits } else { Limits {} }
   claim result.limits.episodes == allowed.episodes and result.limits.per_show == allowed.per_show
   claim result.limits.seconds == allowed.seconds or result.limits.seconds == queue.limits.seconds
+  claim result.limits.min_part_seconds == allowed.min_part_seconds
+
+  // A part stays a part, and is either left alone or shortened here, as this step asks.
+  claim every at in result.items {
+    if queue.cuts.has(at) { result.cuts.has(at) }
+  }
+
+  claim every at, cut in result.cuts { is_kept_or_made(cut, queue.cuts.get(at), allowed, place) }
 
   library = plan.library
   proposed = match step {
@@ -190,27 +250,57 @@ spec fn has_room(queue: Queue, at: Size, cut: Cut?) -> Bool {
     and (if queue.limits.per_show is some(most) { from_show < most })
 }
 
+spec fn is_settled(queue: Queue, proposed: Lane, turn: Int) -> Bool {
+  at = proposed.items.get(turn) else return false
+  queue.items.has(at)
+    or not has_room(queue, at, proposed.cuts.get(at))
+    or any earlier in 0..queue.library.entries.size {
+      queue.library.spoils(at, earlier)
+        and (not queue.items.has(earlier)
+          or queue.cuts.has(earlier)
+          or proposed.items[turn..].has(earlier))
+    }
+}
+
+spec fn ends_with_own_part(queue: Queue, place: Place) -> Bool {
+  queue.items.last() is some(last)
+    and queue.cuts.get(last) is some(cut)
+    and queue.limits.asks_for(cut)
+    and identical(cut.place, place)
+}
+
 fn admit(library: Library, proposed: Lane, limits: Limits, place: Place) -> Queue {
   from library
+  proved require every at, cut in proposed.cuts { cut.is_part_of(library, at) }
   claim identical(result.library, library) and result.limits == limits
 
   // An empty queue would keep every other rule. So if there's room left for an episode that was
   // proposed, it's there, unless it would spoil one that's missing, cut or proposed after it.
-  claim every turn, at in proposed.items {
-    result.items.has(at)
-      or not has_room(result, at, proposed.cuts.get(at))
-      or any earlier in 0..library.entries.size {
-        library.spoils(at, earlier)
-          and (not result.items.has(earlier)
-            or result.cuts.has(earlier)
-            or proposed.items[turn..].has(earlier))
-      }
-  }
-
+  claim every turn in 0..proposed.items.size { is_settled(result, proposed, turn) }
   claim every at in result.items { proposed.items.has(at) }
 
+  // It only stops early at a part that it has cut itself.
+  claim if result.is_closed { ends_with_own_part(result, place) }
+
+  claim every at in result.items {
+    if proposed.cuts.has(at) { result.cuts.has(at) }
+  }
+
+  claim every at, cut in result.cuts { is_kept_or_made(cut, proposed.cuts.get(at), limits, place) }
+
   var queue = Queue(library, limits)
-  for at in proposed.items {
+  for done, at in proposed.items {
+    invariant identical(queue.library, library) and queue.limits == limits
+    invariant every turn in 0..done { is_settled(queue, proposed, turn) }
+    invariant if queue.is_closed { ends_with_own_part(queue, place) }
+    invariant every item in queue.items {
+      if proposed.cuts.has(item) { queue.cuts.has(item) }
+    }
+
+    invariant every item, cut in queue.cuts {
+      is_kept_or_made(cut, proposed.cuts.get(item), limits, place)
+    }
+
     if queue.offer(at, proposed.cuts.get(at)) == :does_not_fit { queue.offer_part(at, place) }
   }
 

@@ -79,7 +79,7 @@ fn get_queue(caller: SignedIn<Text>, request: Request, id: Str, asked: Asked) ->
 
 fn Item.id(self) -> Str { @episode.value.id }
 
-// The item is a stored episode that's ready to play, and its time is what this listener has left.
+// The item is a stored episode that's ready to play, and its times are this listener's.
 spec fn Item.is_true(self, state: State, viewer: Viewer, now: Moment) -> Bool {
   EpisodeReply { id, show, details } = @episode.value
   audio = details.value.length_seconds - @position_seconds
@@ -91,7 +91,11 @@ spec fn Item.is_true(self, state: State, viewer: Viewer, now: Moment) -> Bool {
     and @position_seconds == stored.position(state, viewer, id)
     and @speed.units == stored.percent_speed(state, viewer, show)
     and stored.is_time_to_play(@seconds_left, audio, @speed.units)
+    and @position_seconds < @stop_seconds <= details.value.length_seconds
+    and stored.is_time_to_play(@play_seconds, @stop_seconds - @position_seconds, @speed.units)
 }
+
+spec fn Item.is_whole(self) -> Bool { @stop_seconds == @episode.value.details.value.length_seconds }
 
 pub fn queue_reply(
   state: State,
@@ -100,12 +104,15 @@ pub fn queue_reply(
   asked: Limits,
   now: Moment,
 ) -> QueueReply {
-  // A serial's episode comes after every earlier one in the store that this listener hasn't heard.
+  // A serial's episode comes after the end of every earlier one in the store that this listener
+  // hasn't heard.
   claim if succeeds {
     every place, item in result.items {
       every earlier: Text {
         if stored.spoils(state, viewer, item.id(), earlier) {
-          any ahead in 0..place { result.items[ahead].id() == earlier }
+          any ahead in 0..place {
+            result.items[ahead].id() == earlier and result.items[ahead].is_whole()
+          }
         }
       }
     }

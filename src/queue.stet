@@ -2,6 +2,7 @@
 // that it would like, and a Queue decides which of them get in.
 import ./library { Library }
 import ./listening { audio_within, Position, seconds_to_play }
+import ./stored
 import ./tracing { Place }
 
 pub type Amount = Int where 0 <= it <= 1_000_000_000
@@ -34,6 +35,17 @@ pub data Cut {
   place: Place,  // where it was last shortened
 }
 
+// Whether it keeps some of the episode but not all, and is timed at the listener's speed.
+pub spec fn Cut.is_part_of(self, library: Library, at: Int) -> Bool {
+  entry = library.entries.get(at) else return false
+  0 < @play_seconds < entry.seconds_left
+    and stored.is_time_to_play(@play_seconds, @audio, library.shelves[entry.shelf].speed.units)
+}
+
+pub spec fn Limits.asks_for(self, cut: Cut) -> Bool {
+  @min_part_seconds is some(minimum) and minimum <= cut.play_seconds
+}
+
 // With no cut, all the rest of the episode plays.
 pub fn play_seconds(library: Library, at: Size, cut: Cut?) -> Size {
   cut?.play_seconds else library.entries[at].seconds_left
@@ -51,7 +63,7 @@ pub type Queue {
   shelf_counts: List<Int>,       // for each shelf
 }
   claim every at in @items { at < @library.entries.size }
-  claim every at, _ in @cuts { @items.has(at) }
+  claim every at, cut in @cuts { @items.has(at) and cut.is_part_of(@library, at) }
 
   // A serial's episode comes after the end of every earlier one that's unheard.
   claim every place, at in @items {
@@ -141,8 +153,19 @@ fn Queue.refusal(self, at: Size, cut: Cut?) -> Refusal? {
 // Adds the episode or that part of it at the end, or returns why it can't.
 pub fn Queue.offer(edit self, at: Size, cut: Cut? = none) -> Refusal? {
   require at < @library.entries.size
+  proved require if cut is some(kept) { kept.is_part_of(@library, at) }
   claim result == (old self).refusal(at, cut)
   claim @items == if result is none { old @items + [at] } else { old @items }
+  claim @is_closed == old @is_closed
+  claim @seconds
+    == old @seconds + (if result is none { play_seconds(@library, at, cut) } else { 0 })
+  claim every other: Size {
+    identical(
+      @cuts.get(other),
+      if result is none and other == at { cut } else { (old @cuts).get(other) },
+    )
+  }
+
   claim if result is not none { @past_refusal(at) == result }
 
   if @refusal(at, cut) is some(refusal) {
@@ -162,6 +185,31 @@ pub fn Queue.offer(edit self, at: Size, cut: Cut? = none) -> Refusal? {
 // short, or something other than the time keeps the episode out.
 pub fn Queue.offer_part(edit self, at: Size, place: Place) {
   require at < @library.entries.size
+  proved require @is_closed
+    or not is_within(@seconds + @library.entries[at].seconds_left, @limits.seconds)
+
+  claim every other: Size {
+    if other != at { identical(@cuts.get(other), (old @cuts).get(other)) }
+  }
+
+  claim if old @is_closed { @is_closed }
+  claim if @is_closed == old @is_closed {
+    @items == old @items
+      and @seconds == old @seconds
+      and identical(@cuts.get(at), (old @cuts).get(at))
+  }
+
+  // One more second of audio would run over the budget.
+  claim if @is_closed and not old @is_closed {
+    @items == old @items + [at]
+      and @cuts.get(at) is some(cut)
+      and @seconds == old @seconds + cut.play_seconds
+      and @limits.asks_for(cut)
+      and identical(cut.place, place)
+      and @limits.seconds is some(budget)
+      and (cut.audio + 1) * 100
+        > (budget - old @seconds) * @library.shelves[@library.entries[at].shelf].speed.units
+  }
 
   if @is_closed { return }
   (some(budget), some(minimum)) = (@limits.seconds, @limits.min_part_seconds) else return
