@@ -12,6 +12,7 @@ If you run it, know that:
 - Members are trusted not to fill the server. Anyone who can reach it can join, and the quotas let one
   member store about 6 GB of episodes. Once memory is nearly full, nobody can add anything.
 - Its log may show when someone listens, but never to what.
+- A release from before `min_part_seconds` may refuse this one's data, so back it up before you upgrade.
 
 ## Forty minutes for the commute
 
@@ -29,8 +30,8 @@ episode() {
 news=$(add /shows '{"title": "Morning News", "category": "news", "serial": false}')
 saga=$(add /shows '{"title": "The Saga", "serial": true}')
 today=$(episode $news 1 Today 600)
-one=$(episode $saga 1 "Part one" 2700)
-two=$(episode $saga 2 "Part two" 900)
+one=$(episode $saga 1 "Chapter 1" 2700)
+two=$(episode $saga 2 "Chapter 2" 900)
 
 fresh=$(add /playlists '{"name": "Fresh news", "sources": [{"show": "'$news'"}], "steps": [
   {"filter": {"all_of": [{"field": "age_seconds", "op": "at_most", "value": 86400}]}},
@@ -41,10 +42,24 @@ commute=$(add /playlists '{"name": "Commute",
   "sources": [{"playlist": "'$fresh'"}, {"playlist": "'$long'"}],
   "steps": [{"cap": {"seconds": 2400}}]}')
 
-call /playlists/$commute/queue           # just Today, since Part one doesn't fit
-call /playlists/$commute/explain/$two    # Part two would, but waits for Part one
+call /playlists/$commute/queue           # just Today, since Chapter 1 doesn't fit
+call /playlists/$commute/explain/$two    # Chapter 2 would, but waits for Chapter 1
 call /me/speed -X PUT --json '{"speed": 1.5}'
-call /playlists/$commute/queue           # Today and Part one, in 2200 seconds
+call /playlists/$commute/queue           # Today and Chapter 1, in 2200 seconds
+```
+
+To fill the spare time with part of an episode, give the shortest part that's worth playing:
+
+```sh
+call /me/speed -X PUT --json '{"speed": 1}'
+drive=$(add /playlists '{"name": "Drive",
+  "sources": [{"playlist": "'$fresh'"}, {"playlist": "'$long'"}],
+  "steps": [{"cap": {"seconds": 2400, "min_part_seconds": 300}}]}')
+
+call /playlists/$drive/queue    # Today, then Chapter 1 from 0 to a stop_seconds of 1800
+call /me/progress/$today -X PUT --json '{"position_seconds": 600}'
+call /me/progress/$one -X PUT --json '{"position_seconds": 1800}'
+call /playlists/$drive/queue    # Chapter 1 from 1800 to its end, then Chapter 2
 ```
 
 ## Routes
@@ -65,8 +80,8 @@ Bodies are JSON. All but `/join`, `/login` and `/healthz` need a bearer token. A
 | `GET /me/fields`, `GET PUT DELETE /me/fields/:subject` | `{"fields": {"rating": 5}}`, on a show or an episode. A value is a whole number, text or a Boolean |
 | `GET POST /playlists`, `GET PUT DELETE /playlists/:id` | `{name, sources, mix?, steps?}` |
 | `PUT DELETE /playlists/:id/sharing` | Lets any member who has the id play it or build on it, or stops them |
-| `GET /playlists/:id/queue` | Takes `?seconds=` and `?episodes=` (1,000 by default, at most 10,000) as a last cap |
-| `GET /playlists/:id/explain/:episode` | Takes the same, and gives the episode's `index` or why it's `left_out` |
+| `GET /playlists/:id/queue` | Takes `?seconds=`, `?min_part_seconds=` and `?episodes=` (1,000 by default, at most 10,000) as a last cap |
+| `GET /playlists/:id/explain/:episode` | Takes the same, and gives the episode's `index` and `cut_at`, or why it's `left_out` |
 
 An `audio_url` begins with `http://` or `https://`, and has at most 2,000 bytes. It's refused with 400
 if it holds white space or a control character, or has nothing between its `//` and the next `/`, `?`,
@@ -88,14 +103,14 @@ then leads each time. And a source of many shows may lead several commutes in a 
 different show each time, or each of its shows has just one episode left, it can lead once for every
 such show before another source does.
 
-Repeats are dropped after mixing. Then the steps run:
+After mixing, the first copy of each episode is kept, whether it's whole or a part. Then the steps run:
 
 | Step | What it does |
 |-|-|
 | `{"filter": {all_of?, any_of?, none_of?}}` | Each is a list of `{field, op, value}`. `op` is `equals`, `below`, `at_most`, `at_least`, `above` or `contains` |
 | `{"sort": {by, descending?}}` | Sorts by a field. A serial keeps the places that it gets, but fills them in order |
 | `"rotate_shows"` | Shows take turns, starting with the one where you finished an episode longest ago, or never |
-| `{"cap": {seconds?, episodes?, per_show?}}` | Takes each episode that still fits, and passes over the others |
+| `{"cap": {seconds?, episodes?, per_show?, min_part_seconds?}}` | Takes each episode that still fits, and passes over the others, unless it can end with a part |
 
 The fields are `title`, `show_title`, `category`, `serial`, `started`, `number`, `length_seconds`,
 `seconds_left`, `age_seconds`, and `my.NAME` for your own. Text sorts by code point, without regard to
@@ -105,27 +120,54 @@ An explanation names the playlist, the stage (`sources`, `step` or `request`) an
 from 0. Its reason is `not_in_sources`, `heard`, `not_released`, `filtered_out`, `does_not_fit`,
 `episode_limit`, `show_limit` or `waits_for_earlier_episode`, which comes with that episode's id.
 
+## Parts
+
+`min_part_seconds` is a whole number from 1 to 1,000,000,000, and needs `seconds` beside it. When only
+the time keeps an episode out of such a cap, it tries a part, which starts at your position and has the
+most whole seconds of audio that fit at your speed. If that plays for at least `min_part_seconds`, the
+cap takes it and nothing after it. Otherwise it passes the episode over, and goes on.
+
+- A part stays a part in later steps and other playlists, and counts as one episode. A later cap counts
+  its playing time, and may cut it shorter or pass it over.
+- A part of a serial's episode holds back the later ones, whichever source offers them. In
+  `take_turns`, they still use up their source's turns.
+- Play each item from `position_seconds` to `stop_seconds`, which takes `play_seconds`. Those add up to
+  `total_seconds`. `seconds_left` is the time for all the rest of the episode, also in filters and sorts.
+- Getting a queue saves nothing, so report `stop_seconds` as your position. For a part that uses up no
+  turn, so a rotation resumes the episode.
+- An explanation's `cut_at` is the place that last shortened a part in the queue, or else null.
+
 ## What's proved, and what's only tested
 
 The proofs trust sign-in, the store, and the library's reading of requests and writing of JSON. They
 don't rule out a panic.
 
 Proved of every queue that's sent, against what's stored for the caller (src/playback.stet):
-- A serial's episode comes after every earlier one in the store that they haven't heard.
+- A serial's episode comes after every earlier one in the store that they haven't heard, and each of
+  those plays to its end.
 - No episode's id appears twice.
 - Each item is a stored episode that's released and unheard. Its position and speed are the
   caller's own, and `seconds_left` is the rest of its audio at that speed, rounded up.
-- Those seconds add up to the total. That's within the `budget_seconds` that's sent, the request's
+- Its stop is after its position and not past its end, and `play_seconds` is the audio between the two
+  at that speed, rounded up.
+- The `play_seconds` add up to the total. That's within the `budget_seconds` that's sent, the request's
   budget, and each of the playlist's own caps on time.
 - The playlist is the caller's own, or is shared.
 
+Proved of parts (src/fill.stet): each was cut by a cap that asks for parts, in the request, the
+playlist or one that was loaded as its source, and is no shorter than that cap's minimum. One more
+second wouldn't have fitted there. A step that keeps a part either leaves it alone, or shortens it and
+meets its own minimum. Which playlists are loaded is only tested, and so is that a mix keeps the first
+copy of an episode with its cut.
+
 An empty queue would keep those rules, so it's also proved that a step leaves out no playable episode
-that it's offered and has room for, unless an earlier one of its serial is missing or is offered
-later. It makes up no limit of its own, and the reason that it records for a refusal is true. What a
-step is offered is only tested, and so is that a valid request gets a queue at all.
+that it's offered and has room for, unless it has ended with a part that it cut, or an earlier one of
+the serial is missing, is a part or is offered later. It makes up no limit of its own, and the reason
+that it records for a refusal is true. What a step is offered is only tested. So is that a cap cuts a
+part whenever it should, and that a valid request gets a queue at all.
 
 Proved of every explanation: it gives either an index or at least one reason. That they're the right
-ones is only tested.
+ones is only tested, and so is `cut_at`.
 
 Proved of every route: it adds or changes no episode whose address or time fails the checks in
 src/catalog.stet. That those checks refuse just what's described above is only tested.
@@ -145,13 +187,15 @@ episodes in order of number, with no number twice, which the first two proofs re
 
 Only tested:
 - Against a plain model (src/model.tests): mixing, whose turn it is, nesting, rotation, caps within a
-  source, filters and sorts on every field, sources that are deleted or unshared, and every part of an
+  source, parts, filters and sorts on every field, sources that are deleted or unshared, and all of an
   explanation.
 - By laws (src/laws.tests): a source gives the same as a playlist of just that source, and deleting
   heard episodes changes no queue. If you keep finishing the first episode of a `take_turns` mix whose
   sources share no show, no show leads twice while another source waits with something to play.
-- By examples: that each route saves what it's sent, that cycles are refused, requests that overlap,
-  that data survives crashes, and that an earlier release's episodes still open (test/upgrade.stet).
+  Commutes that end in parts play each second of a rotation once, and a serial's seconds in order.
+- By examples: that each route saves what it's sent, that cycles and bad minimums are refused, requests
+  that overlap, that data survives crashes, and that earlier releases' episodes and playlists still
+  open (test/upgrade.stet).
 
 `slow/largest.py tmp/main` fills a server to its quotas. On four cores, a queue from 200,000
 episodes with long accented texts took 2 seconds, or 14 with 40 sorts. Titles that are made of the
