@@ -2,7 +2,9 @@
 
 ## Open questions about the spec
 
-None.
+What should `?first=` do with a serial's episode when an earlier one is unheard? The ticket puts any
+pick in front, which would break rule 1. So the rule wins, and such a pick is treated like one that's
+heard (see Picks). We could instead play the earlier episodes first, and then the pick.
 
 ## Rules that must always hold
 
@@ -19,6 +21,8 @@ None.
 9. No episode is newly saved with an address or a time that README.md says is refused.
 10. I get a part only where a cap asked for one, and it's never shorter than the minimum of the cap
     that last cut it.
+11. Picking an episode saves nothing, so my next queue without `first` is what it would have been.
+12. My pick's time counts toward the playlist's caps and the request's, so I never run over them.
 
 ## Other rules
 
@@ -68,6 +72,13 @@ Playlists
   out, the limit on episodes, the limit for each show, the time, an earlier episode. `waits_for` is
   the serial's earliest unheard episode that's missing there, or is there only in part.
 
+Picks
+- A serial's episode can't be picked ahead of an earlier one that's unheard. The queue is then the one
+  without `first`, which may have the episode in its usual place. If it doesn't, the one reason given
+  is `waits_for_earlier_episode`, at the playlist's stage `sources`.
+- A pick that replaces a source's part plays whole, so it no longer holds back its serial in that mix.
+- A pick that a cap passes over is gone, and doesn't go back to the place that its source gave it.
+
 Quotas
 - A member has at most 200 shows, 500 playlists, 2,000 follows, progress in 200,000 episodes and
   fields on 20,000 subjects, and a show has at most 10,000 episodes. More get 409.
@@ -75,7 +86,7 @@ Quotas
   subject has at most 20 fields, whose texts have at most 200 bytes. A body has at most 64 KiB.
 - A queue draws on at most 100 playlists and 200,000 episodes, heard or not. Its sources, steps and
   conditions are handed at most ten million episodes in all. More gets 422, whoever made its source
-  grow.
+  grow. A show that's there only for a pick doesn't count toward the 200,000.
 - A member has at most 16 requests open at once. More get 429.
 
 The server
