@@ -1,62 +1,11 @@
 // Tests of hearing a long episode in parts.
 import server/scenarios { Reply, TestClient, kill, start, wait }
 import ./scenes {
-  add_playlist, add_series, playlist_source, recipe_json, Series, sign_up, with_server,
+  add_playlist, add_series, cut_at, cutting_cap, explain, only_reason, played, playlist_source,
+  publish, recipe_json, Shows, sign_up, with_server,
 }
 
 with scenarios
-
-fn cutting_cap(seconds: Int, minimum: Int) -> Text {
-  `{"cap":{"seconds":TIME,"min_part_seconds":MINIMUM}}`
-    .replace("TIME", "{seconds}")
-    .replace("MINIMUM", "{minimum}")
-}
-
-data Shows { news: Series, talk: Series, quick: Series, saga: Series }
-
-fn publish() -> Shows {
-  pat = sign_up("pat")
-  Shows {
-    news: add_series(pat, "N", [600; 4]),
-    talk: add_series(pat, "T", [4000; 2]),
-    quick: add_series(pat, "Q", [200; 2]),
-    saga: add_series(pat, "S", [2520, 300, 900], serial: true),
-  }
-}
-
-// Describes a queue, as in "N1, T1 0-1800 in 2400". A bare title plays from its start to its end.
-fn played(listener: TestClient, playlist: Str, query: Str = "") -> Text {
-  reply = listener.get("/playlists/{playlist}/queue{query}")
-  items = List.filled_by(reply.int_at("items.size"), at => {
-    title = reply.text_at("items.{at}.title")
-    from = reply.int_at("items.{at}.position_seconds")
-    to = reply.int_at("items.{at}.stop_seconds")
-    is_whole = from == 0 and to == reply.int_at("items.{at}.length_seconds")
-    if is_whole { title } else { "{title} {from}-{to}" }
-  })
-
-  "{items.join(", ")} in {reply.int_at("total_seconds")}"
-}
-
-fn explain(listener: TestClient, playlist: Str, episode: Str, query: Str = "") -> Reply {
-  listener.get("/playlists/{playlist}/explain/{episode}{query}")
-}
-
-// Names a place, as in "ID step 0" or "ID request".
-fn place(reply: Reply, path: Str) -> Text {
-  stage = reply.text_at("{path}.stage")
-  index = if stage == "step" { " {reply.int_at("{path}.step_index")}" } else { "" }
-  "{reply.text_at("{path}.playlist")} {stage}{index}"
-}
-
-fn cut_at(reply: Reply) -> Text? {
-  if reply.json_at("cut_at") == "null" { none } else { place(reply, "cut_at") }
-}
-
-fn only_reason(reply: Reply) -> Text {
-  expect reply.int_at("left_out.size") == 1 and cut_at(reply) is none
-  "{place(reply, "left_out.0.at")}: {reply.text_at("left_out.0.reason")}"
-}
 
 fn report_stops(listener: TestClient, queue: Reply) {
   for at in 0..queue.int_at("items.size") {
