@@ -13,6 +13,12 @@ const max_visits = 10_000_000
 // Episodes that a source or a step proposes, with a cut for each that it has only a part of.
 data Lane { items: List<Size> = [], cuts: Map<Size, Cut> = Map() }
 
+// Puts an episode in front, whole, in place of any copy that the lane has.
+fn Lane.lead_with(edit self, pick: Size) {
+  @items = [pick] + @items.filter(at => at != pick)
+  _ = @cuts.swap_remove(pick)
+}
+
 // One lane's copy of an episode. It's kept small, since a mix may hold ten million.
 data Offer { at: u32, lane: u32 }
 
@@ -94,18 +100,32 @@ pub fn queue_for(plan: Plan, asked: Limits, edit trace: Trace) -> Queue {
   for id, part in plan.parts {
     invariant every _, lane in run.filled { are_from_sources(plan, lane.cuts) }
 
-    filled = run.fill(plan, id, part, edit trace)
+    filled = run.fill(plan, id, part, none, edit trace)
     run.filled[id] = Lane { items: filled.items, cuts: filled.cuts }
   }
 
-  whole = run.fill(plan, plan.id, plan.recipe, edit trace)
+  whole = run.fill(plan, plan.id, plan.recipe, playable_pick(plan), edit trace)
   place = Place { playlist: plan.id, stage: :request }
   queue = apply(plan, whole, :cap(asked), place)
   trace.after_step(place, whole, queue)
   queue
 }
 
-fn Run.fill(edit self, plan: Plan, id: Str, recipe: Recipe, edit trace: Trace) -> Queue {
+// Returns the listener's pick, unless it's heard, isn't released or would spoil its serial.
+fn playable_pick(plan: Plan) -> Size? {
+  pick = try plan.pick
+  var alone = Queue(plan.library, Limits {})
+  if alone.offer(pick) is none { pick } else { none }
+}
+
+fn Run.fill(
+  edit self,
+  plan: Plan,
+  id: Str,
+  recipe: Recipe,
+  pick: Size?,
+  edit trace: Trace,
+) -> Queue {
   from plan
   proved require every _, lane in @filled { are_from_sources(plan, lane.cuts) }
   claim if succeeds {
@@ -118,8 +138,10 @@ fn Run.fill(edit self, plan: Plan, id: Str, recipe: Recipe, edit trace: Trace) -
     }
   }
 
+  var mixed = @mix(plan, recipe)
+  if pick is some(at) { mixed.lead_with(at) }
   start = Place { playlist: id, stage: :sources }
-  var queue = admit(plan.library, @mix(plan, recipe), Limits {}, start)
+  var queue = admit(plan.library, mixed, Limits {}, start)
   trace.after_mix(id, recipe, queue)
   for done, step in recipe.steps {
     conditions = if step is :filter(filter) { filter.condition_count() } else { 0 }

@@ -45,6 +45,8 @@ pub fn Library.new(take shelves: List<Shelf>, take entries: List<Entry>) -> Libr
   Library { shelves, entries }
 }
 
+pub fn Library.find(self, id: Str) -> Size? { @entries.find_where(entry => entry.id == id) }
+
 // Returns a show's episodes, by number.
 pub fn Library.episodes_on(self, shelf: Size) -> List<Size> {
   first = @entries.partition_point(entry => entry.shelf < shelf)

@@ -41,6 +41,8 @@ const open_to_all: List<access_test.Exception> = [
   :shared_input("PUT /me/following/:show", "show"),
   :shared_input("PUT /me/fields/:subject", "subject"),
   :shared_input("GET /playlists/:id/explain/:episode", "episode"),
+  :shared_input("GET /playlists/:id/queue", "first"),
+  :shared_input("GET /playlists/:id/explain/:episode", "first"),
   :shared_input("POST PUT /playlists/*", "show"),
 ]
 

@@ -26,6 +26,7 @@ pub data Plan {
   following: List<Size>,          // the shelves of the shows that the listener follows, by title
   unavailable: List<Source>,      // sources that were deleted, or are no longer shared
   last_turns: Map<Text, Moment>,  // by show id, and only loaded if shows or sources take turns
+  pick: Size?,                    // the episode that the listener wants first
 }
 
 spec fn is_true_shelf(shelf: Shelf, state: State, viewer: Viewer) -> Bool {
@@ -70,14 +71,14 @@ pub spec fn is_true_library(library: Library, state: State, viewer: Viewer, now:
     }
 }
 
-// Fails with 404 if the viewer may not see the playlist.
-pub fn load(state: State, viewer: Viewer, id: Str, now: Moment) -> Plan {
+// Fails with 404 if the viewer may not see the playlist, or if no episode has the id in `pick`.
+pub fn load(state: State, viewer: Viewer, id: Str, now: Moment, pick: Text?) -> Plan {
   claim if succeeds { is_true_library(result.library, state, viewer, now) }
   claim if succeeds { stored.recipe(state, viewer, id) == result.recipe }
 
   recipe = error.found(access.playlist(state.playlists, viewer, id)).recipe
   parts = nesting.parts_of(state.playlists, viewer, id, recipe)
-  assemble(state, viewer, id, recipe, parts, now)
+  assemble(state, viewer, id, recipe, parts, now, pick)
 }
 
 // Loops are left to helpers that read no listening data, since proofs/plan.stet compares two runs.
@@ -88,14 +89,17 @@ fn assemble(
   take recipe: Recipe,
   take parts: Map<Text, Recipe>,
   now: Moment,
+  pick: Text?,
 ) -> Plan {
+  picked_show = pick.map(episode => error.found(state.episodes.get(episode)).show)
   sources = sources_of(recipe, parts)
   follows = if sources.has(:following) { state.follows.keys_in(:under(viewer.id())) } else { [] }
-  scope = scope_of(state, sources, parts, follows)
+  scope = scope_of(state, sources, parts, follows, picked_show)
   library = load_library(state, viewer, scope.shows, now)
   Scope { shelf_of, following, unavailable, .. } = take scope
   last_turns = if needs_turns(recipe, parts) { turns.last_turns(state, viewer) } else { Map() }
-  Plan { id, recipe, parts, library, shelf_of, following, unavailable, last_turns }
+  picked = if pick is some(episode) { library.find(episode) } else { none }
+  Plan { id, recipe, parts, library, shelf_of, following, unavailable, last_turns, pick: picked }
 }
 
 fn needs_turns(recipe: Recipe, parts: Map<Text, Recipe>) -> Bool {
@@ -108,7 +112,7 @@ fn sources_of(recipe: Recipe, parts: Map<Text, Recipe>) -> Set<Source> {
   sources
 }
 
-// The shows that a playlist draws on. The other fields are as in a Plan.
+// The shows that a playlist draws on, and the pick's. The other fields are as in a Plan.
 data Scope {
   shows: List<Text>,
   shelf_of: Map<Text, Size>,
@@ -121,6 +125,7 @@ fn scope_of(
   sources: Set<Source>,
   parts: Map<Text, Recipe>,
   follows: [(Text, Text)],
+  picked_show: Text?,
 ) -> Scope {
   claim if succeeds { result.shows.all_distinct(id => id) }
 
@@ -139,11 +144,13 @@ fn scope_of(
 
   followed = followed_shows(state, follows)
   show_ids.extend(followed)
-  shows = show_ids.keys()
-  if shows.sum(id => state.episodes.count_by(it => it.show, id)) > max_episodes {
+  if show_ids.keys().sum(id => state.episodes.count_by(it => it.show, id)) > max_episodes {
     fail error.new(422, "A queue can draw on at most {max_episodes} episodes.", code: "too_large")
   }
 
+  // This comes after the quota, so that any episode can be picked, however large the playlist is.
+  if picked_show is some(show) { show_ids.add(show) }
+  shows = show_ids.keys()
   shelf_of = Map.of_pairs(List.filled_by(shows.size, at => (shows[at], Size(at))))
   following = followed.map(show => shelf_of[show])
   Scope { shows, shelf_of, following, unavailable }

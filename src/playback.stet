@@ -26,10 +26,17 @@ pub fn add_routes(edit router: http.Router<Text>) {
 
 type QueueSize = Int where 1 <= it <= 10_000
 
+// It has no limit on its size, since an id that no episode has gets 404.
+type Pick = Text where not it.is_empty(), "must be an episode's id"
+
 // An empty `seconds=` is refused, since taking it as no budget would overrun the one that was
 // meant.
-data Asked { seconds: Amount?, episodes: QueueSize = 1_000, min_part_seconds: PartSeconds? }
-  where min_part_seconds is none or seconds is not none, "must have seconds beside min_part_seconds"
+data Asked {
+  seconds: Amount?,
+  episodes: QueueSize = 1_000,
+  min_part_seconds: PartSeconds?,
+  first: Pick?,
+} where min_part_seconds is none or seconds is not none, "must have seconds beside min_part_seconds"
 
 Asked is http.Query { null_is_none = false }
 
@@ -56,9 +63,10 @@ pub data QueueReply {
 pub QueueReply is Json { writes_null = true }
 
 fn get_queue(caller: SignedIn<Text>, request: Request, id: Str, asked: Asked) -> QueueReply {
-  // What's sent is just what `queue_reply` made, for this caller, playlist and limits, at present.
+  // What's sent is just what `queue_reply` made, for this caller, playlist, limits and pick, at
+  // present.
   claim if succeeds {
-    any queue_reply(_, viewer, playlist, limits, moment) returned reply {
+    any queue_reply(_, viewer, playlist, limits, moment, pick) returned reply {
       identical(result, reply)
         and viewer.id() == caller.id
         and playlist == id
@@ -67,13 +75,14 @@ fn get_queue(caller: SignedIn<Text>, request: Request, id: Str, asked: Asked) ->
           episodes: asked.episodes,
           min_part_seconds: asked.min_part_seconds,
         }
+        and pick == asked.first
         and any Clock.now() returned time { moment == time }
     }
   }
 
   now = Clock.now()
   database.read(request, state => {
-    queue_reply(state, access.viewer_for(caller), id, asked.limits(), now)
+    queue_reply(state, access.viewer_for(caller), id, asked.limits(), now, asked.first)
   })
 }
 
@@ -103,6 +112,7 @@ pub fn queue_reply(
   id: Str,
   asked: Limits,
   now: Moment,
+  pick: Text? = none,
 ) -> QueueReply {
   // A serial's episode comes after the end of every earlier one in the store that this listener
   // hasn't heard.
@@ -140,7 +150,7 @@ pub fn queue_reply(
     }
   }
 
-  loaded = plan.load(state, viewer, id, now)
+  loaded = plan.load(state, viewer, id, now, pick)
   var unused = Trace(none)
   reply_for(state, fill.queue_for(loaded, asked, edit unused), loaded.unavailable)
 }
@@ -214,7 +224,7 @@ fn explain(
   asked: Asked,
 ) -> Explanation {
   claim if succeeds {
-    any explanation(_, viewer, playlist, watched, limits, moment) returned reply {
+    any explanation(_, viewer, playlist, watched, limits, moment, pick) returned reply {
       identical(result, reply)
         and viewer.id() == caller.id
         and playlist == id
@@ -224,13 +234,14 @@ fn explain(
           episodes: asked.episodes,
           min_part_seconds: asked.min_part_seconds,
         }
+        and pick == asked.first
         and any Clock.now() returned time { moment == time }
     }
   }
 
   now = Clock.now()
   database.read(request, state => {
-    explanation(state, access.viewer_for(caller), id, episode, asked.limits(), now)
+    explanation(state, access.viewer_for(caller), id, episode, asked.limits(), now, asked.first)
   })
 }
 
@@ -241,6 +252,7 @@ pub fn explanation(
   episode: Str,
   asked: Limits,
   now: Moment,
+  pick: Text? = none,
 ) -> Explanation {
   // A listener is told where the episode is or why it's left out, and never both or neither.
   claim if succeeds {
@@ -248,8 +260,8 @@ pub fn explanation(
   }
 
   if not state.episodes.has(episode) { fail error.not_found() }
-  loaded = plan.load(state, viewer, id, now)
-  watched = loaded.library.entries.find_where(entry => entry.id == episode)
+  loaded = plan.load(state, viewer, id, now, pick)
+  watched = loaded.library.find(episode)
   var trace = Trace(watched)
   queue = fill.queue_for(loaded, asked, edit trace)
   index = queue.items.find_where(at => at == watched)

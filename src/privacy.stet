@@ -16,17 +16,18 @@ pub proof fn queue_hides_others(
   id: Str,
   asked: Limits,
   now: Moment,
+  pick: Text?,
 ) {
   require stored.are_alike(a, b, viewer)
 
-  spec first = queue_reply(a, viewer, id, asked, now)
-  spec second = queue_reply(b, viewer, id, asked, now)
+  spec first = queue_reply(a, viewer, id, asked, now, pick)
+  spec second = queue_reply(b, viewer, id, asked, now, pick)
   claim if first returns x and second returns y { identical(x, y) }
   claim if first fails x and second fails y { identical(x, y) }
   claim not (first fails _ and second returns _)
   claim not (first returns _ and second fails _)
 
-  plan.same_plan(a, b, viewer, id, now)
+  plan.same_plan(a, b, viewer, id, now, pick)
 }
 
 pub proof fn explanation_hides_others(
@@ -37,15 +38,16 @@ pub proof fn explanation_hides_others(
   episode: Str,
   asked: Limits,
   now: Moment,
+  pick: Text?,
 ) {
   require stored.are_alike(a, b, viewer)
 
-  spec first = explanation(a, viewer, id, episode, asked, now)
-  spec second = explanation(b, viewer, id, episode, asked, now)
+  spec first = explanation(a, viewer, id, episode, asked, now, pick)
+  spec second = explanation(b, viewer, id, episode, asked, now, pick)
   claim if first returns x and second returns y { identical(x, y) }
   claim if first fails x and second fails y { identical(x, y) }
   claim not (first fails _ and second returns _)
   claim not (first returns _ and second fails _)
 
-  plan.same_plan(a, b, viewer, id, now)
+  plan.same_plan(a, b, viewer, id, now, pick)
 }

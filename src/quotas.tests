@@ -73,21 +73,24 @@ fn publish(edit state: State, show: Str, count: Int) -> Source {
   :show(show)
 }
 
-fn play(edit state: State, sources: [Source], steps: [Step] = []) {
+fn play(edit state: State, sources: [Source], steps: [Step] = [], pick: Text? = none) {
   recipe = Recipe { name: "Large", sources: copy sources, steps: copy steps }
   state.playlists.put("large", Private("ann", Playlist { recipe }))
   ann = access.writer_for(saved_state.fake_tx("ann", Moment.epoch()))
-  reply = playback.queue_reply(state, ann, "large", Limits { seconds: 2400 }, Moment.epoch())
+  reply = playback.queue_reply(state, ann, "large", Limits { seconds: 2400 }, Moment.epoch(), pick)
   expect reply.items.size == 40
+  expect pick is none or reply.items[0].episode.value.id == pick
 }
 
-test "a queue draws on at most 200,000 episodes" {
+test "a queue draws on at most 200,000 episodes, besides a pick's show" {
   set_time_limit(120s)
   var state = State {}
   shows = List.filled_by(20, at => publish(edit state, "{at}", 10_000))
   extra = publish(edit state, "extra", 1)
   play(edit state, shows + [shows[0]])
+  play(edit state, shows, pick: "extra-0")
   expect play(edit state, shows + [extra]) fails error.Error { status: 422, .. }
+  expect play(edit state, shows + [extra], pick: "extra-0") fails error.Error { status: 422, .. }
 }
 
 test "a queue looks at an episode at most ten million times" {

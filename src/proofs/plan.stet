@@ -75,11 +75,12 @@ proof fn same_assembly(
   recipe: Recipe,
   parts: Map<Text, Recipe>,
   now: Moment,
+  pick: Text?,
 ) {
   require stored.are_alike(a, b, viewer)
 
-  spec first = assemble(a, viewer, id, recipe, parts, now)
-  spec second = assemble(b, viewer, id, recipe, parts, now)
+  spec first = assemble(a, viewer, id, recipe, parts, now, pick)
+  spec second = assemble(b, viewer, id, recipe, parts, now, pick)
   claim if first returns x and second returns y { identical(x, y) }
   claim if first fails x and second fails y { identical(x, y) }
   claim not (first fails _ and second returns _)
@@ -98,11 +99,11 @@ proof fn same_assembly(
   }
 }
 
-pub proof fn same_plan(a: State, b: State, viewer: Viewer, id: Str, now: Moment) {
+pub proof fn same_plan(a: State, b: State, viewer: Viewer, id: Str, now: Moment, pick: Text?) {
   require stored.are_alike(a, b, viewer)
 
-  spec first = load(a, viewer, id, now)
-  spec second = load(b, viewer, id, now)
+  spec first = load(a, viewer, id, now, pick)
+  spec second = load(b, viewer, id, now, pick)
   claim if first returns x and second returns y { identical(x, y) }
   claim if first fails x and second fails y { identical(x, y) }
   claim not (first fails _ and second returns _)
@@ -110,6 +111,6 @@ pub proof fn same_plan(a: State, b: State, viewer: Viewer, id: Str, now: Moment)
 
   if access.playlist(a.playlists, viewer, id) is some(playlist)
       and nesting.parts_of(a.playlists, viewer, id, playlist.recipe) returns parts {
-    same_assembly(a, b, viewer, id, playlist.recipe, parts, now)
+    same_assembly(a, b, viewer, id, playlist.recipe, parts, now, pick)
   }
 }

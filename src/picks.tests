@@ -1,0 +1,121 @@
+// Tests of starting a queue with an episode that the listener picks.
+import server/scenarios { checkpoint, wait }
+import ./scenes {
+  add_playlist, add_series, cut_at, cutting_cap, explain, only_reason, played, playlist_source,
+  publish, Series, Shows, sign_up, with_server,
+}
+
+with scenarios
+
+// Returns the query that picks the episode with that number.
+fn first(series: Series, number: Int) -> Text { "?first={series.episodes[number - 1]}" }
+
+// Returns the id of Cara's Drive.
+fn share_drive(shows: Shows) -> Text {
+  cara = sign_up("cara")
+  fresh = add_playlist(cara, "Fresh", [shows.news.source()], [`{"cap":{"episodes":1}}`])
+  long = add_playlist(cara, "Long", [shows.talk.source(), shows.saga.source()], [`"rotate_shows"`])
+  sources = [playlist_source(fresh), playlist_source(long)]
+  drive = add_playlist(cara, "Drive", sources, [cutting_cap(2400, 300)])
+  for id in [fresh, long, drive] {
+    expect cara.put("/playlists/{id}/sharing", "").status() == 204
+  }
+
+  drive
+}
+
+test "a pick of any show goes in front of what the sources give, and isn't remembered" {
+  with_server(() => {
+    shows = publish()
+    Shows { news, quick, .. } = shows
+    (drive, eve) = (share_drive(shows), sign_up("eve"))
+    expect played(eve, drive, first(quick, 2)) == "Q2, N1, T1 0-1600 in 2400"
+    expect explain(eve, drive, quick.episodes[1], first(quick, 2)).int_at("index") == 0
+    expect only_reason(explain(eve, drive, quick.episodes[0], first(quick, 2)))
+      == "{drive} sources: not_in_sources"
+    expect played(eve, drive, first(news, 3)) == "N3, N1, T1 0-1200 in 2400"
+    expect played(eve, drive, first(news, 1)) == "N1, T1 0-1800 in 2400"
+    expect played(eve, drive) == "N1, T1 0-1800 in 2400"
+
+    turns = add_playlist(eve, "Turns", [news.source(), quick.source()], mix: "take_turns")
+    expect played(eve, turns, first(news, 2)) == "N2, N1, Q1, Q2, N3, N4 in 2800"
+    expect played(eve, turns) == "N1, Q1, N2, Q2, N3, N4 in 2800"
+  })
+}
+
+test "caps count a pick, and may cut it or pass it over" {
+  with_server(() => {
+    shows = publish()
+    Shows { news, talk, quick, .. } = shows
+    (drive, eve) = (share_drive(shows), sign_up("eve"))
+    expect played(eve, drive, first(talk, 2)) == "T2 0-2400 in 2400"
+    expect cut_at(explain(eve, drive, talk.episodes[1], first(talk, 2))) == "{drive} step 0"
+    expect only_reason(explain(eve, drive, news.episodes[0], first(talk, 2)))
+      == "{drive} step 0: does_not_fit"
+    expect played(eve, drive, "{first(quick, 2)}&seconds=800") == "Q2, N1 in 800"
+
+    too_long = "{first(news, 3)}&seconds=500"
+    expect played(eve, drive, too_long) == " in 0"
+    expect only_reason(explain(eve, drive, news.episodes[2], too_long))
+      == "{drive} request: does_not_fit"
+    expect played(eve, drive, "{too_long}&min_part_seconds=60") == "N3 0-500 in 500"
+
+    brief = add_playlist(eve, "Brief", [quick.source()], [`{"cap":{"seconds":500}}`])
+    expect played(eve, brief, first(news, 1)) == "Q1, Q2 in 400"
+    expect only_reason(explain(eve, brief, news.episodes[0], first(news, 1)))
+      == "{brief} step 0: does_not_fit"
+    _ = eve.put("/me/progress/{news.episodes[0]}", `{"position_seconds":300}`)
+    expect played(eve, brief, first(news, 1)) == "N1 300-600, Q1 in 500"
+  })
+}
+
+test "a pick replaces a source's part with the whole episode, which frees its serial" {
+  with_server(() => {
+    Shows { saga, .. } = publish()
+    eve = sign_up("eve")
+    sample = playlist_source(add_playlist(eve, "Sample", [saga.source()], [cutting_cap(1000, 1)]))
+    expect played(eve, add_playlist(eve, "Just", [sample]), first(saga, 1)) == "S1 in 2520"
+
+    both = add_playlist(eve, "Both", [sample, saga.source()])
+    expect played(eve, both) == "S1 0-1000 in 1000"
+    expect played(eve, both, first(saga, 1)) == "S1, S2, S3 in 3720"
+    expect cut_at(explain(eve, both, saga.episodes[0], first(saga, 1))) is none
+  })
+}
+
+test "a pick that's no episode gets 404, and an empty one is refused by name" {
+  with_server(() => {
+    shows = publish()
+    (drive, eve) = (share_drive(shows), sign_up("eve"))
+    for route in ["queue", "explain/{shows.news.episodes[0]}"] {
+      path = "/playlists/{drive}/{route}"
+      for unknown in ["nope", shows.news.show, "%20", "a".repeat(10_000)] {
+        expect eve.get("{path}?first={unknown}").status() == 404
+      }
+
+      empty = eve.get("{path}?first=")
+      expect empty.status() == 400 and empty.text_at("message").contains("first")
+    }
+  })
+}
+
+test "the log doesn't say what a listener has picked" {
+  with_server(() => {
+    Shows { news, quick, .. } = publish()
+    eve = sign_up("eve")
+    id = add_playlist(eve, "Quick", [quick.source()])
+    wait(10s)
+    since = checkpoint()
+    for (route, options, status) in [
+      ("{id}/queue", "", 200),
+      ("{id}/explain/{quick.episodes[0]}", "", 200),
+      ("{id}/queue", "&seconds=", 400),
+      ("nope/queue", "", 404),
+    ] {
+      expect eve.get("/playlists/{route}{first(news, 1)}{options}").status() == status
+    }
+
+    wait(10s)
+    expect since.places_reached(news.episodes[0]).is_empty()
+  })
+}
