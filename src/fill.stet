@@ -104,9 +104,10 @@ pub fn queue_for(plan: Plan, asked: Limits, edit trace: Trace) -> Queue {
     run.filled[id] = Lane { items: filled.items, cuts: filled.cuts }
   }
 
-  whole = run.fill(plan, plan.id, plan.recipe, playable_pick(plan), edit trace)
+  pick = playable_pick(plan)
+  whole = run.fill(plan, plan.id, plan.recipe, pick, edit trace)
   place = Place { playlist: plan.id, stage: :request }
-  queue = apply(plan, whole, :cap(asked), place)
+  queue = apply(plan, whole, :cap(asked), place, pick)
   trace.after_step(place, whole, queue)
   queue
 }
@@ -147,7 +148,7 @@ fn Run.fill(
     conditions = if step is :filter(filter) { filter.condition_count() } else { 0 }
     @spend(queue.items.size * (1 + conditions))
     place = Place { playlist: id, stage: :step, step_index: done, step }
-    next = apply(plan, queue, step, place)
+    next = apply(plan, queue, step, place, pick)
     trace.after_step(place, queue, next)
     queue = next
   }
@@ -221,7 +222,7 @@ spec fn is_kept_or_made(cut: Cut, offered: Cut?, limits: Limits, place: Place) -
 }
 
 // A budget is carried from one step to the next, so the last queue knows the tightest.
-fn apply(plan: Plan, queue: Queue, step: Step, place: Place) -> Queue {
+fn apply(plan: Plan, queue: Queue, step: Step, place: Place, pick: Size?) -> Queue {
   from plan
   proved require identical(queue.library, plan.library)
   claim identical(result.library, plan.library)
@@ -241,14 +242,19 @@ fn apply(plan: Plan, queue: Queue, step: Step, place: Place) -> Queue {
 
   claim every at, cut in result.cuts { is_kept_or_made(cut, queue.cuts.get(at), allowed, place) }
 
+  // The pick stays in front, unless a cap has passed it over, and the step arranges just the
+  // others.
+  pinned = if pick is some(at) and queue.items.first() == at { 1 } else { 0 }
+  others = queue.items[pinned..]
   library = plan.library
-  proposed = match step {
-    :filter(filter) => filter.keep(library, queue.items)
-    :sort(sort) => sort.arrange(library, queue.items)
-    :rotate_shows => ordering.rotate_shows(library, plan.last_turns, queue.items)
-    :cap(_) => queue.items
+  arranged = match step {
+    :filter(filter) => filter.keep(library, others)
+    :sort(sort) => sort.arrange(library, others)
+    :rotate_shows => ordering.rotate_shows(library, plan.last_turns, others)
+    :cap(_) => copy others
   }
 
+  proposed = queue.items[..pinned] + arranged
   own = if step is :cap(limits) { limits } else { Limits {} }
   seconds = tighter(own.seconds, queue.limits.seconds)
   admit(library, Lane { items: proposed, cuts: queue.cuts }, Limits { ..own, seconds }, place)

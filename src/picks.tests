@@ -69,6 +69,37 @@ test "caps count a pick, and may cut it or pass it over" {
   })
 }
 
+const short_only = `{"filter":{"all_of":[{"field":"length_seconds","op":"at_most","value":600}]}}`
+const by_length = `{"sort":{"by":"length_seconds"}}`
+
+test "filters keep a pick, and sorts and rotations arrange the others as if it weren't there" {
+  with_server(() => {
+    Shows { news, talk, quick, .. } = publish()
+    eve = sign_up("eve")
+    sources = [news.source(), quick.source(), talk.source()]
+    shorts = add_playlist(eve, "Shorts", sources, [short_only, by_length])
+    expect played(eve, shorts, first(talk, 2)) == "T2, Q1, Q2, N1, N2, N3, N4 in 6800"
+    expect only_reason(explain(eve, shorts, talk.episodes[0], first(talk, 2)))
+      == "{shorts} step 0: filtered_out"
+    expect played(eve, shorts, "{first(news, 4)}&episodes=3") == "N4, Q1, Q2 in 1000"
+
+    round = add_playlist(eve, "Round", sources[..2], [`"rotate_shows"`, `{"cap":{"per_show":2}}`])
+    expect played(eve, round, first(news, 3)) == "N3, N1, Q1, Q2 in 1600"
+    expect only_reason(explain(eve, round, news.episodes[1], first(news, 3)))
+      == "{round} step 1: show_limit"
+  })
+}
+
+test "once a cap has passed over a pick, later steps spare no episode" {
+  with_server(() => {
+    Shows { news, talk, quick, .. } = publish()
+    eve = sign_up("eve")
+    steps: List<Text> = [`{"cap":{"seconds":2800}}`, by_length]
+    id = add_playlist(eve, "Sorted", [news.source(), quick.source()], steps)
+    expect played(eve, id, first(talk, 1)) == "Q1, Q2, N1, N2, N3, N4 in 2800"
+  })
+}
+
 test "a pick replaces a source's part with the whole episode, which frees its serial" {
   with_server(() => {
     Shows { saga, .. } = publish()
