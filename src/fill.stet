@@ -104,7 +104,7 @@ pub fn queue_for(plan: Plan, asked: Limits, edit trace: Trace) -> Queue {
     run.filled[id] = Lane { items: filled.items, cuts: filled.cuts }
   }
 
-  pick = playable_pick(plan)
+  pick = playable_pick(plan, edit trace)
   whole = run.fill(plan, plan.id, plan.recipe, pick, edit trace)
   place = Place { playlist: plan.id, stage: :request }
   queue = apply(plan, whole, :cap(asked), place, pick)
@@ -113,10 +113,12 @@ pub fn queue_for(plan: Plan, asked: Limits, edit trace: Trace) -> Queue {
 }
 
 // Returns the listener's pick, unless it's heard, isn't released or would spoil its serial.
-fn playable_pick(plan: Plan) -> Size? {
+fn playable_pick(plan: Plan, edit trace: Trace) -> Size? {
   pick = try plan.pick
   var alone = Queue(plan.library, Limits {})
-  if alone.offer(pick) is none { pick } else { none }
+  if alone.offer(pick) is none { return pick }
+  trace.after_refused_pick(plan.id, alone)
+  none
 }
 
 fn Run.fill(

@@ -1,8 +1,9 @@
 // Tests of starting a queue with an episode that the listener picks.
+import tasks
 import server/scenarios { checkpoint, wait }
 import ./scenes {
-  add_playlist, add_series, cut_at, cutting_cap, explain, only_reason, played, playlist_source,
-  publish, Series, Shows, sign_up, with_server,
+  add_episode, add_playlist, cut_at, cutting_cap, explain, finish, log_in, only_reason, played,
+  playlist_source, publish, Series, Shows, sign_up, with_server,
 }
 
 with scenarios
@@ -111,6 +112,69 @@ test "a pick replaces a source's part with the whole episode, which frees its se
     expect played(eve, both) == "S1 0-1000 in 1000"
     expect played(eve, both, first(saga, 1)) == "S1, S2, S3 in 3720"
     expect cut_at(explain(eve, both, saga.episodes[0], first(saga, 1))) is none
+  })
+}
+
+test "a pick that's heard or not released changes nothing, and its explanation says which" {
+  with_server(() => {
+    shows = publish()
+    Shows { news, quick, .. } = shows
+    (drive, eve) = (share_drive(shows), sign_up("eve"))
+    _ = eve.put("/me/progress/{news.episodes[0]}", `{"position_seconds":300}`)
+    _ = finish(eve, quick.episodes[1])
+    _ = finish(eve, news.episodes[3])
+    coming = add_episode(log_in("pat"), quick.show, "Q3", 3, 200, "2099-01-01T00:00:00Z")
+    expect played(eve, drive) == "N1 300-600, T1 0-2100 in 2400"
+
+    usual = eve.get("/playlists/{drive}/queue").body
+    for (pick, reason) in [
+      (quick.episodes[1], "heard"),
+      (coming, "not_released"),
+      (news.episodes[3], "heard"),  // Without `first`, Fresh would be named.
+    ] {
+      expect eve.get("/playlists/{drive}/queue?first={pick}").body == usual
+      expect only_reason(explain(eve, drive, pick, "?first={pick}")) == "{drive} sources: {reason}"
+    }
+  })
+}
+
+test "a serial's episode can't be picked ahead of an earlier one that's unheard" {
+  with_server(() => {
+    shows = publish()
+    Shows { quick, saga, .. } = shows
+    (drive, eve) = (share_drive(shows), sign_up("eve"))
+    expect played(eve, drive, first(saga, 3)) == "N1, T1 0-1800 in 2400"
+
+    short = add_playlist(eve, "Short", [quick.source()])
+    for id in [drive, short] {
+      held = explain(eve, id, saga.episodes[2], first(saga, 3))
+      expect only_reason(held) == "{id} sources: waits_for_earlier_episode"
+      expect held.text_at("left_out.0.waits_for") == saga.episodes[0]
+    }
+
+    // It keeps the place that the playlist gives it.
+    both = add_playlist(eve, "Both", [quick.source(), saga.source()])
+    expect played(eve, both, first(saga, 2)) == "Q1, Q2, S1, S2, S3 in 4120"
+    expect explain(eve, both, saga.episodes[1], first(saga, 2)).int_at("index") == 3
+
+    _ = finish(eve, saga.episodes[0])
+    expect played(eve, both, first(saga, 2)) == "S2, Q1, Q2, S3 in 1600"
+    expect played(eve, short, first(saga, 2)) == "S2, Q1, Q2 in 700"
+  })
+}
+
+test "listeners who play one playlist at the same time each get their own pick" {
+  with_server(() => {
+    shows = publish()
+    (drive, eve, dan) = (share_drive(shows), sign_up("eve"), sign_up("dan"))
+    queues = simulate(only: [], () => tasks.map_index(3, at => match at {
+      0 => played(eve, drive, first(shows.quick, 2))
+      1 => played(dan, drive, first(shows.news, 3))
+      else => played(eve, drive)
+    }))
+
+    expect queues
+      == ["Q2, N1, T1 0-1600 in 2400", "N3, N1, T1 0-1200 in 2400", "N1, T1 0-1800 in 2400"]
   })
 }
 

@@ -18,10 +18,17 @@ pub Omission is Json
 pub type Trace {
   episode: Size?,
   omissions: Map<Text, List<Omission>> = Map(),  // for each playlist that has left it out
+  as_pick: Omission? = none,                     // if it was picked, but can't be played first
 }
 
 // With none, nothing is followed.
 pub fn Trace.new(episode: Size?) -> Trace { Trace { episode } }
+
+// `alone` is an empty queue that was offered just the pick.
+pub fn Trace.after_refused_pick(edit self, id: Str, alone: Queue) {
+  episode = @episode else return
+  @as_pick = refused(alone, episode, Place { playlist: id, stage: :sources })
+}
 
 // If no source offered the episode, the reasons are those of the playlists among them.
 pub fn Trace.after_mix(edit self, id: Str, recipe: Recipe, mixed: Queue) {
@@ -69,10 +76,11 @@ fn first_missing(queue: Queue, episode: Size) -> Text? {
 }
 
 // Says why the episode isn't in that playlist's queue. There's one reason for each way by which it
-// could have got there.
+// could have got there, but a pick that was refused has just that reason.
 pub fn Trace.reasons(self, id: Str) -> List<Omission> {
   claim result.size > 0
 
+  if @as_pick is some(omission) { return [omission] }
   if @omissions.get(id) is some(found) and not found.is_empty() { return found }
   [Omission { at: Place { playlist: id, stage: :sources }, reason: "not_in_sources" }]
 }
