@@ -9,7 +9,7 @@ import ./playback
 import ./queue { Limits }
 import ./recipe { Playlist, Recipe, Source }
 import ./state { State }
-import ./worlds { now, random_world, World }
+import ./worlds { now, random_limits, random_world, World }
 
 fn ann() -> access.Viewer {
   access.writer_for(saved_state.fake_tx("ann", Moment.epoch()))
@@ -73,6 +73,35 @@ test "progress that was saved without its show gives the same queues" {
       expect play(edit older, listing.recipe) == play(edit current, listing.recipe)
     }
   }
+}
+
+test "a pick is first or absent, unless it can't be played first, and then it changes nothing" {
+  var refused = 0, led = 0
+  for seed in 0..2_000 {
+    var rng = random.new(seed)
+    world = random_world(edit rng)
+    var state = world.stored()
+    pick = world.random_pick(edit rng) else continue
+    unheard = world.rows.filter(row => row.finished is none and row.position < row.length)
+    can_lead = unheard.has(pick)
+      and pick.published <= now
+      and not (pick.show.is_serial and unheard.first_where(row => row.show == pick.show) != pick)
+    for listing in world.playlists {
+      (id, asked) = (save(edit state, listing.recipe), random_limits(edit rng))
+      picked = playback.queue_reply(state, ann(), id, asked, Moment.from_seconds(now), pick.id)
+      place = picked.items.find_where(item => item.episode.value.id == pick.id)
+      if can_lead {
+        expect place is none or place == 0
+        if place == 0 { led += 1 }
+      } else {
+        expect picked == playback.queue_reply(state, ann(), id, asked, Moment.from_seconds(now))
+        if not picked.items.is_empty() { refused += 1 }
+      }
+    }
+  }
+
+  // Otherwise the worlds are too empty to show anything.
+  expect refused > 1_000 and led > 1_000
 }
 
 // Deals the shows out to sources, so that no two share one. Each is a show, or a playlist that has

@@ -148,10 +148,14 @@ fn Row.goes_before(self, other: Row, sort: Sort) -> Bool {
   if sort.descending { is_less(theirs, own) } else { is_less(own, theirs) }
 }
 
-fn World.after(self, plays: [Play], step: Step, place: Place) -> List<Play> {
+fn World.after(self, plays: [Play], step: Step, place: Place, pick: Row?) -> List<Play> {
+  if step is :sort(_) | :rotate_shows and plays.first_where(it => it.row == pick) is some(picked) {
+    return [picked] + @after(plays.filter(it => it.row != pick), step, place, none)
+  }
+
   match step {
     :cap(limits) => @capped(plays, limits, place)
-    :filter(filter) => @capped(plays.filter(play => play.row.passes(filter)))
+    :filter(filter) => @capped(plays.filter(play => play.row == pick or play.row.passes(filter)))
     :sort(sort) => {
       var sorted = List<Play>()
       for play in plays {
@@ -201,19 +205,26 @@ fn World.mixed(self, recipe: Recipe) -> List<Play> {
   interleaved(lanes.sorted_by(lane => lane.map(it => @last_finished(it.row.show)).max() else -1))
 }
 
+fn in_front(pick: Row?) -> List<Play> {
+  if pick is some(row) { [Play { row, stop: row.length }] } else { [] }
+}
+
+// A pick that couldn't be played first counts as none.
+fn World.usable(self, pick: Row?) -> Row? { @capped(in_front(pick)).first()?.row }
+
 // Returns a playlist's queue after only its first steps.
-fn World.queue(self, id: Str, step_count: Int = 99) -> List<Play> {
+fn World.queue(self, id: Str, pick: Row? = none, step_count: Int = 99) -> List<Play> {
   recipe = @recipe(id) else return []
-  var plays = @capped(@mixed(recipe))
+  var plays = @capped(in_front(pick) + @mixed(recipe))
   for step_index, step in recipe.steps.first_items(step_count) {
-    plays = @after(plays, step, Place { playlist: id, stage: :step, step_index, step })
+    plays = @after(plays, step, Place { playlist: id, stage: :step, step_index, step }, pick)
   }
 
   plays
 }
 
-fn World.sent(self, id: Str, asked: Limits) -> List<Play> {
-  @capped(@queue(id), asked, Place { playlist: id, stage: :request })
+fn World.sent(self, id: Str, asked: Limits, pick: Row?) -> List<Play> {
+  @capped(@queue(id, @usable(pick)), asked, Place { playlist: id, stage: :request })
 }
 
 // What's behind a playlist that Ann can't use isn't listed, since that's its author's business.
@@ -235,16 +246,19 @@ fn World.omission(self, at: Place, offered: [Play], limits: Limits, row: Row) ->
 }
 
 // Lists every place where a row was lost on its way to a queue that lacks it.
-fn World.omissions(self, id: Str, row: Row) -> List<Omission> {
+fn World.omissions(self, id: Str, row: Row, pick: Row? = none) -> List<Omission> {
   recipe = @recipe(id) else return []
   for step_index, step in reverse recipe.steps {
-    offered = @queue(id, step_index)
+    offered = @queue(id, pick, step_index)
     if not holds(offered, row) { continue }
     at = Place { playlist: id, stage: :step, step_index, step }
     omission = match step {
       :cap(limits) => @omission(at, offered, limits, row)
       :filter(filter) if not row.passes(filter) => Omission { at, reason: "filtered_out" }
-      :filter(filter) => @omission(at, offered.filter(it => it.row.passes(filter)), Limits {}, row)
+      :filter(filter) => {
+        kept = offered.filter(it => it.row == pick or it.row.passes(filter))
+        @omission(at, kept, Limits {}, row)
+      }
       :sort(_) | :rotate_shows => panic("putting rows in order loses none")
     }
 
@@ -253,7 +267,8 @@ fn World.omissions(self, id: Str, row: Row) -> List<Omission> {
 
   sourced = recipe.sources.flat_map(source => @offered_by(source))
   if holds(sourced, row) {
-    offered = @mixed(recipe) + sourced  // The mix lacks the rows that can't be played.
+    // The mix lacks the rows that can't be played.
+    offered = in_front(pick) + @mixed(recipe) + sourced
     return [@omission(Place { playlist: id, stage: :sources }, offered, Limits {}, row)]
   }
 
@@ -266,14 +281,18 @@ fn World.omissions(self, id: Str, row: Row) -> List<Omission> {
   found
 }
 
-fn World.left_out(self, id: Str, asked: Limits, row: Row) -> List<Omission> {
-  if holds(@sent(id, asked), row) { return [] }
-  whole = @queue(id)
+fn World.left_out(self, id: Str, asked: Limits, pick: Row?, row: Row) -> List<Omission> {
+  if holds(@sent(id, asked, pick), row) { return [] }
+  if row == pick and @usable(pick) is none {
+    return [@omission(Place { playlist: id, stage: :sources }, in_front(pick), Limits {}, row)]
+  }
+
+  whole = @queue(id, @usable(pick))
   if holds(whole, row) {
     return [@omission(Place { playlist: id, stage: :request }, whole, asked, row)]
   }
 
-  found = @omissions(id, row)
+  found = @omissions(id, row, @usable(pick))
   if not found.is_empty() { return found }
   [Omission { at: Place { playlist: id, stage: :sources }, reason: "not_in_sources" }]
 }
@@ -282,31 +301,44 @@ fn ann() -> access.Viewer {
   access.writer_for(saved_state.fake_tx("ann", Moment.epoch()))
 }
 
-fn reply_for_ann(state: State, id: Str, asked: Limits) -> playback.QueueReply {
-  playback.queue_reply(state, ann(), id, asked, Moment.from_seconds(now))
+fn reply_for_ann(state: State, id: Str, asked: Limits, pick: Row?) -> playback.QueueReply {
+  playback.queue_reply(state, ann(), id, asked, Moment.from_seconds(now), pick?.id)
 }
 
-fn explain_to_ann(state: State, id: Str, row: Row, asked: Limits) -> playback.Explanation {
-  playback.explanation(state, ann(), id, row.id, asked, Moment.from_seconds(now))
+fn explain_to_ann(
+  state: State,
+  id: Str,
+  row: Row,
+  asked: Limits,
+  pick: Row?,
+) -> playback.Explanation {
+  playback.explanation(state, ann(), id, row.id, asked, Moment.from_seconds(now), pick?.id)
 }
 
 const playlist_ids: List<Text> = ["0", "1", "2", "3"]
 
+// Each seed is run with no pick, and every third one again with a pick.
+fn runs(seeds: Size) -> List<(Int, Bool)> {
+  List.filled_by(seeds, seed => (seed, false)) + List.filled_by(seeds / 3, at => (3 * at, true))
+}
+
 test "a queue is the one that the model makes" {
-  set_time_limit(2m)
+  set_time_limit(4m)
   var long_queues = 0, partial_queues = 0, parts = 0, inner_parts = 0
-  for seed in 0..7_000 {
+  var led = 0, cut_picks = 0, lost_picks = 0
+  for (seed, has_pick) in runs(7_000) {
     var rng = random.new(seed)
     world = if seed < 5_000 { random_world(edit rng) } else { world_of_parts(edit rng) }
     (state, asked) = (world.stored(), random_limits(edit rng))
+    pick = if has_pick { world.random_pick(edit rng) } else { none }
     for id in playlist_ids {
       if world.recipe(id) is none {
-        expect reply_for_ann(state, id, asked) fails error.Error { status: 404, .. }
+        expect reply_for_ann(state, id, asked, pick) fails error.Error { status: 404, .. }
         continue
       }
 
-      reply = reply_for_ann(state, id, asked)
-      wanted = world.sent(id, asked)
+      reply = reply_for_ann(state, id, asked, pick)
+      wanted = world.sent(id, asked, pick)
       expect reply.items.map(it => it.episode.value.id) == wanted.map(it => it.row.id)
       expect reply.total_seconds == wanted.sum(it => it.seconds())
       for at, item in reply.items {
@@ -318,6 +350,16 @@ test "a queue is the one that the model makes" {
         if stop < row.length and at + 1 < wanted.size { inner_parts += 1 }
       }
 
+      if world.usable(pick) is some(row) {
+        if not holds(wanted, row) {
+          lost_picks += 1
+        } else if wanted[0].stop < row.length {
+          cut_picks += 1
+        } else {
+          led += 1
+        }
+      }
+
       missing = Set.of(world.unavailable(:playlist(id)))
       expect Set.of(reply.unavailable) == missing and reply.unavailable.size == missing.size
       if reply.items.size >= 3 { long_queues += 1 }
@@ -326,33 +368,37 @@ test "a queue is the one that the model makes" {
   }
 
   // Otherwise the worlds are too empty to show anything.
-  expect long_queues > 3_500 and partial_queues > 1_000
-  expect parts > 2_500 and inner_parts > 200
+  expect long_queues > 4_700 and partial_queues > 1_400
+  expect parts > 3_400 and inner_parts > 270
+  expect led > 2_000 and cut_picks > 150 and lost_picks > 500
 }
 
 test "an explanation is the one that the model gives" {
-  set_time_limit(8m)
+  set_time_limit(12m)
   var reasons = Map<Text, Int>(), lost_twice = 0, cut_in_source = 0
-  for seed in 0..2_700 {
+  var picks_reasons = Map<Text, Int>()
+  for (seed, has_pick) in runs(2_700) {
     var rng = random.new(seed)
     world = if seed < 2_000 { random_world(edit rng) } else { world_of_parts(edit rng) }
     (state, asked) = (world.stored(), random_limits(edit rng))
+    pick = if has_pick { world.random_pick(edit rng) } else { none }
     for id in playlist_ids.filter(id => world.recipe(id) is not none) {
-      wanted = world.sent(id, asked)
+      wanted = world.sent(id, asked, pick)
       for row in world.rows {
         if row.show.is_deleted {
-          expect explain_to_ann(state, id, row, asked) fails error.Error { status: 404, .. }
+          expect explain_to_ann(state, id, row, asked, pick) fails error.Error { status: 404, .. }
           continue
         }
 
-        told = explain_to_ann(state, id, row, asked)
+        told = explain_to_ann(state, id, row, asked, pick)
         expect told.index == index_of(wanted, row)
         expect told.cut_at == wanted.first_where(it => it.row == row)?.cut_at
-        expect told.left_out == world.left_out(id, asked, row)
+        expect told.left_out == world.left_out(id, asked, pick, row)
         expect told.in_queue == told.left_out.is_empty()
         expect Set.of(told.unavailable) == Set.of(world.unavailable(:playlist(id)))
 
         for omission in told.left_out { reasons.increment(omission.reason) }
+        if row == pick and told.left_out is [omission] { picks_reasons.increment(omission.reason) }
         if told.left_out.size > 1 { lost_twice += 1 }
         if told.cut_at is some(place) and place.playlist != id { cut_in_source += 1 }
       }
@@ -360,6 +406,9 @@ test "an explanation is the one that the model gives" {
   }
 
   // The worlds reach each of README.md's eight reasons, and episodes that several sources lose.
-  expect reasons.size == 8 and reasons.all((_, count) => count > 500) and lost_twice > 500
-  expect cut_in_source > 100
+  expect reasons.size == 8 and reasons.all((_, count) => count > 700) and lost_twice > 700
+  expect cut_in_source > 140
+
+  // A pick is never `not_in_sources` or `filtered_out`.
+  expect picks_reasons.size == 6 and picks_reasons.all((_, count) => count > 40)
 }

@@ -201,6 +201,12 @@ pub fn world_of_parts(edit rng: Rng) -> World {
   world
 }
 
+// Returns any episode that's still stored, whether or not Ann can play it.
+pub fn World.random_pick(self, edit rng: Rng) -> Row? {
+  stored = @rows.filter(row => not row.show.is_deleted)
+  if stored.is_empty() { none } else { one_of(edit rng, stored) }
+}
+
 fn store_fields(edit state: State, subject: Str, own: Fields) {
   if not own.is_empty() { state.fields.put(("ann", subject), Private("ann", own)) }
   others: Fields = Map.of(names, name => (name, Value.number(5)))
