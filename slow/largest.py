@@ -60,15 +60,21 @@ def episode(number):
     }
 
 
+def publish(pat, title, serial):
+    """Returns a full show's episodes, with number 0 first."""
+    show = pat.call("POST", "/shows", {"title": title, "serial": serial})["id"]
+    path = f"/shows/{show}/episodes"
+    added = pat.call_all([("POST", path, episode(n)) for n in range(EPISODES_PER_SHOW)])
+    pat.call("POST", path, episode(EPISODES_PER_SHOW), error="conflict")
+    return added
+
+
 def fill(pat, ann):
     episodes = []
     for at in range(SHOWS):
-        show = pat.call("POST", "/shows", {"title": f"Show {at}", "serial": at % 2 == 0})["id"]
-        path = f"/shows/{show}/episodes"
-        added = pat.call_all([("POST", path, episode(n)) for n in range(EPISODES_PER_SHOW)])
+        added = publish(pat, f"Show {at}", serial=at % 2 == 0)
         episodes += [reply["id"] for reply in added]
-        pat.call("POST", path, episode(EPISODES_PER_SHOW), error="conflict")
-        ann.call("PUT", f"/me/following/{show}", {})
+        ann.call("PUT", f"/me/following/{added[0]['show']}", {})
 
     fields = {"fields": {f"{n:040}": "É" * 100 for n in range(20)}}
     ann.call_all([("PUT", f"/me/fields/{id}", fields) for id in episodes[:ANNOTATED]])
@@ -113,6 +119,14 @@ def measure(pat, ann, episodes):
     sorts = [{"sort": {"by": "title"}}, {"sort": {"by": "length_seconds"}}] * 10
     twice = ann.playlist([{"playlist": ann.playlist(["following"], sorts)}], sorts)
     ann.timed("40 sorts", f"/playlists/{twice}/queue")
+
+    # The pick brings in the largest show there can be, on top of the 200,000 episodes.
+    pick = publish(pat, "Unfollowed", serial=True)[0]["id"]
+    path = f"/playlists/{twice}/queue?first={pick}&episodes=10000"
+    reply = ann.timed("40 sorts and a pick", path)
+    assert reply["items"][0]["id"] == pick and len(reply["items"]) == 10_000
+    path = f"/playlists/{turns}/explain/{pick}?first={pick}"
+    assert ann.timed("an explanation of a pick in 47 rotations", path)["index"] == 0
 
     absent = {"field": "title", "op": "contains", "value": "É" * 90 + "x"}
     searches = ann.playlist(["following"], [{"filter": {"none_of": [absent] * 20}}] * 2)
