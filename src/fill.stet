@@ -74,6 +74,25 @@ spec fn are_from_sources(plan: Plan, cuts: Map<Size, Cut>) -> Bool {
   }
 }
 
+// Whether the episode is ready to play, and would fit the limits whole if it were alone.
+spec fn may_lead(library: Library, at: Size, limits: Limits) -> Bool {
+  entry = library.entries.get(at) else return false
+  library.can_lead(at)
+    and limits.episodes != 0
+    and limits.per_show != 0
+    and if limits.seconds is some(budget) { entry.seconds_left <= budget }
+}
+
+spec fn may_lead_through(library: Library, at: Size, steps: [Step]) -> Bool {
+  library.can_lead(at) and every step in steps {
+    if step is :cap(limits) { may_lead(library, at, limits) }
+  }
+}
+
+spec fn is_led_by(queue: Queue, at: Size) -> Bool {
+  queue.items.first() == at and not queue.cuts.has(at) and may_lead(queue.library, at, queue.limits)
+}
+
 // `asked` has the request's own limits, which apply after the playlist's steps.
 pub fn queue_for(plan: Plan, asked: Limits, edit trace: Trace) -> Queue {
   from plan
@@ -96,6 +115,14 @@ pub fn queue_for(plan: Plan, asked: Limits, edit trace: Trace) -> Queue {
     }
   }
 
+  // A pick that each cap has room for is first and whole, whatever the other steps are.
+  claim if succeeds
+      and plan.pick is some(at)
+      and may_lead_through(plan.library, at, plan.recipe.steps)
+      and may_lead(plan.library, at, asked) {
+    is_led_by(result, at)
+  }
+
   var run = Run(plan)
   for id, part in plan.parts {
     invariant every _, lane in run.filled { are_from_sources(plan, lane.cuts) }
@@ -114,6 +141,8 @@ pub fn queue_for(plan: Plan, asked: Limits, edit trace: Trace) -> Queue {
 
 // Returns the listener's pick, unless it's heard, isn't released or would spoil its serial.
 fn playable_pick(plan: Plan, edit trace: Trace) -> Size? {
+  claim if plan.pick is some(at) and plan.library.can_lead(at) { result == at }
+
   pick = try plan.pick
   var alone = Queue(plan.library, Limits {})
   if alone.offer(pick) is none { return pick }
@@ -141,12 +170,20 @@ fn Run.fill(
     }
   }
 
+  claim if succeeds and pick is some(at) and may_lead_through(plan.library, at, recipe.steps) {
+    is_led_by(result, at)
+  }
+
   var mixed = @mix(plan, recipe)
   if pick is some(at) { mixed.lead_with(at) }
   start = Place { playlist: id, stage: :sources }
   var queue = admit(plan.library, mixed, Limits {}, start)
   trace.after_mix(id, recipe, queue)
   for done, step in recipe.steps {
+    invariant if pick is some(at) and may_lead_through(plan.library, at, recipe.steps) {
+      is_led_by(queue, at)
+    }
+
     conditions = if step is :filter(filter) { filter.condition_count() } else { 0 }
     @spend(queue.items.size * (1 + conditions))
     place = Place { playlist: id, stage: :step, step_index: done, step }
@@ -244,6 +281,10 @@ fn apply(plan: Plan, queue: Queue, step: Step, place: Place, pick: Size?) -> Que
 
   claim every at, cut in result.cuts { is_kept_or_made(cut, queue.cuts.get(at), allowed, place) }
 
+  claim if pick is some(at) and is_led_by(queue, at) and may_lead(plan.library, at, allowed) {
+    is_led_by(result, at)
+  }
+
   // The pick stays in front, unless a cap has passed it over, and the step arranges just the
   // others.
   pinned = if pick is some(at) and queue.items.first() == at { 1 } else { 0 }
@@ -318,11 +359,24 @@ fn admit(library: Library, proposed: Lane, limits: Limits, place: Place) -> Queu
 
   claim every at, cut in result.cuts { is_kept_or_made(cut, proposed.cuts.get(at), limits, place) }
 
+  spec leader = proposed.items.first()
+  claim if leader is some(at) and not proposed.cuts.has(at) and may_lead(library, at, limits) {
+    is_led_by(result, at)
+  }
+
   var queue = Queue(library, limits)
   for done, at in proposed.items {
     invariant identical(queue.library, library) and queue.limits == limits
     invariant every turn in 0..done { is_settled(queue, proposed, turn) }
     invariant if queue.is_closed { ends_with_own_part(queue, place) }
+    invariant if done == 0 { queue.items.is_empty() and not queue.is_closed }
+    invariant if done > 0
+        and leader is some(first)
+        and not proposed.cuts.has(first)
+        and may_lead(library, first, limits) {
+      is_led_by(queue, first)
+    }
+
     invariant every item in queue.items {
       if proposed.cuts.has(item) { queue.cuts.has(item) }
     }

@@ -82,6 +82,14 @@ pub spec fn Library.spoils(self, later: Int, earlier: Int) -> Bool {
     and not @entries[earlier].is_heard
 }
 
+// Whether the episode could be played now, with nothing before it.
+pub spec fn Library.can_lead(self, at: Int) -> Bool {
+  entry = @entries.get(at) else return false
+  entry.is_released
+    and not entry.is_heard
+    and every earlier in 0..@entries.size { not @spoils(at, earlier) }
+}
+
 // Returns the latest of the episodes that have to be heard before this one.
 pub fn Library.prerequisite(self, at: Size) -> Size? {
   require at < @entries.size

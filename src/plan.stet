@@ -75,6 +75,9 @@ pub spec fn is_true_library(library: Library, state: State, viewer: Viewer, now:
 pub fn load(state: State, viewer: Viewer, id: Str, now: Moment, pick: Text?) -> Plan {
   claim if succeeds { is_true_library(result.library, state, viewer, now) }
   claim if succeeds { stored.recipe(state, viewer, id) == result.recipe }
+  claim if succeeds and pick is some(picked) {
+    result.pick is some(at) and result.library.entries.get(at)?.id == picked
+  }
 
   recipe = error.found(access.playlist(state.playlists, viewer, id)).recipe
   parts = nesting.parts_of(state.playlists, viewer, id, recipe)
@@ -98,6 +101,10 @@ fn assemble(
   library = load_library(state, viewer, scope.shows, now)
   Scope { shelf_of, following, unavailable, .. } = take scope
   last_turns = if needs_turns(recipe, parts) { turns.last_turns(state, viewer) } else { Map() }
+  prove if pick is some(episode) {
+    any shelf in library.shelves { shelf.id == state.episodes.row(episode)?.show }
+  }
+
   picked = if pick is some(episode) { library.find(episode) } else { none }
   Plan { id, recipe, parts, library, shelf_of, following, unavailable, last_turns, pick: picked }
 }
@@ -128,6 +135,7 @@ fn scope_of(
   picked_show: Text?,
 ) -> Scope {
   claim if succeeds { result.shows.all_distinct(id => id) }
+  claim if succeeds and picked_show is some(show) { result.shows.has(show) }
 
   var show_ids = Set<Text>(), unavailable = List<Source>()
   for source in sources {
@@ -165,6 +173,9 @@ fn followed_shows(state: State, keys: [(Text, Text)]) -> List<Text> {
 fn load_library(state: State, viewer: Viewer, shows: [Text], now: Moment) -> Library {
   proved require shows.all_distinct(id => id)
   claim is_true_library(result, state, viewer, now)
+  claim every id in shows {
+    any shelf in result.shelves { shelf.id == id }
+  }
 
   shelves = shows.map(id => load_shelf(state, viewer, id))
   entries = indexes(shelves.size).flat_map(at => load_entries(state, viewer, at, shelves[at], now))

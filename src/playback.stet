@@ -106,6 +106,17 @@ spec fn Item.is_true(self, state: State, viewer: Viewer, now: Moment) -> Bool {
 
 spec fn Item.is_whole(self) -> Bool { @stop_seconds == @episode.value.details.value.length_seconds }
 
+// Whether all the rest of a stored episode would fit the limits if it were alone.
+spec fn has_room_for(limits: Limits, state: State, viewer: Viewer, id: Str) -> Bool {
+  episode = state.episodes.row(id) else return false
+  audio = episode.details.length_seconds - stored.position(state, viewer, id)
+  limits.episodes != 0
+    and limits.per_show != 0
+    and if limits.seconds is some(budget) {
+      audio * 100 <= budget * stored.percent_speed(state, viewer, episode.show)
+    }
+}
+
 pub fn queue_reply(
   state: State,
   viewer: Viewer,
@@ -150,9 +161,38 @@ pub fn queue_reply(
     }
   }
 
+  // A pick that can be played, and that each cap has room for, is sent first and whole.
+  claim if succeeds
+      and pick is some(picked)
+      and stored.can_lead(state, viewer, picked, now)
+      and has_room_for(asked, state, viewer, picked)
+      and stored.recipe(state, viewer, id) is some(recipe)
+      and recipe.steps.all(
+        step => step is not :cap(limits) or has_room_for(limits, state, viewer, picked)
+      ) {
+    result.items.first() is some(item) and item.id() == picked and item.is_whole()
+  }
+
   loaded = plan.load(state, viewer, id, now, pick)
   var unused = Trace(none)
-  reply_for(state, fill.queue_for(loaded, asked, edit unused), loaded.unavailable)
+  queue = fill.queue_for(loaded, asked, edit unused)
+  proof serials_are_in_order(queue, state, viewer, now)
+  reply_for(state, queue, loaded.unavailable)
+}
+
+// A Queue keeps serials in order within its library, and this carries that over to the store.
+proof fn serials_are_in_order(queue: Queue, state: State, viewer: Viewer, now: Moment) {
+  require plan.is_true_library(queue.library, state, viewer, now)
+  claim every place, at in queue.items {
+    every earlier: Text {
+      if stored.spoils(state, viewer, queue.library.entries[at].id, earlier) {
+        any ahead in 0..place {
+          queue.library.entries[queue.items[ahead]].id == earlier
+            and not queue.cuts.has(queue.items[ahead])
+        }
+      }
+    }
+  }
 }
 
 spec fn Item.is_entry(self, state: State, library: Library, at: Int, cut: Cut?) -> Bool {

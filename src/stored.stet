@@ -30,6 +30,14 @@ pub spec fn spoils(state: State, viewer: Viewer, later: Str, earlier: Str) -> Bo
     and is_unheard(state, viewer, earlier)
 }
 
+// Whether the episode could be played now, with nothing before it.
+pub spec fn can_lead(state: State, viewer: Viewer, id: Str, now: Moment) -> Bool {
+  state.episodes.row(id) is some(episode)
+    and episode.details.published_at <= now
+    and is_unheard(state, viewer, id)
+    and every earlier: Text { not spoils(state, viewer, id, earlier) }
+}
+
 pub spec fn percent_speed(state: State, viewer: Viewer, show: Str) -> Int {
   if state.follows.row((viewer.id(), show)) is some(row) and viewer.read(row)?.speed is some(own) {
     return own.units
