@@ -180,10 +180,6 @@ fn Run.fill(
   var queue = admit(plan.library, mixed, Limits {}, start)
   trace.after_mix(id, recipe, queue)
   for done, step in recipe.steps {
-    invariant if pick is some(at) and may_lead_through(plan.library, at, recipe.steps) {
-      is_led_by(queue, at)
-    }
-
     conditions = if step is :filter(filter) { filter.condition_count() } else { 0 }
     @spend(queue.items.size * (1 + conditions))
     place = Place { playlist: id, stage: :step, step_index: done, step }

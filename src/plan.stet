@@ -81,7 +81,12 @@ pub fn load(state: State, viewer: Viewer, id: Str, now: Moment, pick: Text?) -> 
 
   recipe = error.found(access.playlist(state.playlists, viewer, id)).recipe
   parts = nesting.parts_of(state.playlists, viewer, id, recipe)
-  assemble(state, viewer, id, recipe, parts, now, pick)
+  loaded = assemble(state, viewer, id, recipe, parts, now, pick)
+  prove if pick is some(episode) {
+    any shelf in loaded.library.shelves { shelf.id == state.episodes.row(episode)?.show }
+  }
+
+  loaded
 }
 
 // Loops are left to helpers that read no listening data, since proofs/plan.stet compares two runs.
@@ -101,10 +106,6 @@ fn assemble(
   library = load_library(state, viewer, scope.shows, now)
   Scope { shelf_of, following, unavailable, .. } = take scope
   last_turns = if needs_turns(recipe, parts) { turns.last_turns(state, viewer) } else { Map() }
-  prove if pick is some(episode) {
-    any shelf in library.shelves { shelf.id == state.episodes.row(episode)?.show }
-  }
-
   picked = if pick is some(episode) { library.find(episode) } else { none }
   Plan { id, recipe, parts, library, shelf_of, following, unavailable, last_turns, pick: picked }
 }
