@@ -62,6 +62,13 @@ call /me/progress/$one -X PUT --json '{"position_seconds": 1800}'
 call /playlists/$drive/queue    # Chapter 1 from 1800 to its end, then Chapter 2
 ```
 
+To start with an episode of your choice, and have the playlist fill the rest of the time:
+
+```sh
+extra=$(episode $(add /shows '{"title": "Interviews", "serial": false}') 1 "A Long Talk" 1200)
+call "/playlists/$drive/queue?first=$extra"    # A Long Talk, the rest of Chapter 1, part of Chapter 2
+```
+
 ## Routes
 
 Bodies are JSON. All but `/join`, `/login` and `/healthz` need a bearer token. A list is sent as
@@ -80,7 +87,7 @@ Bodies are JSON. All but `/join`, `/login` and `/healthz` need a bearer token. A
 | `GET /me/fields`, `GET PUT DELETE /me/fields/:subject` | `{"fields": {"rating": 5}}`, on a show or an episode. A value is a whole number, text or a Boolean |
 | `GET POST /playlists`, `GET PUT DELETE /playlists/:id` | `{name, sources, mix?, steps?}` |
 | `PUT DELETE /playlists/:id/sharing` | Lets any member who has the id play it or build on it, or stops them |
-| `GET /playlists/:id/queue` | Takes `?seconds=`, `?min_part_seconds=` and `?episodes=` (1,000 by default, at most 10,000) as a last cap |
+| `GET /playlists/:id/queue` | Takes `?seconds=`, `?min_part_seconds=` and `?episodes=` (1,000 by default, at most 10,000) as a last cap, and `?first=` to pick an episode |
 | `GET /playlists/:id/explain/:episode` | Takes the same, and gives the episode's `index` and `cut_at`, or why it's `left_out` |
 
 An `audio_url` begins with `http://` or `https://`, and has at most 2,000 bytes. It's refused with 400
@@ -137,12 +144,25 @@ cap takes it and nothing after it. Otherwise it passes the episode over, and goe
   turn, so a rotation resumes the episode.
 - An explanation's `cut_at` is the place that last shortened a part in the queue, or else null.
 
+## Picks
+
+`?first=EPISODE_ID` starts a queue with an episode of any show, whether or not the playlist draws on
+it. Nothing is saved. An id that no episode has gets 404, and an empty one gets 400.
+
+- Once the sources are mixed, your pick goes in front, whole from your position, and any other copy of
+  it is dropped. Playlists that are used as sources know nothing of it.
+- Filters keep it. Sorts and `rotate_shows` leave it in front, and arrange the others without it.
+- The playlist's caps and the request's count it like any other, so they may cut it or pass it over.
+- If it's heard, isn't released, or comes after an unheard episode of its serial, you get the queue
+  that you'd get without `first`. If it isn't in that queue, its explanation gives `heard`,
+  `not_released` or `waits_for_earlier_episode`, at the playlist's stage `sources`.
+
 ## What's proved, and what's only tested
 
 The proofs trust sign-in, the store, and the library's reading of requests and writing of JSON. They
 don't rule out a panic.
 
-Proved of every queue that's sent, against what's stored for the caller (src/playback.stet):
+Proved of every queue that's sent, with or without a pick, against what's stored for the caller (src/playback.stet):
 - A serial's episode comes after every earlier one in the store that they haven't heard, and each of
   those plays to its end.
 - No episode's id appears twice.
@@ -153,6 +173,10 @@ Proved of every queue that's sent, against what's stored for the caller (src/pla
 - The `play_seconds` add up to the total. That's within the `budget_seconds` that's sent, the request's
   budget, and each of the playlist's own caps on time.
 - The playlist is the caller's own, or is shared.
+- A pick is first and whole if it's released, is unheard, spoils no serial, and would fit each of the
+  playlist's own caps and the request's by itself. What happens to other picks is only tested.
+
+The compiler checks that asking for a queue or an explanation saves nothing, with or without a pick.
 
 Proved of parts (src/fill.stet): each was cut by a cap that asks for parts, in the request, the
 playlist or one that was loaded as its source, and is no shorter than that cap's minimum. One more
@@ -178,7 +202,7 @@ Proved about privacy:
   is. Nothing checks how long a reply takes.
 - On every route, the contents of those rows and of unshared playlists are read only for their owner.
   It's only tested that the other routes don't give away which rows exist, that no route gives away
-  a private playlist, and that the log doesn't name what's been heard.
+  a private playlist, and that the log doesn't name what's been heard or picked.
 - No route lets anyone change another member's shows, episodes, playlists or listening data.
 
 Checked as the server runs, and tested: the quotas, that numbers are unique within a show, and that
@@ -187,15 +211,16 @@ episodes in order of number, with no number twice, which the first two proofs re
 
 Only tested:
 - Against a plain model (src/model.tests): mixing, whose turn it is, nesting, rotation, caps within a
-  source, parts, filters and sorts on every field, sources that are deleted or unshared, and all of an
-  explanation.
+  source, parts, what follows a pick, filters and sorts on every field, sources that are deleted or
+  unshared, and all of an explanation.
 - By laws (src/laws.tests): a source gives the same as a playlist of just that source, and deleting
   heard episodes changes no queue. If you keep finishing the first episode of a `take_turns` mix whose
   sources share no show, no show leads twice while another source waits with something to play.
   Commutes that end in parts play each second of a rotation once, and a serial's seconds in order.
-- By examples: that each route saves what it's sent, that cycles and bad minimums are refused, requests
-  that overlap, that data survives crashes, and that earlier releases' episodes and playlists still
-  open (test/upgrade.stet).
+  A pick is first or absent, unless it can't be played first, and then it changes nothing.
+- By examples: that each route saves what it's sent, that cycles, bad minimums and bad picks are
+  refused, requests that overlap, that data survives crashes, and that earlier releases' episodes and
+  playlists still open (test/upgrade.stet).
 
 `slow/largest.py tmp/main` fills a server to its quotas. On four cores, a queue from 200,000
 episodes with long accented texts took 2 seconds, or 14 with 40 sorts. Titles that are made of the
