@@ -178,16 +178,16 @@ Proved of every queue that's sent, with or without a pick, against what's stored
 
 The compiler checks that asking for a queue or an explanation saves nothing, with or without a pick.
 
-Proved of parts (src/fill.stet): each was cut by a cap that asks for parts, in the request, the
-playlist or one that was loaded as its source, and is no shorter than that cap's minimum. One more
-second wouldn't have fitted there. A step that keeps a part either leaves it alone, or shortens it and
-meets its own minimum. Which playlists are loaded is only tested, and so is that a mix keeps the first
-copy of an episode with its cut.
+Proved of the code that fills a queue (src/fill.stet and src/queue.stet):
+- An episode is cut only by a cap that asks for parts, and a part is no shorter than the minimum of the
+  cap that last cut it. One more second of audio wouldn't have fitted there.
+- No later step makes a part longer, or whole again.
+- A cap keeps each released, unheard episode that fits its limits, until it cuts one. The exception is
+  a serial's episode that has to wait for an earlier one.
 
-An empty queue would keep those rules, so it's also proved that a step leaves out no playable episode
-that it's offered and has room for, unless it has ended with a part that it cut, or an earlier one of
-the serial is missing, is a part or is offered later. It makes up no limit of its own, and the reason
-that it records for a refusal is true. What a step is offered is only tested. So is that a cap cuts a
+What feeds that code is only tested: that it gets the request's `min_part_seconds` and `episodes` as
+they were sent, that the right sources are loaded, that a source's part is still a part after mixing,
+and that each cap is handed every episode that it should be. It's also only tested that a cap cuts a
 part whenever it should, and that a valid request gets a queue at all.
 
 Proved of every explanation: it gives either an index or at least one reason. That they're the right
@@ -199,15 +199,16 @@ src/catalog.stet. That those checks refuse just what's described above is only t
 Proved about privacy:
 - A queue or an explanation, or the refusal of one, is the same whatever other members' progress,
   speeds, follows and fields are (src/privacy.stet). So others' listening never changes whose turn it
-  is. Nothing checks how long a reply takes.
-- On every route, the contents of those rows and of unshared playlists are read only for their owner.
-  It's only tested that the other routes don't give away which rows exist, that no route gives away
-  a private playlist, and that the log doesn't name what's been heard or picked.
+  is. Nothing checks whether the time that a reply takes gives anything away.
+- On every route, a member's positions, speeds, fields and unshared playlists are read only for them.
+  It's only tested that the other routes don't give away which episodes they've played or given fields,
+  or which shows they follow. So is that no route gives away a private playlist, and that the log
+  doesn't name what's been heard or picked.
 - No route lets anyone change another member's shows, episodes, playlists or listening data.
 
 Checked as the server runs, and tested: the quotas, that numbers are unique within a show, and that
 a show's episodes are deleted with it. Each queue also checks that the store gave it a show's
-episodes in order of number, with no number twice, which the first two proofs rely on.
+episodes in order of number, with no number twice. The proofs about serials and repeats rely on that.
 
 Only tested:
 - Against a plain model (src/model.tests): mixing, whose turn it is, nesting, rotation, caps within a
@@ -217,7 +218,7 @@ Only tested:
   heard episodes changes no queue. If you keep finishing the first episode of a `take_turns` mix whose
   sources share no show, no show leads twice while another source waits with something to play.
   Commutes that end in parts play each second of a rotation once, and a serial's seconds in order.
-  A pick is first or absent, unless it can't be played first, and then it changes nothing.
+  A pick that can be played first is either first or absent. Any other pick leaves the queue as it was.
 - By examples: that each route saves what it's sent, that cycles, bad minimums and bad picks are
   refused, requests that overlap, that data survives crashes, and that earlier releases' episodes and
   playlists still open (test/upgrade.stet).
