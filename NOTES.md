@@ -2,9 +2,7 @@
 
 ## Open questions about the spec
 
-What should `?first=` do with a serial's episode when an earlier one is unheard? The ticket puts any
-pick in front, which would break rule 1. So the rule wins, and such a pick is treated like one that's
-heard (see Picks). We could instead play the earlier episodes first, and then the pick.
+None.
 
 ## Rules that must always hold
 
@@ -70,7 +68,8 @@ Playlists
   out, it gives a reason for each.
 - If several reasons apply at one step, the first of these is given: heard, not released, filtered
   out, the limit on episodes, the limit for each show, the time, an earlier episode. `waits_for` is
-  the serial's earliest unheard episode that's missing there, or is there only in part.
+  the serial's earliest unheard episode that's missing there, or is there only in part. For a pick
+  that can't be played first, it's the serial's earliest unheard episode, even if the queue has that.
 
 Picks
 - A serial's episode can't be picked ahead of an earlier one that's unheard. The queue is then the one

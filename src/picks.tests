@@ -146,7 +146,11 @@ test "a serial's episode can't be picked ahead of an earlier one that's unheard"
     expect played(eve, drive, first(saga, 3)) == "N1, T1 0-1800 in 2400"
 
     short = add_playlist(eve, "Short", [quick.source()])
-    for id in [drive, short] {
+    opening = add_playlist(eve, "Opening", [saga.source()], [`{"cap":{"episodes":1}}`])
+    expect played(eve, opening, first(saga, 3)) == "S1 in 2520"
+
+    // It waits for S1 even where that's in the queue.
+    for id in [drive, short, opening] {
       held = explain(eve, id, saga.episodes[2], first(saga, 3))
       expect only_reason(held) == "{id} sources: waits_for_earlier_episode"
       expect held.text_at("left_out.0.waits_for") == saga.episodes[0]

@@ -11,7 +11,7 @@ pub data Place { playlist: Text, stage: Stage, step_index: Int? = none, step: St
 pub Place is Json
 
 // `waits_for` is the first of the serial's unheard episodes that was also missing there, or was
-// cut.
+// cut. Nothing comes before a pick, so that waits for the first of them all.
 pub data Omission { at: Place, reason: Text, waits_for: Text? = none }
 pub Omission is Json
 
