@@ -1,0 +1,89 @@
+// Tests of what mixes and rotations set aside, because a later step would leave it out.
+import server/scenarios { TestClient, wait }
+import ./scenes {
+  add_playlist, add_series, explain, finish, only_reason, played, playlist_source, Series, sign_up,
+  titles, with_server,
+}
+
+with scenarios
+
+const capped = `{"cap":{"seconds":2400}}`
+const short_only = `{"filter":{"all_of":[{"field":"length_seconds","op":"at_most","value":2400}]}}`
+
+// Returns A, B and C. Only B1 is too long for a commute.
+fn publish_long_b1(publisher: TestClient) -> List<Series> {
+  ["A", "B", "C"].map(title => {
+    add_series(publisher, title, List.filled_by(10, at => {
+      if title == "B" and at == 0 { 2700 } else { 1800 }
+    }))
+  })
+}
+
+test "an episode that's too long doesn't cost its show its turns" {
+  with_server(() => {
+    (shows, fay) = (publish_long_b1(sign_up("pat")), sign_up("fay"))
+    sources = shows.map(show => show.source())
+    commute = add_playlist(fay, "Commute", sources, [capped], "take_turns")
+    open = add_playlist(fay, "Open", sources, mix: "take_turns")
+    short = add_playlist(fay, "Short", sources, [short_only, capped], "take_turns")
+    round = add_playlist(fay, "Round", sources, [`"rotate_shows"`, capped])
+    for (id, query, reason) in [
+      (commute, "", "step 0: does_not_fit"),
+      (open, "?seconds=2400", "request: does_not_fit"),
+      (short, "", "step 0: filtered_out"),
+      (round, "", "step 1: does_not_fit"),
+    ] {
+      expect only_reason(explain(fay, id, shows[1].episodes[0], query)) == "{id} {reason}"
+      var heard = List<Text>()
+      for title in ["A1", "B2", "C1", "A2", "B3", "C2"] {
+        queue = fay.get("/playlists/{id}/queue{query}")
+        expect titles(queue) == title
+        heard.push(queue.text_at("items.0.id"))
+        wait(1s)
+        expect finish(fay, queue.text_at("items.0.id")).status() == 200
+      }
+
+      for episode in heard { expect fay.delete("/me/progress/{episode}").status() == 204 }
+    }
+  })
+}
+
+test "what's set aside goes by the request's cap, its parts and the listener's speed" {
+  with_server(() => {
+    (shows, fay) = (publish_long_b1(sign_up("pat")), sign_up("fay"))
+    sources = shows.map(show => show.source())
+    commute = add_playlist(fay, "Commute", sources, [capped], "take_turns")
+    open = add_playlist(fay, "Open", sources, mix: "take_turns")
+    expect played(fay, open, "?episodes=4") == "A1, B1, C1, A2 in 8100"
+
+    _ = finish(fay, shows[0].episodes[0])
+    expect played(fay, open, "?seconds=2400") == "B2 in 1800"
+    expect played(fay, open, "?seconds=2700") == "B1 in 2700"
+    expect played(fay, open, "?seconds=2400&min_part_seconds=300") == "B1 0-2400 in 2400"
+    _ = fay.put("/me/speed", `{"speed":1.5}`)
+    expect played(fay, commute) == "B1 in 1800"
+    _ = fay.put("/me/speed", `{"speed":1}`)
+
+    // A source goes by its own steps, and knows nothing of those outside it.
+    expect played(fay, add_playlist(fay, "Outer", [playlist_source(commute)])) == "B2 in 1800"
+    expect played(fay, add_playlist(fay, "Blind", [playlist_source(open)], [capped]))
+      == "C1 in 1800"
+  })
+}
+
+test "the rest of a serial is set aside with the episode that doesn't fit" {
+  with_server(() => {
+    (pat, fay) = (sign_up("pat"), sign_up("fay"))
+    saga = add_series(pat, "S", [2700, 300], serial: true)
+    (quick, c) = (add_series(pat, "Q", [200; 2]), add_series(pat, "C", [1800; 10]))
+    pair = playlist_source(add_playlist(fay, "Pair", [saga.source(), quick.source()]))
+    mixed =
+      add_playlist(fay, "Mixed", [pair, c.source()], [`{"cap":{"seconds":2600}}`], "take_turns")
+    expect played(fay, mixed) == "Q1, C1, Q2 in 2200"
+    expect only_reason(explain(fay, mixed, saga.episodes[0])) == "{mixed} step 0: does_not_fit"
+
+    held = explain(fay, mixed, saga.episodes[1])
+    expect only_reason(held) == "{mixed} step 0: waits_for_earlier_episode"
+    expect held.text_at("left_out.0.waits_for") == saga.episodes[0]
+  })
+}
