@@ -4,12 +4,13 @@ import random { Rng }
 import server/private_rows { Private }
 import server/saved_state
 import ./access
+import ./episodes { EpisodeReply }
 import ./listening { Progress }
 import ./playback
 import ./queue { Limits }
-import ./recipe { Playlist, Recipe, Source }
+import ./recipe { Playlist, Recipe, Source, Step }
 import ./state { State }
-import ./worlds { now, random_limits, random_world, World }
+import ./worlds { now, random_limits, random_world, World, world_of_parts }
 
 fn ann() -> access.Viewer {
   access.writer_for(saved_state.fake_tx("ann", Moment.epoch()))
@@ -21,11 +22,14 @@ fn save(edit state: State, recipe: Recipe) -> Text {
   id
 }
 
-// Returns the ids of the episodes in Ann's queue.
-fn play(edit state: State, recipe: Recipe) -> List<Text> {
+fn queue_of(edit state: State, recipe: Recipe, asked: Limits = Limits {}) -> List<playback.Item> {
   id = save(edit state, recipe)
-  reply = playback.queue_reply(state, ann(), id, Limits {}, Moment.from_seconds(now))
-  reply.items.map(item => item.episode.value.id)
+  playback.queue_reply(state, ann(), id, asked, Moment.from_seconds(now)).items
+}
+
+// Returns the ids of the episodes in Ann's queue.
+fn play(edit state: State, recipe: Recipe, asked: Limits = Limits {}) -> List<Text> {
+  queue_of(edit state, recipe, asked).map(item => item.episode.value.id)
 }
 
 test "a source gives the same as a playlist of just that source" {
@@ -123,7 +127,66 @@ fn separate_sources(edit state: State, edit rng: Rng, world: World) -> List<Sour
   sources
 }
 
+// Whether the steps and the request would keep any of the item, if its show had no other episode.
+fn plays_alone(state: State, item: playback.Item, steps: [Step], asked: Limits) -> Bool {
+  EpisodeReply { id, show, .. } = item.episode.value
+  var alone = copy state
+  for other in state.episodes.all_with_key(it => it.show, show).keys() {
+    if other != id { alone.episodes.remove(other) }
+  }
+
+  as_given = Step.cap(Limits { seconds: item.play_seconds, min_part_seconds: 1 })
+  source = save(edit alone, Recipe { name: "Item", sources: [:show(show)], steps: [as_given] })
+  recipe = Recipe { name: "Alone", sources: [:playlist(source)], steps: copy steps }
+  not play(edit alone, recipe, asked).is_empty()
+}
+
+// Whether one of a source's items could be first after the steps and the request.
+fn could_lead(state: State, items: [playback.Item], steps: [Step], asked: Limits) -> Bool {
+  for at, item in items {
+    show = item.episode.value.show
+    is_behind = state.shows.get(show)?.is_serial == true
+      and items[..at].any(earlier => earlier.episode.value.show == show)
+    if not is_behind and plays_alone(state, item, steps, asked) { return true }
+  }
+
+  false
+}
+
+// Has Ann finish the first episode of `mix` until it's empty, and expects that no show leads twice
+// while another of the sources could. `later` has the steps that follow the turns. Returns how
+// often a source led after waiting.
+fn expect_fair_turns(
+  edit state: State,
+  mix: Recipe,
+  sources: [Source],
+  later: [Step] = [],
+  asked: Limits = Limits {},
+) -> Int {
+  // For each source, the shows that have led since it last did.
+  var ahead_of = List.filled(sources.size, Set<Text>()), day = 0, ended_waits = 0
+  loop {
+    leader = queue_of(edit state, mix, asked).first()?.episode.value
+    for at, source in sources {
+      offered = queue_of(edit state, Recipe { name: "Just one", sources: [source] })
+      if offered.any(item => item.episode.value.id == leader?.id) {
+        if not ahead_of[at].is_empty() { ended_waits += 1 }
+        ahead_of[at] = Set()
+      } else if could_lead(state, offered, later, asked) {
+        expect leader is some(episode) and ahead_of[at].add(episode.show)
+      }
+    }
+
+    EpisodeReply { id, show, .. } = leader else return ended_waits
+    day += 1
+    updated_at = Moment.from_seconds(now + day)
+    progress = Progress { position: 0, is_finished: true, updated_at, show }
+    state.progress.put(("ann", id), Private("ann", progress))
+  }
+}
+
 test "no show leads a mix twice while another source waits with something to play" {
+  set_time_limit(3m)
   var ended_waits = 0
   for seed in 0..2_000 {
     var rng = random.new(seed)
@@ -135,26 +198,30 @@ test "no show leads a mix twice while another source waits with something to pla
       mix = Recipe { name: "Outer", sources: [:playlist(save(edit state, mix))] }
     }
 
-    // For each source, the shows that have led since it last did.
-    var ahead_of = List.filled(sources.size, Set<Text>()), day = 0
-    while play(edit state, mix).first() is some(episode) {
-      show = (state.episodes.get(episode) else panic("it's in a queue")).show
-      for at, source in sources {
-        offered = play(edit state, Recipe { name: "Just one", sources: [source] })
-        if offered.has(episode) {
-          if not ahead_of[at].is_empty() { ended_waits += 1 }
-          ahead_of[at] = Set()
-        } else if not offered.is_empty() {
-          expect not ahead_of[at].has(show)
-          ahead_of[at].add(show)
-        }
-      }
+    ended_waits += expect_fair_turns(edit state, mix, sources)
+  }
 
-      day += 1
-      updated_at = Moment.from_seconds(now + day)
-      progress = Progress { position: 0, is_finished: true, updated_at, show }
-      state.progress.put(("ann", episode), Private("ann", progress))
-    }
+  // Otherwise the worlds are too empty to show anything.
+  expect ended_waits > 3_000
+}
+
+test "whatever filters and caps follow the turns, no show leads twice while another could" {
+  set_time_limit(5m)
+  var ended_waits = 0
+  for seed in 0..2_000 {
+    var rng = random.new(seed)
+    world = if seed % 2 == 0 { random_world(edit rng) } else { world_of_parts(edit rng) }
+    later = world.playlists[3].recipe.steps.filter(step => step is :filter(_) | :cap(_))
+    asked = random_limits(edit rng)
+
+    var mixed = world.stored(), rotated = world.stored()
+    sources = separate_sources(edit mixed, edit rng, world)
+    mix = Recipe { name: "Mix", sources, mix: :take_turns, steps: later }
+    ended_waits += expect_fair_turns(edit mixed, mix, sources, later, asked)
+
+    shows = world.shows.map(show => Source.show(show.id))
+    round = Recipe { name: "Round", sources: shows, steps: [Step.rotate_shows] + later }
+    ended_waits += expect_fair_turns(edit rotated, round, shows, later, asked)
   }
 
   // Otherwise the worlds are too empty to show anything.
