@@ -2,7 +2,10 @@
 
 ## Open questions about the spec
 
-None.
+Should finding what's set aside count toward the ten million episodes (see Quotas)? It doesn't, so no
+playlist newly gets 422. But it tests a filter on episodes that an earlier cap would have kept from it.
+With a rotation, a cap of one episode and then 1,080 conditions, 10,000 episodes take 0.7 s, and a queue
+that draws on 99 such playlists gets 504 after 30 s.
 
 ## Rules that must always hold
 
@@ -13,8 +16,8 @@ None.
 4. A shared playlist runs on my own progress, and nobody else can learn what I've heard.
 5. If an episode isn't in my queue, I can find out which step left it out.
 6. Nobody else can change my shows, my playlists or my progress.
-7. If I keep finishing the first episode of a `take_turns` mix whose sources share no show, each
-   source with something to play gets to lead.
+7. If I keep finishing the first episode of a `take_turns` mix whose sources share no show, and only
+   filters and caps follow it, each source with an episode that isn't set aside gets to lead.
 8. Whose turn it is goes by my own listening alone, also in a shared playlist.
 9. No episode is newly saved with an address or a time that README.md says is refused.
 10. I get a part only where a cap asked for one, and it's never shorter than the minimum of the cap
@@ -54,6 +57,9 @@ Playlists
 - A playlist that's used as a source gives the queue that it would give by itself, so it can't
   supply the later part of a serial for another source to complete.
 - In `take_turns`, an episode that another source has already given still uses up its source's turn.
+- Each source's copy of an episode is set aside or not by itself, so a part that fits takes its turn
+  even if another source's whole copy doesn't. What's set aside keeps the order that it had, source by
+  source.
 - A show's episodes start out in order of number, and followed shows in order of title.
 - Text is compared and sorted by code point, without regard to case.
 - A condition on a field that's missing, or that holds another kind of value, is false. An empty list
@@ -76,6 +82,8 @@ Picks
   without `first`, which may have the episode in its usual place. If it doesn't, the one reason given
   is `waits_for_earlier_episode`, at the playlist's stage `sources`.
 - A pick that replaces a source's part plays whole, so it no longer holds back its serial in that mix.
+- Only caps can set a pick aside, going by all the rest of the episode. It stays in front, but then its
+  source's copy uses up no turn, and the rest of its serial is set aside.
 - A pick that a cap passes over is gone, and doesn't go back to the place that its source gave it.
 
 Quotas
@@ -85,7 +93,8 @@ Quotas
   subject has at most 20 fields, whose texts have at most 200 bytes. A body has at most 64 KiB.
 - A queue draws on at most 100 playlists and 200,000 episodes, heard or not. Its sources, steps and
   conditions are handed at most ten million episodes in all. More gets 422, whoever made its source
-  grow. A show that's there only for a pick doesn't count toward the 200,000.
+  grow. A show that's there only for a pick doesn't count toward the 200,000, and finding what's
+  set aside doesn't count toward the ten million.
 - A member has at most 16 requests open at once. More get 429.
 
 The server

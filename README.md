@@ -104,11 +104,25 @@ are dropped, and use up no turn.
 
 Turns go on from one commute to the next. The source that has waited longest goes first, and the
 sources keep that order in every round. A source's last turn is when you last finished an episode of
-any show that it can give you now. One that has had no turn comes before those that have, and ties
-keep the order in which they're written. So two sources that draw on one show can tie, and the first
-then leads each time. And a source of many shows may lead several commutes in a row: if it gives a
-different show each time, or each of its shows has just one episode left, it can lead once for every
-such show before another source does.
+any show that it can give you now, apart from what's set aside (see below). One that has had no turn
+comes before those that have, and ties keep the order in which they're written. So two sources that
+draw on one show can tie, and the first then leads each time. And a source of many shows may lead
+several commutes in a row: if it gives a different show each time, or each of its shows has just one
+episode left, it can lead once for every such show before another source does.
+
+In `take_turns` and `rotate_shows`, an episode is *set aside* if that playlist's later filters and caps
+would leave it out even if it were alone, serial order apart. So are the later episodes of its serial.
+One that those caps would take as a part isn't. For the playlist that you ask for, the request's cap
+counts too. What's set aside has no part in the turns, or in deciding who has waited longest. It comes
+after all the others, so an explanation names the step that leaves it out. That has two limits:
+
+- A playlist that's used as a source knows nothing of the steps outside it. So an episode that's too
+  long for an outer cap, or that an outer filter drops, still uses up its turn in the source.
+- An episode that fits alone, but not after others, still uses up its turn.
+
+Parts get round both: give the cap a `min_part_seconds`, and it plays part of a long episode instead
+of passing it over. So does a filter on `seconds_left` in the playlist that takes the turns, if it
+keeps only episodes that are short enough for the outer cap, or for the time that the others leave.
 
 After mixing, the first copy of each episode is kept, whether it's whole or a part. Then the steps run:
 
@@ -211,12 +225,13 @@ a show's episodes are deleted with it. Each queue also checks that the store gav
 episodes in order of number, with no number twice. The proofs about serials and repeats rely on that.
 
 Only tested:
-- Against a plain model (src/model.tests): mixing, whose turn it is, nesting, rotation, caps within a
-  source, parts, what follows a pick, filters and sorts on every field, sources that are deleted or
-  unshared, and all of an explanation.
+- Against a plain model (src/model.tests): mixing, whose turn it is, what's set aside, nesting, rotation,
+  caps within a source, parts, what follows a pick, filters and sorts on every field, sources that are
+  deleted or unshared, and all of an explanation.
 - By laws (src/laws.tests): a source gives the same as a playlist of just that source, and deleting
-  heard episodes changes no queue. If you keep finishing the first episode of a `take_turns` mix whose
-  sources share no show, no show leads twice while another source waits with something to play.
+  heard episodes changes no queue. If you keep finishing the first episode of a rotation, or of a
+  `take_turns` mix whose sources share no show, and only filters and caps follow it, no show leads
+  twice while another show or source waits with an episode that isn't set aside.
   Commutes that end in parts play each second of a rotation once, and a serial's seconds in order.
   A pick that can be played first is either first or absent. Any other pick leaves the queue as it was.
 - By examples: that each route saves what it's sent, that cycles, bad minimums and bad picks are

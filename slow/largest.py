@@ -132,6 +132,16 @@ def measure(pat, ann, episodes):
     searches = ann.playlist(["following"], [{"filter": {"none_of": [absent] * 20}}] * 2)
     ann.timed("40 searches", f"/playlists/{searches}/queue")
 
+    # Every episode is tried against all the conditions at the mix, and only once.
+    steps = ["rotate_shows"] * 3 + [{"filter": {"none_of": [absent] * 20}}, {"cap": {"seconds": 2400}}]
+    sifted = ann.playlist(["following"] * 25, steps, mix="take_turns")
+    ann.timed("25 sources and 3 rotations before 20 searches", f"/playlists/{sifted}/queue")
+
+    caps = [{"cap": {"seconds": 600 - at, "min_part_seconds": 1}} for at in range(20)]
+    cut = ann.playlist(["following"] * 48, caps, mix="take_turns")
+    reply = ann.timed("48 sources before 20 caps that cut", f"/playlists/{cut}/queue")
+    assert reply["total_seconds"] == 581
+
     endless = ann.playlist(["following"] * 100)
     ann.timed("too much work", f"/playlists/{endless}/queue", error="too_large")
 

@@ -1,8 +1,8 @@
 // Tests of what mixes and rotations set aside, because a later step would leave it out.
 import server/scenarios { TestClient, wait }
 import ./scenes {
-  add_playlist, add_series, explain, finish, only_reason, played, playlist_source, Series, sign_up,
-  titles, with_server,
+  add_playlist, add_series, cutting_cap, explain, finish, only_reason, played, playlist_source,
+  Series, sign_up, titles, with_server,
 }
 
 with scenarios
@@ -85,5 +85,39 @@ test "the rest of a serial is set aside with the episode that doesn't fit" {
     held = explain(fay, mixed, saga.episodes[1])
     expect only_reason(held) == "{mixed} step 0: waits_for_earlier_episode"
     expect held.text_at("left_out.0.waits_for") == saga.episodes[0]
+  })
+}
+
+test "each cap judges what the one before it would leave, and a source's part counts as it's given" {
+  with_server(() => {
+    (shows, fay) = (publish_long_b1(sign_up("pat")), sign_up("fay"))
+    (b, c) = (shows[1].source(), shows[2].source())
+    expect played(
+      fay,
+      add_playlist(fay, "Cut", [b, c], [cutting_cap(2400, 300), capped], "take_turns"),
+    ) == "B1 0-2400 in 2400"
+    expect played(
+      fay,
+      add_playlist(fay, "Lost", [b, c], [cutting_cap(2500, 300), capped], "take_turns"),
+    ) == "B2 in 1800"
+
+    sample = playlist_source(add_playlist(fay, "Sample", [b], [cutting_cap(600, 1)]))
+    expect played(fay, add_playlist(fay, "Both", [sample, c], [capped], "take_turns"))
+      == "B1 0-600, C1 in 2400"
+  })
+}
+
+test "filters keep a pick, so they set aside neither it nor its serial" {
+  with_server(() => {
+    (pat, fay) = (sign_up("pat"), sign_up("fay"))
+    saga = add_series(pat, "S", [2700, 300, 300], serial: true)
+    sources = [saga.source(), add_series(pat, "Q", [200; 3]).source()]
+    mixed = add_playlist(fay, "Mixed", sources, [short_only], "take_turns")
+    round = add_playlist(fay, "Round", sources, [`"rotate_shows"`, short_only])
+    expect played(fay, mixed) == "Q1, Q2, Q3 in 600"
+
+    pick = "?first={saga.episodes[0]}"
+    expect played(fay, mixed, pick) == "S1, Q1, S2, Q2, S3, Q3 in 3900"
+    expect played(fay, round, pick) == "S1, S2, Q1, S3, Q2, Q3 in 3900"
   })
 }

@@ -1,5 +1,6 @@
 // Runs a playlist: mixes its sources, and passes the result through each step in turn.
 import error
+import ./aside { Sieve }
 import ./library { Library }
 import ./ordering
 import ./plan { Plan }
@@ -7,7 +8,8 @@ import ./queue { Amount, Cut, Limits, Queue }
 import ./recipe { Recipe, Source, Step }
 import ./tracing { Place, Trace }
 
-// How often one request may look at an episode, counting each source, step and condition.
+// How often one request may look at an episode, counting each source, step and condition. A
+// Sieve's looks aren't counted.
 const max_visits = 10_000_000
 
 // Episodes that a source or a step proposes, with a cut for each that it has only a part of.
@@ -127,14 +129,16 @@ pub fn queue_for(plan: Plan, asked: Limits, edit trace: Trace) -> Queue {
   for id, part in plan.parts {
     invariant every _, lane in run.filled { are_from_sources(plan, lane.cuts) }
 
-    filled = run.fill(plan, id, part, none, edit trace)
+    var own_sieve = Sieve(plan.library, part, Limits {}, none)
+    filled = run.fill(plan, id, part, none, edit own_sieve, edit trace)
     run.filled[id] = Lane { items: filled.items, cuts: filled.cuts }
   }
 
   pick = playable_pick(plan, edit trace)
-  whole = run.fill(plan, plan.id, plan.recipe, pick, edit trace)
+  var sieve = Sieve(plan.library, plan.recipe, asked, pick)
+  whole = run.fill(plan, plan.id, plan.recipe, pick, edit sieve, edit trace)
   place = Place { playlist: plan.id, stage: :request }
-  queue = apply(plan, whole, :cap(asked), place, pick)
+  queue = apply(plan, whole, :cap(asked), place, pick, edit sieve)
   trace.after_step(place, whole, queue)
   queue
 }
@@ -156,6 +160,7 @@ fn Run.fill(
   id: Str,
   recipe: Recipe,
   pick: Size?,
+  edit sieve: Sieve,
   edit trace: Trace,
 ) -> Queue {
   from plan
@@ -174,7 +179,7 @@ fn Run.fill(
     is_led_by(result, at)
   }
 
-  var mixed = @mix(plan, recipe)
+  var mixed = @mix(plan, recipe, edit sieve)
   if pick is some(at) { mixed.lead_with(at) }
   start = Place { playlist: id, stage: :sources }
   var queue = admit(plan.library, mixed, Limits {}, start)
@@ -183,7 +188,7 @@ fn Run.fill(
     conditions = if step is :filter(filter) { filter.condition_count() } else { 0 }
     @spend(queue.items.size * (1 + conditions))
     place = Place { playlist: id, stage: :step, step_index: done, step }
-    next = apply(plan, queue, step, place, pick)
+    next = apply(plan, queue, step, place, pick, edit sieve)
     trace.after_step(place, queue, next)
     queue = next
   }
@@ -191,7 +196,7 @@ fn Run.fill(
   queue
 }
 
-fn Run.mix(edit self, plan: Plan, recipe: Recipe) -> Lane {
+fn Run.mix(edit self, plan: Plan, recipe: Recipe, edit sieve: Sieve) -> Lane {
   proved require every _, lane in @filled { are_from_sources(plan, lane.cuts) }
   claim if succeeds { are_from_sources(plan, result.cuts) }
 
@@ -207,18 +212,39 @@ fn Run.mix(edit self, plan: Plan, recipe: Recipe) -> Lane {
 
   mixed = match recipe.mix {
     :in_order => lanes.flat_map(lane => lane)
-    :take_turns => @take_turns(plan, lanes)
+    :take_turns => @take_turns(plan, lanes, cuts, edit sieve)
   }
 
   first_copies(plan.library, mixed, cuts)
 }
 
-// An episode that can't be played has no part in the turns. It's still offered, at the end, so that
-// an explanation can say why it was refused.
-fn Run.take_turns(self, plan: Plan, lanes: [List<Offer>]) -> List<Offer> {
-  playable = lanes.map(lane => lane.filter(offer => @is_playable[offer.at]))
-  unplayable = lanes.flat_map(lane => lane.filter(offer => not @is_playable[offer.at]))
-  ordering.take_turns(plan.library, plan.last_turns, playable, offer => offer.at) + unplayable
+// An episode that's set aside, or can't be played, has no part in the turns. It's still offered, at
+// the end, so that an explanation can say why it was refused.
+fn Run.take_turns(
+  self,
+  plan: Plan,
+  lanes: [List<Offer>],
+  cuts: [Map<Size, Cut>],
+  edit sieve: Sieve,
+) -> List<Offer> {
+  var in_turns = List<List<Offer>>(), rest = List<Offer>()
+  for at, lane in lanes {
+    playable = lane.filter(offer => @is_playable[offer.at])
+    (kept, aside) = sieve.split(playable, cuts[at], offer => offer.at)
+    in_turns.push(kept)
+    rest.extend(aside)
+    rest.extend(lane.filter(offer => not @is_playable[offer.at]))
+  }
+
+  ordering.take_turns(plan.library, plan.last_turns, in_turns, offer => offer.at) + rest
+}
+
+// Returns all but the pick, with what's set aside at the end. The pick is sifted too, since the
+// rest of its serial depends on it.
+fn rotate_others(plan: Plan, queue: Queue, pick: Size?, edit sieve: Sieve) -> List<Size> {
+  (in_turns, aside) = sieve.split(queue.items, queue.cuts, at => at)
+  ordering.rotate_shows(plan.library, plan.last_turns, in_turns.filter(at => at != pick))
+    + aside.filter(at => at != pick)
 }
 
 // Keeps the first copy of each episode, whether it's whole or a part. `cuts` has each lane's.
@@ -257,7 +283,14 @@ spec fn is_kept_or_made(cut: Cut, offered: Cut?, limits: Limits, place: Place) -
 }
 
 // A budget is carried from one step to the next, so the last queue knows the tightest.
-fn apply(plan: Plan, queue: Queue, step: Step, place: Place, pick: Size?) -> Queue {
+fn apply(
+  plan: Plan,
+  queue: Queue,
+  step: Step,
+  place: Place,
+  pick: Size?,
+  edit sieve: Sieve,
+) -> Queue {
   from plan
   proved require identical(queue.library, plan.library)
   claim identical(result.library, plan.library)
@@ -289,7 +322,7 @@ fn apply(plan: Plan, queue: Queue, step: Step, place: Place, pick: Size?) -> Que
   arranged = match step {
     :filter(filter) => filter.keep(library, others)
     :sort(sort) => sort.arrange(library, others)
-    :rotate_shows => ordering.rotate_shows(library, plan.last_turns, others)
+    :rotate_shows => rotate_others(plan, queue, pick, edit sieve)
     :cap(_) => copy others
   }
 

@@ -46,12 +46,21 @@ fn Matcher.matches(self, library: Library, at: Size) -> Bool {
   }
 }
 
+// A filter that's ready to test episodes.
+pub type Matchers { all_of: List<Matcher>, any_of: List<Matcher>, none_of: List<Matcher> }
+
+pub fn Filter.matchers(self) -> Matchers {
+  Matchers { all_of: matchers(@all_of), any_of: matchers(@any_of), none_of: matchers(@none_of) }
+}
+
+pub fn Matchers.keeps(self, library: Library, at: Size) -> Bool {
+  @all_of.all(matcher => matcher.matches(library, at))
+    and (@any_of.is_empty() or @any_of.any(matcher => matcher.matches(library, at)))
+    and not @none_of.any(matcher => matcher.matches(library, at))
+}
+
 // Returns the episodes that pass, in the same order.
 pub fn Filter.keep(self, library: Library, items: [Size]) -> List<Size> {
-  (all_of, any_of, none_of) = (matchers(@all_of), matchers(@any_of), matchers(@none_of))
-  items.filter(at => {
-    all_of.all(matcher => matcher.matches(library, at))
-      and (any_of.is_empty() or any_of.any(matcher => matcher.matches(library, at)))
-      and not none_of.any(matcher => matcher.matches(library, at))
-  })
+  ready = @matchers()
+  items.filter(at => ready.keeps(library, at))
 }

@@ -186,7 +186,6 @@ fn expect_fair_turns(
 }
 
 test "no show leads a mix twice while another source waits with something to play" {
-  set_time_limit(3m)
   var ended_waits = 0
   for seed in 0..2_000 {
     var rng = random.new(seed)
@@ -206,7 +205,6 @@ test "no show leads a mix twice while another source waits with something to pla
 }
 
 test "whatever filters and caps follow the turns, no show leads twice while another could" {
-  set_time_limit(5m)
   var ended_waits = 0
   for seed in 0..2_000 {
     var rng = random.new(seed)

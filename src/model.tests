@@ -148,9 +148,39 @@ fn Row.goes_before(self, other: Row, sort: Sort) -> Bool {
   if sort.descending { is_less(theirs, own) } else { is_less(own, theirs) }
 }
 
-fn World.after(self, plays: [Play], step: Step, place: Place, pick: Row?) -> List<Play> {
+// In a world with no other episodes, no serial's order holds the play back.
+fn is_lost_alone(play: Play, later: [Step], pick: Row?) -> Bool {
+  empty = World { shows: [], rows: [], playlists: [] }
+  var left: List<Play> = [play]
+  for step_index, step in later {
+    place = Place { playlist: "alone", stage: :step, step_index }
+    if step is :filter(_) | :cap(_) { left = empty.after(left, step, place, pick) }
+  }
+
+  left.is_empty()
+}
+
+fn set_aside(plays: [Play], later: [Step], pick: Row?) -> List<Play> {
+  lost = plays.filter(play => is_lost_alone(play, later, pick))
+  plays.filter(play => lost.any(it => {
+    it == play
+      or (it.row.show.is_serial
+        and it.row.show == play.row.show
+        and it.row.number < play.row.number)
+  }))
+}
+
+// `aside` only matters to a rotation.
+fn World.after(
+  self,
+  plays: [Play],
+  step: Step,
+  place: Place,
+  pick: Row?,
+  aside: [Play] = [],
+) -> List<Play> {
   if step is :sort(_) | :rotate_shows and plays.first_where(it => it.row == pick) is some(picked) {
-    return [picked] + @after(plays.filter(it => it.row != pick), step, place, none)
+    return [picked] + @after(plays.filter(it => it.row != pick), step, place, none, aside)
   }
 
   match step {
@@ -174,10 +204,12 @@ fn World.after(self, plays: [Play], step: Step, place: Place, pick: Row?) -> Lis
       })
     }
     :rotate_shows => {
+      in_turns = plays.filter(play => not aside.has(play))
       var shows = List<Series>()
-      for play in plays { shows.push_unique(play.row.show) }
+      for play in in_turns { shows.push_unique(play.row.show) }
       shows.sort_by(show => @last_finished(show))
-      interleaved(shows.map(show => plays.filter(play => play.row.show == show)))
+      interleaved(shows.map(show => in_turns.filter(play => play.row.show == show)))
+        + plays.filter(play => aside.has(play))
     }
   }
 }
@@ -199,10 +231,19 @@ fn World.offered_by(self, source: Source) -> List<Play> {
   offered.map(row => Play { row, stop: row.length })
 }
 
-fn World.mixed(self, recipe: Recipe) -> List<Play> {
+fn World.mixed(self, recipe: Recipe, asked: Limits, pick: Row?) -> List<Play> {
   lanes = recipe.sources.map(source => @capped(@offered_by(source)))
-  if recipe.mix is :in_order { return lanes.flat_map(lane => lane) }
-  interleaved(lanes.sorted_by(lane => lane.map(it => @last_finished(it.row.show)).max() else -1))
+  offered = lanes.flat_map(lane => lane).map(it => as_picked(it, pick))
+  if recipe.mix is :in_order { return offered }
+
+  aside = set_aside(offered, recipe.steps + [Step.cap(asked)], pick)
+  in_turns = lanes.map(lane => lane.filter(it => not aside.has(as_picked(it, pick))))
+  interleaved(in_turns.sorted_by(lane => lane.map(it => @last_finished(it.row.show)).max() else -1))
+    + aside
+}
+
+fn as_picked(play: Play, pick: Row?) -> Play {
+  if play.row == pick { Play { row: play.row, stop: play.row.length } } else { play }
 }
 
 fn in_front(pick: Row?) -> List<Play> {
@@ -212,19 +253,27 @@ fn in_front(pick: Row?) -> List<Play> {
 // A pick that couldn't be played first counts as none.
 fn World.usable(self, pick: Row?) -> Row? { @capped(in_front(pick)).first()?.row }
 
-// Returns a playlist's queue after only its first steps.
-fn World.queue(self, id: Str, pick: Row? = none, step_count: Int = 99) -> List<Play> {
+// Returns a playlist's queue after only its first steps, and before the request's cap.
+fn World.queue(
+  self,
+  id: Str,
+  asked: Limits = Limits {},
+  pick: Row? = none,
+  step_count: Int = 99,
+) -> List<Play> {
   recipe = @recipe(id) else return []
-  var plays = @capped(in_front(pick) + @mixed(recipe))
+  var plays = @capped(in_front(pick) + @mixed(recipe, asked, pick))
   for step_index, step in recipe.steps.first_items(step_count) {
-    plays = @after(plays, step, Place { playlist: id, stage: :step, step_index, step }, pick)
+    later = recipe.steps[step_index + 1..] + [Step.cap(asked)]
+    aside = if step is :rotate_shows { set_aside(plays, later, pick) } else { [] }
+    plays = @after(plays, step, Place { playlist: id, stage: :step, step_index, step }, pick, aside)
   }
 
   plays
 }
 
 fn World.sent(self, id: Str, asked: Limits, pick: Row?) -> List<Play> {
-  @capped(@queue(id, @usable(pick)), asked, Place { playlist: id, stage: :request })
+  @capped(@queue(id, asked, @usable(pick)), asked, Place { playlist: id, stage: :request })
 }
 
 // What's behind a playlist that Ann can't use isn't listed, since that's its author's business.
@@ -246,10 +295,16 @@ fn World.omission(self, at: Place, offered: [Play], limits: Limits, row: Row) ->
 }
 
 // Lists every place where a row was lost on its way to a queue that lacks it.
-fn World.omissions(self, id: Str, row: Row, pick: Row? = none) -> List<Omission> {
+fn World.omissions(
+  self,
+  id: Str,
+  row: Row,
+  asked: Limits = Limits {},
+  pick: Row? = none,
+) -> List<Omission> {
   recipe = @recipe(id) else return []
   for step_index, step in reverse recipe.steps {
-    offered = @queue(id, pick, step_index)
+    offered = @queue(id, asked, pick, step_index)
     if not holds(offered, row) { continue }
     at = Place { playlist: id, stage: :step, step_index, step }
     omission = match step {
@@ -268,7 +323,7 @@ fn World.omissions(self, id: Str, row: Row, pick: Row? = none) -> List<Omission>
   sourced = recipe.sources.flat_map(source => @offered_by(source))
   if holds(sourced, row) {
     // The mix lacks the rows that can't be played.
-    offered = in_front(pick) + @mixed(recipe) + sourced
+    offered = in_front(pick) + @mixed(recipe, asked, pick) + sourced
     return [@omission(Place { playlist: id, stage: :sources }, offered, Limits {}, row)]
   }
 
@@ -287,12 +342,12 @@ fn World.left_out(self, id: Str, asked: Limits, pick: Row?, row: Row) -> List<Om
     return [@omission(Place { playlist: id, stage: :sources }, in_front(pick), Limits {}, row)]
   }
 
-  whole = @queue(id, @usable(pick))
+  whole = @queue(id, asked, @usable(pick))
   if holds(whole, row) {
     return [@omission(Place { playlist: id, stage: :request }, whole, asked, row)]
   }
 
-  found = @omissions(id, row, @usable(pick))
+  found = @omissions(id, row, asked, @usable(pick))
   if not found.is_empty() { return found }
   [Omission { at: Place { playlist: id, stage: :sources }, reason: "not_in_sources" }]
 }

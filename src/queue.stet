@@ -1,7 +1,7 @@
 // A queue that can't break the rules. Each step of a playlist only proposes episodes, in the order
 // that it would like, and a Queue decides which of them get in.
 import ./library { Library }
-import ./listening { audio_within, Position, seconds_to_play }
+import ./listening { audio_within, Position, seconds_to_play, Speed }
 import ./stored
 import ./tracing { Place }
 
@@ -18,6 +18,15 @@ pub data Limits {
 } where min_part_seconds is none or seconds is not none, "must have seconds beside min_part_seconds"
 
 fn is_within(amount: Int, limit: Amount?) -> Bool { limit is not some(most) or amount <= most }
+
+// Returns how much of that playing time an empty queue would take, or none if it would take none.
+pub fn Limits.time_alone(self, seconds: Size, speed: Speed) -> Size? {
+  if not is_within(1, @episodes) or not is_within(1, @per_show) { return none }
+  if is_within(seconds, @seconds) { return seconds }
+  (some(budget), some(minimum)) = (@seconds, @min_part_seconds) else return none
+  part = seconds_to_play(audio_within(budget, speed), speed)
+  if part >= minimum { part } else { none }
+}
 
 pub type Refusal =
   | heard

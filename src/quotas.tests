@@ -10,7 +10,7 @@ import ./filters { Condition, Filter }
 import ./nesting
 import ./playback
 import ./queue { Limits }
-import ./recipe { Playlist, Recipe, Source, Step }
+import ./recipe { Mix, Playlist, Recipe, Source, Step }
 import ./scenes { add_show, recipe_json, sign_up, with_server }
 import ./state { State }
 
@@ -73,8 +73,14 @@ fn publish(edit state: State, show: Str, count: Int) -> Source {
   :show(show)
 }
 
-fn play(edit state: State, sources: [Source], steps: [Step] = [], pick: Text? = none) {
-  recipe = Recipe { name: "Large", sources: copy sources, steps: copy steps }
+fn play(
+  edit state: State,
+  sources: [Source],
+  steps: [Step] = [],
+  pick: Text? = none,
+  mix: Mix = :in_order,
+) {
+  recipe = Recipe { name: "Large", sources: copy sources, mix, steps: copy steps }
   state.playlists.put("large", Private("ann", Playlist { recipe }))
   ann = access.writer_for(saved_state.fake_tx("ann", Moment.epoch()))
   reply = playback.queue_reply(state, ann, "large", Limits { seconds: 2400 }, Moment.epoch(), pick)
@@ -102,8 +108,9 @@ test "a queue looks at an episode at most ten million times" {
   standalone = Condition { ..serial, value: :flag(false) }
   steps = List.filled(20, Step.filter(Filter { ..filter, none_of: List.filled(5, standalone) }))
 
-  // 80 sources, 20 steps and 900 conditions make 1,000 looks at each episode.
-  play(edit state, List.filled(80, show), steps)
+  // 80 sources, 20 steps and 900 conditions make 1,000 looks at each episode. Finding what a mix
+  // sets aside isn't counted.
+  play(edit state, List.filled(80, show), steps, mix: each(Mix.all))
   expect play(edit state, List.filled(80, show) + [extra], steps) fails error.Error {
     status: 422,
     ..,
