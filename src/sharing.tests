@@ -34,6 +34,27 @@ test "a shared playlist runs on each listener's own progress, and only its autho
   })
 }
 
+test "asking to share with a body is refused, and changes nothing" {
+  with_server(() => {
+    (fay, gus) = (sign_up("fay"), sign_up("gus"))
+    id = add_playlist(fay, "Commute", [`"following"`])
+    (playlist, sharing) = ("/playlists/{id}", "/playlists/{id}/sharing")
+    for body in [`{"shared":false}`, `{"shared":true}`] {
+      refused = fay.put(sharing, body)
+      expect refused.status() == 400 and refused.text_at("message").contains("shared")
+      expect gus.get(playlist).status() == 404
+    }
+
+    expect share(fay, id) == 204 and gus.get(playlist).status() == 200
+    expect fay.put(sharing, `{"shared":false}`).status() == 400
+    expect gus.get(playlist).status() == 200
+
+    stop_sharing(fay, id)
+    expect gus.get(playlist).status() == 404
+    expect fay.put(sharing, `{}`).status() == 204 and gus.get(playlist).status() == 200
+  })
+}
+
 test "a playlist that's taken back stops feeding other people's" {
   with_server(() => {
     (ann, bo) = (sign_up("ann"), sign_up("bo"))
