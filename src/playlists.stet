@@ -90,7 +90,18 @@ fn delete(caller: SignedIn<Text>, request: Request, id: Str) -> Response {
   })
 }
 
-fn share(caller: SignedIn<Text>, request: Request, id: Str) -> Response {
+data NoFields is Json {}
+
+fn share(
+  caller: SignedIn<Text>,
+  request: Request,
+  id: Str,
+  body: http.Body,
+  as_json: http.Later<NoFields>,
+) -> Response {
+  // A body such as {"shared": false} may ask for the opposite, so it's refused and not ignored.
+  if not body.bytes.is_empty() { _ = as_json.read() }
+
   database.write(request, caller, (state, tx) => {
     viewer = access.writer_for(tx)
     playlist = Playlist { ..access.playlist_to_edit(state, viewer, id), is_shared: true }
