@@ -130,3 +130,31 @@ test "a queue that's asked for during a renumbering and a report sees each whole
     expect queue_of(ann, id) == "S3 S1"
   })
 }
+
+test "a queue or an explanation with an unknown option is refused, by that option's name" {
+  with_server(() => {
+    fay = sign_up("fay")
+    a = add_series(fay, "A", [1800; 10])
+    id = add_playlist(fay, "Open", [a.source()], mix: "take_turns")
+    for route in ["queue", "explain/{a.episodes[1]}"] {
+      path = "/playlists/{id}/{route}"
+      for (query, unknown) in [
+        ("second=2400", "second"),
+        ("Seconds=2400", "Seconds"),
+        ("seconds=2400&min_part=300", "min_part"),
+        ("per_show=1", "per_show"),
+        ("seconds=2400&frist=", "frist"),
+        ("budget=2400&min_part_seconds=300", "budget"),  // That's also a minimum with no seconds.
+      ] {
+        refused = fay.get("{path}?{query}")
+        expect refused.status() == 400 and refused.text_at("message").starts_with("{unknown}: ")
+      }
+
+      for query in ["", "seconds=2400&episodes=2&min_part_seconds=300&first={a.episodes[0]}"] {
+        expect fay.get("{path}?{query}").status() == 200
+      }
+    }
+
+    expect fay.get("/playlists?second=2400").status() == 200
+  })
+}
