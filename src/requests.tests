@@ -52,3 +52,46 @@ test "a playlist is shared only by an empty body or an empty object" (
     }
   })
 }
+
+const options: List<(Text, Text)> = [
+  ("seconds", "2400"),
+  ("episodes", "2"),
+  ("min_part_seconds", "300"),
+  ("first", "EPISODE"),
+]
+
+// The ways in which a listener might get an option's name wrong.
+fn misspellings(name: Str, at: Size) -> List<Text> {
+  (head, tail) = (name[..at % name.size], name[at % name.size..])
+  [head, head + tail[1..], head + tail.upper_ascii(), "{head} {tail}", "{name}[]", "?{name}"]
+}
+
+test "no queue or explanation is sent for a query with an unknown name, wherever that stands" (
+  name: Text,
+  value: Text?,
+  is_sent: [Bool; 4],
+  at: u8,
+) {
+  with_server(() => {
+    ann = sign_up("ann")
+    saga = add_series(ann, "S", [600])
+    (id, episode) = (add_playlist(ann, "Saga", [saga.source()]), saga.episodes[0])
+    var known = List<Text>(), names: List<Text> = [name]
+    for index, (option, good) in options {
+      if is_sent[index] { known.push("{option}={good.replace("EPISODE", episode)}") }
+      names.append(misspellings(option, at))
+    }
+
+    for unknown in names.filter(it => not options.any(((option, _)) => option == it)) {
+      pair = unknown.percent_encode() + (value.map(it => "={it.percent_encode()}") else "")
+      if pair.is_empty() { continue }  // Then there's no option at all.
+
+      var pairs = copy known
+      pairs.insert(at % (known.size + 1), pair)
+      for route in ["queue", "explain/{episode}"] {
+        refused = ann.get("/playlists/{id}/{route}?{pairs.join("&")}")
+        expect refused.status() == 400 and refused.text_at("message").starts_with(unknown)
+      }
+    }
+  })
+}
