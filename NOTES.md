@@ -24,6 +24,7 @@ that draws on 99 such playlists gets 504 after 30 s.
     that last cut it.
 11. Picking an episode saves nothing, so my next queue without `first` is what it would have been.
 12. My pick's time counts toward the playlist's caps and the request's, so I never run over them.
+13. I'm never sent a queue for a request that has an unknown option.
 
 ## Other rules
 
@@ -72,6 +73,8 @@ Playlists
 - A cycle is refused with 409 when it's saved, or when it's played if its author couldn't see it all.
 - An explanation blames the last playlist that had the episode. If several sources each left it
   out, it gives a reason for each.
+- If a query has several unknown options, the first is named, ahead of any bad value. A name is
+  compared once its percent escapes are decoded.
 - If several reasons apply at one step, the first of these is given: heard, not released, filtered
   out, the limit on episodes, the limit for each show, the time, an earlier episode. `waits_for` is
   the serial's earliest unheard episode that's missing there, or is there only in part. For a pick

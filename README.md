@@ -87,7 +87,7 @@ Bodies are JSON. All but `/join`, `/login` and `/healthz` need a bearer token. A
 | `GET /me/fields`, `GET PUT DELETE /me/fields/:subject` | `{"fields": {"rating": 5}}`, on a show or an episode. A value is a whole number, text or a Boolean |
 | `GET POST /playlists`, `GET PUT DELETE /playlists/:id` | `{name, sources, mix?, steps?}` |
 | `PUT DELETE /playlists/:id/sharing` | Lets any member who has the id play it or build on it, or stops them. `PUT` takes no body or `{}`, and any other gets 400 |
-| `GET /playlists/:id/queue` | Takes `?seconds=`, `?min_part_seconds=` and `?episodes=` (1,000 by default, at most 10,000) as a last cap, and `?first=` to pick an episode |
+| `GET /playlists/:id/queue` | Takes `?seconds=`, `?min_part_seconds=` and `?episodes=` (1,000 by default, at most 10,000) as a last cap, and `?first=` to pick an episode. Any other option gets 400, which names it |
 | `GET /playlists/:id/explain/:episode` | Takes the same, and gives the episode's `index` and `cut_at`, or why it's `left_out` |
 
 An `audio_url` begins with `http://` or `https://`, and has at most 2,000 bytes. It's refused with 400

@@ -209,6 +209,7 @@ test "the log doesn't say what a listener has picked" {
       ("{id}/queue", "", 200),
       ("{id}/explain/{quick.episodes[0]}", "", 200),
       ("{id}/queue", "&seconds=", 400),
+      ("{id}/queue", "&first:{news.episodes[0]}", 400),
       ("nope/queue", "", 404),
     ] {
       expect eve.get("/playlists/{route}{first(news, 1)}{options}").status() == status

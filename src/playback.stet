@@ -2,6 +2,7 @@
 import error
 import format { Flat }
 import json { Json }
+import url
 import server/http { Request, SignedIn }
 import server/verbs { Verbs }
 import ./access { Viewer }
@@ -40,6 +41,29 @@ data Asked {
 
 Asked is http.Query { null_is_none = false }
 
+const options: List<Text> = format.names_of<Asked, http.InQuery>().map(name => copy name)
+
+// Refuses a name that Asked lacks, which the library would skip, since it may be a misspelt budget.
+// A handler takes this ahead of its Asked, so that it's the misspelling that's reported.
+type OnlyKnownOptions {}
+
+OnlyKnownOptions is http.Input {
+  source = :request
+
+  fn read(request: Request, _name: Str) -> OnlyKnownOptions {
+    query = request.target().cut('?').1 else ""
+    if url.parse_query(query).first_where(param => not options.has(param.name)) is some(unknown) {
+      // The name is sent back, but isn't logged.
+      fail error.with_field(
+        error.bad_request("isn't a known option", code: "unknown_name"),
+        unknown.name,
+      )
+    }
+
+    OnlyKnownOptions {}
+  }
+}
+
 fn Asked.limits(self) -> Limits {
   Limits { seconds: @seconds, episodes: @episodes, min_part_seconds: @min_part_seconds }
 }
@@ -62,7 +86,13 @@ pub data QueueReply {
 
 pub QueueReply is Json { writes_null = true }
 
-fn get_queue(caller: SignedIn<Text>, request: Request, id: Str, asked: Asked) -> QueueReply {
+fn get_queue(
+  caller: SignedIn<Text>,
+  request: Request,
+  id: Str,
+  _known: OnlyKnownOptions,
+  asked: Asked,
+) -> QueueReply {
   // What's sent is just what `queue_reply` made, for this caller, playlist, limits and pick, at
   // present.
   claim if succeeds {
@@ -261,6 +291,7 @@ fn explain(
   request: Request,
   id: Str,
   episode: Str,
+  _known: OnlyKnownOptions,
   asked: Asked,
 ) -> Explanation {
   claim if succeeds {
