@@ -1,7 +1,8 @@
 import tasks
 import server/scenarios { checkpoint, wait }
 import ./scenes {
-  add_episode, add_playlist, add_series, add_show, finish, sign_up, titles, with_server,
+  add_episode, add_playlist, add_series, add_show, episode_json, finish, queue_of, sign_up, titles,
+  with_server,
 }
 
 with scenarios
@@ -50,6 +51,27 @@ test "the latest report replaces the one before, even if it's further back" {
       reply = ann.get(queue)
       expect titles(reply) == expected and reply.int_at("total_seconds") == seconds
     }
+  })
+}
+
+test "an episode that has been trimmed can be finished past its new end" {
+  with_server(() => {
+    (pat, gus) = (sign_up("pat"), sign_up("gus"))
+    d = add_series(pat, "D", [600, 600], serial: true)
+    (id, path) = (add_playlist(gus, "Drama", [d.source()]), "/me/progress/{d.episodes[0]}")
+    expect pat.put("/episodes/{d.episodes[0]}", episode_json("D1", 1, 590)).status() == 200
+    for report in [
+      `{"position_seconds":600}`,
+      `{"position_seconds":600,"finished":false}`,
+      `{"position_seconds":1000001,"finished":true}`,
+    ] {
+      expect gus.put(path, report).status() == 400 and queue_of(gus, id) == "D1 D2"
+    }
+
+    saved = gus.put(path, `{"position_seconds":600,"finished":true}`)
+    expect saved.status() == 200
+    expect saved.int_at("position_seconds") == 590 and saved.json_at("finished") == "true"
+    expect queue_of(gus, id) == "D2"
   })
 }
 
