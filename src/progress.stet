@@ -47,24 +47,38 @@ fn get(caller: SignedIn<Text>, request: Request, episode: Str) -> ProgressReply 
 
 data Report is Json { position_seconds: Position = 0, finished: Bool = false }
 
+fn Report.as_progress(self, episode: Episode, now: Moment) -> Progress {
+  spec end = episode.details.length_seconds
+
+  // A listener can always finish an episode, however long its publisher now says that it is.
+  claim succeeds == (@finished or @position_seconds <= end)
+  claim if succeeds {
+    result.is_finished == (@finished or @position_seconds == end)
+  }
+
+  // What's saved is the point of the episode that's nearest to the one that was reported.
+  claim if succeeds {
+    result.position == if @position_seconds > end { end } else { @position_seconds }
+  }
+
+  length = episode.details.length_seconds
+  error.check(
+    @position_seconds <= length,
+    "The episode is only {length} seconds long.",
+    code: "past_the_end",
+  )
+
+  Progress {
+    position: @position_seconds,
+    is_finished: @finished or @position_seconds == length,
+    updated_at: now,
+    show: episode.show,
+  }
+}
+
 fn report(caller: SignedIn<Text>, request: Request, episode: Str, sent: Report) -> Response {
   database.write(request, caller, (state, tx) => {
-    Episode { show, details } = error.found(state.episodes.get(episode))
-    length = details.length_seconds
-    position = sent.position_seconds
-    error.check(
-      position <= length,
-      "The episode is only {length} seconds long.",
-      code: "past_the_end",
-    )
-
-    progress = Progress {
-      position,
-      is_finished: sent.finished or position == length,
-      updated_at: tx.now,
-      show,
-    }
-
+    progress = sent.as_progress(error.found(state.episodes.get(episode)), tx.now)
     state.progress.put((tx.user_id, episode), Private(tx.user_id, progress))
     http.json_of(200, reply_for(episode, progress))
   })
