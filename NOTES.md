@@ -39,7 +39,7 @@ Listening
 - An episode is heard once it's marked as finished or its end is reached, and stays so if it's made
   longer. If it's cut to end at or before the listener's position, it counts as heard while that lasts.
 - The latest report of progress replaces the one before, even if it's further back. A position past
-  the end is refused.
+  the end is refused, unless it comes with `"finished": true`.
 - Marking an episode as finished uses up its show's turn in every rotation and mix, even if the
   episode is later deleted, unless the first release saved that progress. Starting one doesn't.
 - An episode takes any of the listener's fields that it lacks from its show.

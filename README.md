@@ -90,6 +90,10 @@ Bodies are JSON. All but `/join`, `/login` and `/healthz` need a bearer token. A
 | `GET /playlists/:id/queue` | Takes `?seconds=`, `?min_part_seconds=` and `?episodes=` (1,000 by default, at most 10,000) as a last cap, and `?first=` to pick an episode. Any other option gets 400, which names it |
 | `GET /playlists/:id/explain/:episode` | Takes the same, and gives the episode's `index` and `cut_at`, or why it's `left_out` |
 
+A report of progress finishes its episode if it has `"finished": true`, or a position at the end. With
+`"finished": true`, a position past the end is taken as the end, since the publisher may have trimmed
+the episode. Without it, such a position gets 400, and so does any over 1,000,000.
+
 An `audio_url` begins with `http://` or `https://`, and has at most 2,000 bytes. It's refused with 400
 if it holds white space or a control character, or has nothing between its `//` and the next `/`, `?`,
 `#` or its end. So is a `published_at` that's outside the years 1 to 9999 in UTC. An episode that was
@@ -206,6 +210,10 @@ part whenever it should, and that a valid request gets a queue at all.
 
 Proved of every explanation: it gives either an index or at least one reason. That they're the right
 ones is only tested, and so is `cut_at`.
+
+Proved of the code that turns a report into progress (src/progress.stet): a finish is accepted whatever
+the episode's length, any other report is refused just if it's past the end, and the position is the
+one that was sent, or the end if that's sooner. That the route saves it is only tested.
 
 Proved of every route: it adds or changes no episode whose address or time fails the checks in
 src/catalog.stet. That those checks refuse just what's described above is only tested.

@@ -63,13 +63,13 @@ fn Report.as_progress(self, episode: Episode, now: Moment) -> Progress {
 
   length = episode.details.length_seconds
   error.check(
-    @position_seconds <= length,
+    @finished or @position_seconds <= length,
     "The episode is only {length} seconds long.",
     code: "past_the_end",
   )
 
   Progress {
-    position: @position_seconds,
+    position: min(@position_seconds, length),
     is_finished: @finished or @position_seconds == length,
     updated_at: now,
     show: episode.show,
