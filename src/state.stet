@@ -5,6 +5,7 @@ import unicode
 import server/private_rows { Private }
 import server/saved_state { Tx }
 import server/store
+import ./access
 import ./catalog { Episode, Show }
 import ./fields { Fields }
 import ./listening { Follow, Progress, Speed }
@@ -143,6 +144,17 @@ pub State is saved_state.Stored {
       and speeds.all_new_values(before.speeds, row => row.owner, owner => owner == tx.user_id)
     kept_only_own_rows = tx.keeps_rule("a listener can change only their own rows", only_own_rows)
     proved require kept_only_own_rows
+
+    // Turns go by when an episode was finished, so that mustn't move while it stays finished.
+    viewer = access.writer_for(tx)
+    finishes_stand = progress.all_changes(before.progress, (_, old_row, new_row) => {
+      (some(was), some(is_now)) = (old_row, new_row) else return true
+      (some(earlier), some(later)) = (viewer.read(was), viewer.read(is_now)) else return true
+      earlier == later or not (earlier.is_finished and later.is_finished)
+    })
+
+    kept_finishes_stand = tx.keeps_rule("a finish is never replaced by another", finishes_stand)
+    proved require kept_finishes_stand
 
     tx.guard_rule(
       "a listener has progress in at most 200,000 episodes",

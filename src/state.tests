@@ -108,6 +108,13 @@ test "a listener can change only their own rows" {
     == (user == "ann")
 }
 
+test "a finish is never replaced by another" {
+  (is_finished, (position, seconds)) = (each(true, false), each((0, 0), (1, 0), (0, 1)))
+  later = Progress { position, is_finished, updated_at: Moment.from_seconds(seconds) }
+  expect is_allowed("ann", state => state.progress.put(("ann", "ann"), Private("ann", later)))
+    == (not is_finished or (position, seconds) == (0, 0))
+}
+
 test "a listener has progress in at most 200,000 episodes" {
   count = each(200_000, 200_001)
   expect (count == 200_000) == is_allowed(
