@@ -7,6 +7,10 @@ playlist newly gets 422. But it tests a filter on episodes that an earlier cap w
 With a rotation, a cap of one episode and then 1,080 conditions, 10,000 episodes take 0.7 s, and a queue
 that draws on 99 such playlists gets 504 after 30 s.
 
+Is `{"position_seconds": 600}` still a finish if it's sent again after the publisher has lengthened
+that episode from 600 seconds? We take it as a report that doesn't finish it, so it replaces the finish,
+and the rest of the episode comes back. A player avoids that by sending `"finished": true`.
+
 ## Rules that must always hold
 
 1. I'm never given a serial's episode unless every earlier one that I haven't heard plays to its end
@@ -25,6 +29,7 @@ that draws on 99 such playlists gets 504 after 30 s.
 11. Picking an episode saves nothing, so my next queue without `first` is what it would have been.
 12. My pick's time counts toward the playlist's caps and the request's, so I never run over them.
 13. I'm never sent a queue for a request that has an unknown option.
+14. Sending a finish again never changes any of my queues.
 
 ## Other rules
 
@@ -38,8 +43,8 @@ Catalog
 Listening
 - An episode is heard once it's marked as finished or its end is reached, and stays so if it's made
   longer. If it's cut to end at or before the listener's position, it counts as heard while that lasts.
-- The latest report of progress replaces the one before, even if it's further back. A position past
-  the end is refused, unless it comes with `"finished": true`.
+- The latest report of progress replaces the one before, even if it's further back, unless both finish
+  the episode. A position past the end is refused, unless it comes with `"finished": true`.
 - Marking an episode as finished uses up its show's turn in every rotation and mix, even if the
   episode is later deleted, unless the first release saved that progress. Starting one doesn't.
 - An episode takes any of the listener's fields that it lacks from its show.

@@ -92,7 +92,9 @@ Bodies are JSON. All but `/join`, `/login` and `/healthz` need a bearer token. A
 
 A report of progress finishes its episode if it has `"finished": true`, or a position at the end. With
 `"finished": true`, a position past the end is taken as the end, since the publisher may have trimmed
-the episode. Without it, such a position gets 400, and so does any over 1,000,000.
+the episode. Without it, such a position gets 400, and so does any over 1,000,000. Finishing an episode
+that's already marked as finished gets 200 with the progress as it stands, and changes nothing. Any
+other report replaces the one before.
 
 An `audio_url` begins with `http://` or `https://`, and has at most 2,000 bytes. It's refused with 400
 if it holds white space or a control character, or has nothing between its `//` and the next `/`, `?`,
@@ -216,7 +218,8 @@ the episode's length, any other report is refused just if it's past the end, and
 one that was sent, or the end if that's sooner. That the route saves it is only tested.
 
 Proved of every route: it adds or changes no episode whose address or time fails the checks in
-src/catalog.stet. That those checks refuse just what's described above is only tested.
+src/catalog.stet. That those checks refuse just what's described above is only tested. Nor does any route
+change an episode's progress, `updated_at` included, while it stays marked as finished.
 
 Proved about privacy:
 - A queue or an explanation, or the refusal of one, is the same whatever other members' progress,
@@ -242,6 +245,8 @@ Only tested:
   twice while another show or source waits with an episode that isn't set aside.
   Commutes that end in parts play each second of a rotation once, and a serial's seconds in order.
   A pick that can be played first is either first or absent. Any other pick leaves the queue as it was.
+- With drawn requests (src/requests.tests): that an unknown name in a queue's or an explanation's query,
+  or in the body of a `PUT` or `POST` that saves a show, an episode, a playlist or listening data, is refused.
 - By examples: that each route saves what it's sent, that cycles, bad minimums and bad picks are
   refused, requests that overlap, that data survives crashes, and that earlier releases' episodes and
   playlists still open (test/upgrade.stet).

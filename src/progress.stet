@@ -79,6 +79,14 @@ fn Report.as_progress(self, episode: Episode, now: Moment) -> Progress {
 fn report(caller: SignedIn<Text>, request: Request, episode: Str, sent: Report) -> Response {
   database.write(request, caller, (state, tx) => {
     progress = sent.as_progress(error.found(state.episodes.get(episode)), tx.now)
+
+    // A player may send a finish twice, and saving it again would cost its show another turn.
+    if progress.is_finished
+        and access.writer_for(tx).find(state.progress, episode) is some(saved)
+        and saved.is_finished {
+      return http.json_of(200, reply_for(episode, saved))
+    }
+
     state.progress.put((tx.user_id, episode), Private(tx.user_id, progress))
     http.json_of(200, reply_for(episode, progress))
   })
