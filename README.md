@@ -207,8 +207,8 @@ Proved of the code that fills a queue (src/fill.stet and src/queue.stet):
 
 What feeds that code is only tested: that it gets the request's `min_part_seconds` and `episodes` as
 they were sent, that the right sources are loaded, that a source's part is still a part after mixing,
-and that each cap is handed every episode that it should be. It's also only tested that a cap cuts a
-part whenever it should, and that a valid request gets a queue at all.
+and that each cap is handed every episode that it should be. It's also only tested that a cap takes
+episodes in order, that it cuts a part whenever it should, and that a valid request gets a queue at all.
 
 Proved of every explanation: it gives either an index or at least one reason. That they're the right
 ones is only tested, and so is `cut_at`.
@@ -246,7 +246,8 @@ Only tested:
   Commutes that end in parts play each second of a rotation once, and a serial's seconds in order.
   A pick that can be played first is either first or absent. Any other pick leaves the queue as it was.
 - With drawn requests (src/requests.tests): that an unknown name in a queue's or an explanation's query,
-  or in the body of a `PUT` or `POST` that saves a show, an episode, a playlist or listening data, is refused.
+  or in the body of a `PUT` or `POST` that saves a show, an episode, a playlist or listening data, is
+  refused.
 - By examples: that each route saves what it's sent, that cycles, bad minimums and bad picks are
   refused, requests that overlap, that data survives crashes, and that earlier releases' episodes and
   playlists still open (test/upgrade.stet).
