@@ -128,7 +128,8 @@ after all the others, so an explanation names the step that leaves it out. That 
 
 Parts get round both: give the cap a `min_part_seconds`, and it plays part of a long episode instead
 of passing it over. So does a filter on `seconds_left` in the playlist that takes the turns, if it
-keeps only episodes that are short enough for the outer cap, or for the time that the others leave.
+keeps only episodes that are short enough for the outer cap, or for the time that the others leave. An
+outer filter can be moved into the source.
 
 After mixing, the first copy of each episode is kept, whether it's whole or a part. Then the steps run:
 
@@ -218,8 +219,9 @@ the episode's length, any other report is refused just if it's past the end, and
 one that was sent, or the end if that's sooner. That the route saves it is only tested.
 
 Proved of every route: it adds or changes no episode whose address or time fails the checks in
-src/catalog.stet. That those checks refuse just what's described above is only tested. Nor does any route
-change an episode's progress, `updated_at` included, while it stays marked as finished.
+src/catalog.stet. That those checks refuse just what's described above is only tested. It's also proved
+that no route changes your progress in an episode, `updated_at` included, while it stays marked as
+finished.
 
 Proved about privacy:
 - A queue or an explanation, or the refusal of one, is the same whatever other members' progress,

@@ -13,8 +13,7 @@ pub type Sieve {
   pick: Size?,
   filters: List<Matchers>,
   caps: List<Limits>,
-  // for each entry, so that it's tested once however often it's offered
-  passes_filters: List<Bool?>,
+  passes_filters: List<Bool?>,  // for each entry, so that none is tested twice
 }
 
 // `asked` is a last cap, after the recipe's own.
