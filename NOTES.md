@@ -1,16 +1,5 @@
 # Notes
 
-## Open questions about the spec
-
-Should finding what's set aside count toward the ten million episodes (see Quotas)? It doesn't, so no
-playlist newly gets 422. But it tests a filter on episodes that an earlier cap would have kept from it.
-With a rotation, a cap of one episode and then 1,080 conditions, 10,000 episodes take 0.7 s, and a queue
-that draws on 99 such playlists gets 504 after 30 s.
-
-Is `{"position_seconds": 600}` still a finish if it's sent again after the publisher has lengthened
-that episode from 600 seconds? We take it as a report that doesn't finish it, so it replaces the finish,
-and the rest of the episode comes back. A player avoids that by sending `"finished": true`.
-
 ## Rules that must always hold
 
 1. I'm never given a serial's episode unless every earlier one that I haven't heard plays to its end
@@ -29,7 +18,8 @@ and the rest of the episode comes back. A player avoids that by sending `"finish
 11. Picking an episode saves nothing, so my next queue without `first` is what it would have been.
 12. My pick's time counts toward the playlist's caps and the request's, so I never run over them.
 13. I'm never sent a queue for a request that has an unknown option.
-14. Sending a finish again never changes any of my queues.
+14. Sending a finish again never changes any of my queues. A report without `"finished": true` is a
+    finish only if its position is the episode's end as it now stands.
 
 ## Other rules
 
@@ -101,8 +91,7 @@ Quotas
   subject has at most 20 fields, whose texts have at most 200 bytes. A body has at most 64 KiB.
 - A queue draws on at most 100 playlists and 200,000 episodes, heard or not. Its sources, steps and
   conditions are handed at most ten million episodes in all. More gets 422, whoever made its source
-  grow. A show that's there only for a pick doesn't count toward the 200,000, and finding what's
-  set aside doesn't count toward the ten million.
+  grow. A show that's there only for a pick doesn't count toward the 200,000.
 - A member has at most 16 requests open at once. More get 429.
 
 The server

@@ -94,7 +94,8 @@ A report of progress finishes its episode if it has `"finished": true`, or a pos
 `"finished": true`, a position past the end is taken as the end, since the publisher may have trimmed
 the episode. Without it, such a position gets 400, and so does any over 1,000,000. Finishing an episode
 that's already marked as finished gets 200 with the progress as it stands, and changes nothing. Any
-other report replaces the one before.
+other report replaces the one before. The end is the episode's as it now stands, so once a publisher has
+lengthened it, the old end's position no longer finishes it. A player should send `"finished": true`.
 
 An `audio_url` begins with `http://` or `https://`, and has at most 2,000 bytes. It's refused with 400
 if it holds white space or a control character, or has nothing between its `//` and the next `/`, `?`,
@@ -130,6 +131,9 @@ Parts get round both: give the cap a `min_part_seconds`, and it plays part of a 
 of passing it over. So does a filter on `seconds_left` in the playlist that takes the turns, if it
 keeps only episodes that are short enough for the outer cap, or for the time that the others leave. An
 outer filter can be moved into the source.
+
+Finding what's set aside doesn't count toward the ten million episodes that a queue may be handed. So
+many playlists with very many conditions after their turns can get 504 after 30 seconds.
 
 After mixing, the first copy of each episode is kept, whether it's whole or a part. Then the steps run:
 
