@@ -37,6 +37,7 @@ Listening
   the episode. A position past the end is refused, unless it comes with `"finished": true`.
 - Marking an episode as finished uses up its show's turn in every rotation and mix, even if the
   episode is later deleted, unless the first release saved that progress. Starting one doesn't.
+- Two finishes in one millisecond tie, so neither show has waited longer than the other.
 - An episode takes any of the listener's fields that it lacks from its show.
 
 Playlists
@@ -57,7 +58,9 @@ Playlists
   even if another source's whole copy doesn't. What's set aside keeps the order that it had, source by
   source.
 - A show's episodes start out in order of number, and followed shows in order of title.
-- Text is compared and sorted by code point, without regard to case.
+- Case is folded by Unicode's default rule, not the Turkish one, so "istanbul" isn't found in
+  "İstanbul".
+- A sort by age goes by whole seconds, so episodes from one second may swap between requests.
 - A condition on a field that's missing, or that holds another kind of value, is false. An empty list
   of conditions asks for nothing.
 - A sort keeps ties in order and puts missing values last. Booleans go before numbers, and those
@@ -91,7 +94,8 @@ Quotas
   subject has at most 20 fields, whose texts have at most 200 bytes. A body has at most 64 KiB.
 - A queue draws on at most 100 playlists and 200,000 episodes, heard or not. Its sources, steps and
   conditions are handed at most ten million episodes in all. More gets 422, whoever made its source
-  grow. A show that's there only for a pick doesn't count toward the 200,000.
+  grow. A show that's there only for a pick doesn't count toward the 200,000, but the pick
+  counts toward the ten million.
 - A member has at most 16 requests open at once. More get 429.
 
 The server

@@ -12,6 +12,7 @@ If you run it, know that:
 - Members are trusted not to fill the server. Anyone who can reach it can join, and the quotas let one
   member store about 6 GB of episodes. Once memory is nearly full, nobody can add anything.
 - Its log may show when someone listens, but never to what.
+- If the data file loses its end after a kill, the server starts without the lost changes.
 - A release from before `min_part_seconds` may refuse this one's data, so back it up before you upgrade.
 
 ## Forty minutes for the commute
@@ -142,7 +143,7 @@ After mixing, the first copy of each episode is kept, whether it's whole or a pa
 | `{"filter": {all_of?, any_of?, none_of?}}` | Each is a list of `{field, op, value}`. `op` is `equals`, `below`, `at_most`, `at_least`, `above` or `contains` |
 | `{"sort": {by, descending?}}` | Sorts by a field. A serial keeps the places that it gets, but fills them in order |
 | `"rotate_shows"` | Shows take turns, starting with the one where you finished an episode longest ago, or never |
-| `{"cap": {seconds?, episodes?, per_show?, min_part_seconds?}}` | Takes each episode that still fits, and passes over the others, unless it can end with a part |
+| `{"cap": {seconds?, episodes?, per_show?, min_part_seconds?}}` | Takes each episode that still fits, and passes over the others, unless it can end with a part. A null means no limit |
 
 The fields are `title`, `show_title`, `category`, `serial`, `started`, `number`, `length_seconds`,
 `seconds_left`, `age_seconds`, and `my.NAME` for your own. Text sorts by code point, without regard to
