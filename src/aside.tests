@@ -1,8 +1,8 @@
 // Tests of what mixes and rotations set aside, because a later step would leave it out.
 import server/scenarios { TestClient, wait }
 import ./scenes {
-  add_playlist, add_series, cutting_cap, explain, finish, only_reason, played, playlist_source,
-  Series, sign_up, titles, with_server,
+  add_playlist, add_series, cutting_cap, explain, finish, log_in, only_reason, played,
+  playlist_source, Series, publish, sign_up, titles, with_server,
 }
 
 with scenarios
@@ -119,5 +119,32 @@ test "filters keep a pick, so they set aside neither it nor its serial" {
     pick = "?first={saga.episodes[0]}"
     expect played(fay, mixed, pick) == "S1, Q1, S2, Q2, S3, Q3 in 3900"
     expect played(fay, round, pick) == "S1, S2, Q1, S3, Q2, Q3 in 3900"
+  })
+}
+
+test "an episode that fits alone, but not after others, uses up its turn" {
+  with_server(() => {
+    (news, hal) = (publish().news, sign_up("hal"))
+    u = add_series(log_in("pat"), "U", [900, 100])
+    (sources, cap) = ([news.source(), u.source()], `{"cap":{"seconds":1300}}`)
+    mixed = add_playlist(hal, "Mixed", sources, [cap], "take_turns")
+    expect played(hal, mixed) == "N1, N2, U2 in 1300"
+    expect only_reason(explain(hal, mixed, u.episodes[0])) == "{mixed} step 0: does_not_fit"
+
+    brief = `{"filter":{"all_of":[{"field":"seconds_left","op":"at_most","value":700}]}}`
+    expect played(hal, add_playlist(hal, "Brief", sources, [brief, cap], "take_turns"))
+      == "N1, U2, N2 in 1300"
+  })
+}
+
+test "a pick that's too long for a cap doesn't use up its source's turn" {
+  with_server(() => {
+    (pat, hal) = (sign_up("pat"), sign_up("hal"))
+    (talk, news) = (add_series(pat, "T", [4000, 600, 600]), add_series(pat, "N", [600; 4]))
+    mixed = add_playlist(hal, "Mixed", [talk.source(), news.source()], [capped], "take_turns")
+    pick = "?first={talk.episodes[0]}"
+    expect played(hal, mixed, pick) == "T2, N1, T3, N2 in 2400"
+    expect only_reason(explain(hal, mixed, talk.episodes[0], pick))
+      == "{mixed} step 0: does_not_fit"
   })
 }

@@ -219,3 +219,14 @@ test "the log doesn't say what a listener has picked" {
     expect since.places_reached(news.episodes[0]).is_empty()
   })
 }
+
+test "a pick that a cap passes over is gone, even if a source's part of it would fit" {
+  with_server(() => {
+    Shows { quick, saga, .. } = publish()
+    hal = sign_up("hal")
+    sample = playlist_source(add_playlist(hal, "Sample", [saga.source()], [cutting_cap(1000, 1)]))
+    walk = add_playlist(hal, "Walk", [sample, quick.source()], [`{"cap":{"seconds":1400}}`])
+    expect played(hal, walk) == "S1 0-1000, Q1, Q2 in 1400"
+    expect played(hal, walk, first(saga, 1)) == "Q1, Q2 in 400"
+  })
+}

@@ -1,8 +1,8 @@
 import tasks
 import server/scenarios { day, wait }
 import ./scenes {
-  add_episode, add_playlist, add_series, add_show, episode_json, finish, queue_of, show_source,
-  sign_up, titles, with_server,
+  add_episode, add_playlist, add_series, add_show, episode_json, finish, played, publish, queue_of,
+  show_source, sign_up, titles, with_server,
 }
 
 with scenarios
@@ -156,5 +156,19 @@ test "a queue or an explanation with an unknown option is refused, by that optio
     }
 
     expect fay.get("/playlists?second=2400").status() == 200
+  })
+}
+
+test "an option's name may be escaped but not repeated, and the first unknown one is named" {
+  with_server(() => {
+    (news, hal) = (publish().news, sign_up("hal"))
+    id = add_playlist(hal, "Open", [news.source()], [`{"cap":{"seconds":null}}`])
+    expect played(hal, id, "?%73econds=1200") == "N1, N2 in 1200"
+    for route in ["queue", "explain/{news.episodes[0]}"] {
+      for (query, field) in [("seconds=600&seconds=1200", "seconds"), ("seconds=x&b=1&a=1", "b")] {
+        refused = hal.get("/playlists/{id}/{route}?{query}")
+        expect refused.status() == 400 and refused.text_at("field") == field
+      }
+    }
   })
 }

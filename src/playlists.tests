@@ -1,5 +1,5 @@
 import server/scenarios { kill, start }
-import ./scenes { add_playlist, recipe_json, show_source, sign_up, with_server }
+import ./scenes { add_playlist, played, publish, recipe_json, show_source, sign_up, with_server }
 
 with scenarios
 
@@ -45,5 +45,15 @@ test "a playlist that makes no sense is refused" {
     }
 
     expect ann.get("/playlists").int_at("items.size") == 0
+  })
+}
+
+test "a null in a cap means no limit" {
+  with_server(() => {
+    (news, hal) = (publish().news, sign_up("hal"))
+    id = add_playlist(hal, "Open", [news.source()], [`{"cap":{"seconds":null}}`])
+    expect hal.get("/playlists/{id}").json_at("steps") == `[{"cap":{}}]`
+    expect played(hal, id) == "N1, N2, N3, N4 in 2400"
+    expect hal.get("/playlists/{id}/queue").json_at("budget_seconds") == "null"
   })
 }

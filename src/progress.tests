@@ -1,8 +1,8 @@
 import tasks
 import server/scenarios { checkpoint, wait }
 import ./scenes {
-  add_episode, add_playlist, add_series, add_show, episode_json, finish, queue_of, sign_up, titles,
-  with_server,
+  add_episode, add_playlist, add_series, add_show, episode_json, finish, played, queue_of, sign_up,
+  titles, with_server,
 }
 
 with scenarios
@@ -92,5 +92,31 @@ test "the log doesn't say what a listener has heard, rated or followed" {
     expect pat.delete("/episodes/{episode}").status() == 204
     wait(10s)
     expect since.places_reached(episode) == [:log]
+  })
+}
+
+test "a position finishes an episode only if it's the end as that now stands" {
+  with_server(() => {
+    (pat, hal) = (sign_up("pat"), sign_up("hal"))
+    e = add_series(pat, "E", [600; 3])
+    id = add_playlist(hal, "All", [e.source()])
+    paths = e.episodes.map(episode => "/me/progress/{episode}")
+    reports = [
+      `{"position_seconds":600}`,
+      `{"position_seconds":600,"finished":true}`,
+      `{"position_seconds":500}`,
+    ]
+
+    for at, report in reports { expect hal.put(paths[at], report).status() == 200 }
+    for at, seconds in [900, 900, 500] {
+      resized = episode_json("E{at + 1}", at + 1, seconds)
+      expect pat.put("/episodes/{e.episodes[at]}", resized).status() == 200
+    }
+
+    expect played(hal, id) == " in 0"
+    expect hal.put(paths[0], reports[0]).json_at("finished") == "false"
+    expect hal.put(paths[1], reports[1]).json_at("finished") == "true"
+    expect pat.put("/episodes/{e.episodes[2]}", episode_json("E3", 3, 600)).status() == 200
+    expect played(hal, id) == "E1 600-900, E3 500-600 in 400"
   })
 }

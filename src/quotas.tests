@@ -11,7 +11,10 @@ import ./nesting
 import ./playback
 import ./queue { Limits }
 import ./recipe { Mix, Playlist, Recipe, Source, Step }
-import ./scenes { add_show, recipe_json, sign_up, with_server }
+import ./scenes {
+  add_episode, add_playlist, add_show, explain, only_reason, recipe_json, show_source, sign_up,
+  with_server,
+}
 import ./state { State }
 
 test "a playlist has at most 100 sources, 20 steps, and 20 conditions in a list" with scenarios {
@@ -138,4 +141,22 @@ test "finding that a source is private takes less memory than its recipe" {
   })
 
   expect parts.is_empty()
+}
+
+test "a queue has 1,000 episodes, unless the request asks for 1 to 10,000" with scenarios {
+  set_time_limit(120s)
+  with_server(() => {
+    (pat, hal) = (sign_up("pat"), sign_up("hal"))
+    show = add_show(pat, "M")
+    episodes = List.filled_by(1_001, at => add_episode(pat, show, "M{at + 1}", at + 1, 1))
+    id = add_playlist(hal, "Many", [show_source(show)])
+    queue = "/playlists/{id}/queue"
+    expect hal.get(queue).int_at("items.size") == 1_000
+    expect only_reason(explain(hal, id, episodes[1_000])) == "{id} request: episode_limit"
+    for count in [1_001, 10_000] {
+      expect hal.get("{queue}?episodes={count}").int_at("items.size") == 1_001
+    }
+
+    for count in [0, 10_001] { expect hal.get("{queue}?episodes={count}").status() == 400 }
+  })
 }
