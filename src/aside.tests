@@ -1,8 +1,8 @@
 // Tests of what mixes and rotations set aside, because a later step would leave it out.
 import server/scenarios { TestClient, wait }
 import ./scenes {
-  add_playlist, add_series, cutting_cap, explain, finish, log_in, only_reason, played,
-  playlist_source, Series, publish, sign_up, titles, with_server,
+  add_playlist, add_series, cutting_cap, describe, explain, finish, log_in, only_reason, played,
+  playlist_source, Series, publish, sign_up, with_server,
 }
 
 with scenarios
@@ -37,7 +37,7 @@ test "an episode that's too long doesn't cost its show its turns" {
       var heard = List<Text>()
       for title in ["A1", "B2", "C1", "A2", "B3", "C2"] {
         queue = fay.get("/playlists/{id}/queue{query}")
-        expect titles(queue) == title
+        expect describe(queue) == "{title} in 1800"
         heard.push(queue.text_at("items.0.id"))
         wait(1s)
         expect finish(fay, queue.text_at("items.0.id")).status() == 200

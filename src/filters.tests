@@ -1,6 +1,6 @@
 import server/scenarios { TestClient, day, wait }
 import ./scenes {
-  add_episode, add_playlist, add_series, add_show, finish, queue_of, recipe_json, show_source,
+  add_episode, add_playlist, add_series, add_show, finish, played, recipe_json, show_source,
   sign_up, with_server,
 }
 
@@ -19,7 +19,7 @@ fn filter_step(list: Str, conditions: [Text]) -> Text {
 }
 
 fn kept(listener: TestClient, sources: [Text], list: Str, conditions: [Text]) -> Text {
-  queue_of(listener, add_playlist(listener, "Some", sources, [filter_step(list, conditions)]))
+  played(listener, add_playlist(listener, "Some", sources, [filter_step(list, conditions)]))
 }
 
 test "each property can be tested" {
@@ -29,16 +29,16 @@ test "each property can be tested" {
     _ = ann.put("/shows/{a.show}", `{"title":"Talk","category":"News","serial":false}`)
     _ = ann.put("/me/progress/{a.episodes[2]}", `{"position_seconds":290}`)
     for (field, op, value, expected) in [
-      ("title", "contains", `"éA2"`, "Éa2"),
-      ("title", "contains", `" éa"`, ""),
-      ("show_title", "equals", `"b"`, "B1"),
-      ("category", "equals", `"NEWS"`, "Éa1 Éa2 Éa3"),
-      ("serial", "equals", "true", "B1"),
-      ("started", "equals", "true", "Éa3"),
-      ("number", "above", "2", "Éa3"),
-      ("length_seconds", "at_least", "200", "Éa2 Éa3"),
-      ("length_seconds", "below", "100", "B1"),
-      ("seconds_left", "at_most", "50", "Éa3 B1"),
+      ("title", "contains", `"éA2"`, "Éa2 in 200"),
+      ("title", "contains", `" éa"`, " in 0"),
+      ("show_title", "equals", `"b"`, "B1 in 50"),
+      ("category", "equals", `"NEWS"`, "Éa1, Éa2, Éa3 290-300 in 310"),
+      ("serial", "equals", "true", "B1 in 50"),
+      ("started", "equals", "true", "Éa3 290-300 in 10"),
+      ("number", "above", "2", "Éa3 290-300 in 10"),
+      ("length_seconds", "at_least", "200", "Éa2, Éa3 290-300 in 210"),
+      ("length_seconds", "below", "100", "B1 in 50"),
+      ("seconds_left", "at_most", "50", "Éa3 290-300, B1 in 60"),
     ] {
       expect kept(ann, [a.source(), b.source()], "all_of", [condition(field, op, value)])
         == expected
@@ -56,9 +56,9 @@ test "an episode's own field overrides its show's, and a missing one matches not
     sources = [a.source(), b.source()]
     (liked, calm) =
       (condition("my.rating", "at_least", "4"), condition("my.mood", "equals", `"calm"`))
-    expect kept(ann, sources, "all_of", [liked, calm]) == "A1"
-    expect kept(ann, sources, "any_of", [liked, calm]) == "A1 A2"
-    expect kept(ann, sources, "none_of", [liked, calm]) == "A3 B1"
+    expect kept(ann, sources, "all_of", [liked, calm]) == "A1 in 60"
+    expect kept(ann, sources, "any_of", [liked, calm]) == "A1, A2 in 120"
+    expect kept(ann, sources, "none_of", [liked, calm]) == "A3, B1 in 120"
   })
 }
 
@@ -69,9 +69,9 @@ test "fresh news goes stale" {
     _ = add_episode(ann, show, "Monday", 1, 300, "2027-03-01T06:00:00Z")
     fresh = filter_step("all_of", [condition("age_seconds", "at_most", "86400")])
     id = add_playlist(ann, "Fresh", [show_source(show)], [fresh])
-    expect queue_of(ann, id) == "Monday"
+    expect played(ann, id) == "Monday in 300"
     wait(day)
-    expect queue_of(ann, id) == ""
+    expect played(ann, id) == " in 0"
   })
 }
 
@@ -80,9 +80,9 @@ test "a filter can't skip ahead in a serial" {
     ann = sign_up("ann")
     saga = add_series(ann, "S", [60, 900, 60], serial: true)
     short = [condition("length_seconds", "below", "100")]
-    expect kept(ann, [saga.source()], "all_of", short) == "S1"
+    expect kept(ann, [saga.source()], "all_of", short) == "S1 in 60"
     _ = finish(ann, saga.episodes[1])
-    expect kept(ann, [saga.source()], "all_of", short) == "S1 S3"
+    expect kept(ann, [saga.source()], "all_of", short) == "S1, S3 in 120"
   })
 }
 

@@ -1,7 +1,7 @@
 import tasks
 import server/scenarios
 import ./scenes {
-  add_playlist, add_series, playlist_source, queue_of, recipe_json, sign_up, with_server,
+  add_playlist, add_series, playlist_source, played, recipe_json, sign_up, with_server,
 }
 
 with scenarios
@@ -24,10 +24,10 @@ test "a commute has the latest news, and then a rotation of longer shows" {
       [playlist_source(fresh), playlist_source(long)],
       [`{"cap":{"seconds":2400}}`],
     )
-    expect queue_of(ann, commute) == "N3 N2 S1 T1"
+    expect played(ann, commute) == "N3, N2, S1, T1 in 2400"
 
     expect ann.delete("/playlists/{fresh}").status() == 204
-    expect queue_of(ann, commute) == "S1 T1 T2"
+    expect played(ann, commute) == "S1, T1, T2 in 1860"
     expect ann.get("/playlists/{commute}/queue").json_at("unavailable.0") == playlist_source(fresh)
   })
 }
@@ -40,7 +40,7 @@ test "a playlist that's reached in many ways is filled once" {
       id = add_playlist(ann, "Twice", [playlist_source(id), playlist_source(id)])
     }
 
-    expect queue_of(ann, id) == "A1 A2"
+    expect played(ann, id) == "A1, A2 in 120"
     expect ann.post("/playlists", recipe_json("More", [playlist_source(id)])).text_at("error")
       == "too_large"
   })

@@ -1,5 +1,5 @@
 import server/scenarios
-import ./scenes { add_episode, add_playlist, add_series, finish, queue_of, sign_up, with_server }
+import ./scenes { add_episode, add_playlist, add_series, finish, played, sign_up, with_server }
 
 test "a sort gives a serial its places, but not its order" with scenarios {
   with_server(() => {
@@ -8,9 +8,10 @@ test "a sort gives a serial its places, but not its order" with scenarios {
       (add_series(ann, "S", [60, 60, 60], serial: true), add_series(ann, "T", [60, 60]))
     sources = [talk.source(), saga.source()]
     newest = `{"sort":{"by":"age_seconds"}}`
-    expect queue_of(ann, add_playlist(ann, "Newest", sources, [newest])) == "S1 T2 S2 T1 S3"
+    expect played(ann, add_playlist(ann, "Newest", sources, [newest]))
+      == "S1, T2, S2, T1, S3 in 300"
     one_each = `{"cap":{"per_show":1}}`
-    expect queue_of(ann, add_playlist(ann, "Next", sources, [newest, one_each])) == "S1 T2"
+    expect played(ann, add_playlist(ann, "Next", sources, [newest, one_each])) == "S1, T2 in 120"
   })
 }
 
@@ -23,8 +24,10 @@ test "in either direction, ties keep their order and missing values come last" w
     }
 
     (up, down) = (`{"sort":{"by":"my.rating"}}`, `{"sort":{"by":"my.rating","descending":true}}`)
-    expect queue_of(ann, add_playlist(ann, "Up", [talk.source()], [up])) == "T2 T5 T4 T3 T1"
-    expect queue_of(ann, add_playlist(ann, "Down", [talk.source()], [down])) == "T3 T4 T2 T5 T1"
+    expect played(ann, add_playlist(ann, "Up", [talk.source()], [up]))
+      == "T2, T5, T4, T3, T1 in 300"
+    expect played(ann, add_playlist(ann, "Down", [talk.source()], [down]))
+      == "T3, T4, T2, T5, T1 in 300"
   })
 }
 
@@ -33,7 +36,7 @@ test "a rotation goes on from one commute to the next" with scenarios {
     ann = sign_up("ann")
     shows = ["A", "B", "C"].map(title => add_series(ann, title, [1800, 1800], serial: true))
     id = add_playlist(ann, "Long", shows.map(show => show.source()), [`"rotate_shows"`])
-    expect queue_of(ann, id) == "A1 B1 C1 A2 B2 C2"
+    expect played(ann, id) == "A1, B1, C1, A2, B2, C2 in 10800"
 
     // There's only time for one each day, and starting one doesn't use up the show's turn.
     for title in ["A1", "B1", "C1", "A2", "B2", "C2"] {
@@ -54,10 +57,10 @@ test "a show that keeps only its latest episode still waits for its turn" with s
     _ = finish(ann, daily.episodes[0])
     _ = add_episode(pat, daily.show, "D2", 2, 1800)
     expect pat.delete("/episodes/{daily.episodes[0]}").status() == 204
-    expect queue_of(ann, id) == "S1 D2"
+    expect played(ann, id) == "S1, D2 in 3600"
 
     // Only the listener can give the turn back.
     expect ann.delete("/me/progress/{daily.episodes[0]}").status() == 204
-    expect queue_of(ann, id) == "D2 S1"
+    expect played(ann, id) == "D2, S1 in 3600"
   })
 }

@@ -1,8 +1,8 @@
 import tasks
 import server/scenarios { day, wait }
 import ./scenes {
-  add_episode, add_playlist, add_series, add_show, episode_json, finish, played, publish, queue_of,
-  show_source, sign_up, titles, with_server,
+  add_episode, add_playlist, add_series, add_show, describe, episode_json, finish, played, publish,
+  show_source, sign_up, with_server,
 }
 
 with scenarios
@@ -11,8 +11,9 @@ test "sources follow each other or take turns, and no episode comes twice" {
   with_server(() => {
     ann = sign_up("ann")
     (a, b) = (add_series(ann, "A", [60, 60, 60]).source(), add_series(ann, "B", [60]).source())
-    expect queue_of(ann, add_playlist(ann, "Joined", [a, b, a])) == "A1 A2 A3 B1"
-    expect queue_of(ann, add_playlist(ann, "Mixed", [a, b, a], mix: "take_turns")) == "A1 B1 A2 A3"
+    expect played(ann, add_playlist(ann, "Joined", [a, b, a])) == "A1, A2, A3, B1 in 240"
+    expect played(ann, add_playlist(ann, "Mixed", [a, b, a], mix: "take_turns"))
+      == "A1, B1, A2, A3 in 240"
   })
 }
 
@@ -22,7 +23,7 @@ test "a show keeps its turns however much of it has been heard" {
     (a, b) = (add_series(ann, "A", [600; 7]), add_series(ann, "B", [600; 7]))
     for episode in a.episodes[..5] { _ = finish(ann, episode) }
     id = add_playlist(ann, "Mixed", [a.source(), b.source()], mix: "take_turns")
-    expect titles(ann.get("/playlists/{id}/queue?seconds=2400")) == "B1 A6 B2 A7"
+    expect played(ann, id, "?seconds=2400") == "B1, A6, B2, A7 in 2400"
   })
 }
 
@@ -32,15 +33,14 @@ test "a cap passes over what doesn't fit, along with the rest of its serial" {
     saga = add_series(ann, "S", [300, 900, 60], serial: true)
     talk = add_series(ann, "T", [900, 200, 100, 1])
     id = add_playlist(ann, "Ten", [saga.source(), talk.source()], [`{"cap":{"seconds":600}}`])
-    expect queue_of(ann, id) == "S1 T2 T3"
+    expect played(ann, id) == "S1, T2, T3 in 600"
 
     // A request can tighten the budget, but not loosen it.
     tighter = ann.get("/playlists/{id}/queue?seconds=450")
-    expect titles(tighter) == "S1 T3"
-    expect tighter.int_at("total_seconds") == 400 and tighter.int_at("budget_seconds") == 450
+    expect describe(tighter) == "S1, T3 in 400" and tighter.int_at("budget_seconds") == 450
     expect ann.get("/playlists/{id}/queue?seconds=9000").int_at("budget_seconds") == 600
-    expect titles(ann.get("/playlists/{id}/queue?episodes=1")) == "S1"
-    expect titles(ann.get("/playlists/{id}/queue?seconds=0")) == ""
+    expect played(ann, id, "?episodes=1") == "S1 in 300"
+    expect played(ann, id, "?seconds=0") == " in 0"
     expect ann.get("/playlists/{id}/queue?seconds=").status() == 400
   })
 }
@@ -56,9 +56,9 @@ test "the time left counts progress and speed, rounded up for each episode" {
     _ = ann.put("/me/following/{b.show}", `{"speed":0.5}`)
 
     queue = ann.get("/playlists/{id}/queue")
-    expect titles(queue) == "A2 B1" and queue.int_at("items.0.position_seconds") == 399
-    expect queue.int_at("items.0.seconds_left") == 401 and queue.int_at("total_seconds") == 601
-    expect titles(ann.get("/playlists/{id}/queue?seconds=400")) == "B1"
+    expect describe(queue) == "A2 399-1000, B1 in 601"
+    expect queue.int_at("items.0.seconds_left") == 401
+    expect played(ann, id, "?seconds=400") == "B1 in 200"
   })
 }
 
@@ -69,9 +69,9 @@ test "an episode waits for its release, and holds its serial back till then" {
     _ = add_episode(ann, show, "One", 1, 60, "2027-03-02T00:00:00Z")
     _ = add_episode(ann, show, "Two", 2, 60)
     id = add_playlist(ann, "Saga", [show_source(show)])
-    expect queue_of(ann, id) == ""
+    expect played(ann, id) == " in 0"
     wait(day)
-    expect queue_of(ann, id) == "One Two"
+    expect played(ann, id) == "One, Two in 120"
   })
 }
 
@@ -83,14 +83,14 @@ test "a queue follows the publisher's edits" {
     id = add_playlist(ann, "All", [`"following"`, b.source()])
     _ = ann.put("/me/progress/{a.episodes[0]}", `{"position_seconds":60}`)
     _ = ann.put("/me/progress/{a.episodes[1]}", `{"position_seconds":50}`)
-    expect queue_of(ann, id) == "A2 A3 B1"
+    expect played(ann, id) == "A2 50-60, A3, B1 in 130"
 
     // One that was heard gets longer, and one that was started is cut short of the position.
     _ = ann.put("/episodes/{a.episodes[0]}", episode_json("A1", 1, 90))
     _ = ann.put("/episodes/{a.episodes[1]}", episode_json("A2", 2, 40))
     _ = ann.delete("/shows/{b.show}")
     queue = ann.get("/playlists/{id}/queue")
-    expect titles(queue) == "A3" and queue.json_at("unavailable.0") == b.source()
+    expect describe(queue) == "A3 in 60" and queue.json_at("unavailable.0") == b.source()
   })
 }
 
@@ -99,13 +99,13 @@ test "what holds a serial back changes as its publisher edits it" {
     (pat, ann) = (sign_up("pat"), sign_up("ann"))
     saga = add_series(pat, "S", [900, 60, 60])
     id = add_playlist(ann, "Ten", [saga.source()], [`{"cap":{"seconds":600}}`])
-    expect queue_of(ann, id) == "S2 S3"
+    expect played(ann, id) == "S2, S3 in 120"
     _ = pat.put("/shows/{saga.show}", `{"title":"S","serial":true}`)
-    expect queue_of(ann, id) == ""
+    expect played(ann, id) == " in 0"
     _ = pat.put("/episodes/{saga.episodes[2]}", episode_json("S3", 0, 60))
-    expect queue_of(ann, id) == "S3"
+    expect played(ann, id) == "S3 in 60"
     _ = pat.delete("/episodes/{saga.episodes[0]}")
-    expect queue_of(ann, id) == "S3 S2"
+    expect played(ann, id) == "S3, S2 in 120"
   })
 }
 
@@ -121,13 +121,9 @@ test "a queue that's asked for during a renumbering and a report sees each whole
     }))
 
     expect replies.all(reply => reply.status() == 200)
-    for reply in replies[2..] {
-      expect ["S1 S2 in 300", "S2 S3 in 600", "S1 S3 in 500", "S3 S1 in 500"].has(
-        "{titles(reply)} in {reply.int_at("total_seconds")}"
-      )
-    }
-
-    expect queue_of(ann, id) == "S3 S1"
+    possible = ["S1, S2 in 300", "S2, S3 in 600", "S1, S3 in 500", "S3, S1 in 500"]
+    for reply in replies[2..] { expect possible.has(describe(reply)) }
+    expect played(ann, id) == "S3, S1 in 500"
   })
 }
 

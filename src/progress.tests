@@ -1,8 +1,8 @@
 import tasks
 import server/scenarios { checkpoint, wait }
 import ./scenes {
-  add_episode, add_playlist, add_series, add_show, episode_json, finish, played, queue_of, sign_up,
-  titles, with_server,
+  add_episode, add_playlist, add_series, add_show, episode_json, finish, played, sign_up,
+  with_server,
 }
 
 with scenarios
@@ -40,16 +40,15 @@ test "the latest report replaces the one before, even if it's further back" {
   with_server(() => {
     ann = sign_up("ann")
     saga = add_series(ann, "S", [600, 600], serial: true)
-    queue = "/playlists/{add_playlist(ann, "Saga", [saga.source()])}/queue"
-    for (report, expected, seconds) in [
-      (`{"finished":true}`, "S2", 600),
-      (`{"position_seconds":500}`, "S1 S2", 700),
-      (`{"position_seconds":100}`, "S1 S2", 1100),
-      (`{}`, "S1 S2", 1200),
+    id = add_playlist(ann, "Saga", [saga.source()])
+    for (report, expected) in [
+      (`{"finished":true}`, "S2 in 600"),
+      (`{"position_seconds":500}`, "S1 500-600, S2 in 700"),
+      (`{"position_seconds":100}`, "S1 100-600, S2 in 1100"),
+      (`{}`, "S1, S2 in 1200"),
     ] {
       expect ann.put("/me/progress/{saga.episodes[0]}", report).status() == 200
-      reply = ann.get(queue)
-      expect titles(reply) == expected and reply.int_at("total_seconds") == seconds
+      expect played(ann, id) == expected
     }
   })
 }
@@ -65,13 +64,13 @@ test "an episode that has been trimmed can be finished past its new end" {
       `{"position_seconds":600,"finished":false}`,
       `{"position_seconds":1000001,"finished":true}`,
     ] {
-      expect gus.put(path, report).status() == 400 and queue_of(gus, id) == "D1 D2"
+      expect gus.put(path, report).status() == 400 and played(gus, id) == "D1, D2 in 1190"
     }
 
     saved = gus.put(path, `{"position_seconds":600,"finished":true}`)
     expect saved.status() == 200
     expect saved.int_at("position_seconds") == 590 and saved.json_at("finished") == "true"
-    expect queue_of(gus, id) == "D2"
+    expect played(gus, id) == "D2 in 600"
   })
 }
 

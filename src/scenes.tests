@@ -97,13 +97,9 @@ pub fn add_playlist(
   author.post("/playlists", recipe_json(name, sources, steps, mix)).text_at("id")
 }
 
-// Returns the titles of a reply's items, separated by spaces.
+// Returns the titles in a list of shows or episodes, separated by spaces.
 pub fn titles(reply: Reply) -> Text {
   List.filled_by(reply.int_at("items.size"), at => reply.text_at("items.{at}.title")).join(" ")
-}
-
-pub fn queue_of(listener: TestClient, playlist: Str) -> Text {
-  titles(listener.get("/playlists/{playlist}/queue"))
 }
 
 pub fn cutting_cap(seconds: Int, minimum: Int) -> Text {
@@ -125,8 +121,7 @@ pub fn publish() -> Shows {
 }
 
 // Describes a queue, as in "N1, T1 0-1800 in 2400". A bare title plays from its start to its end.
-pub fn played(listener: TestClient, playlist: Str, query: Str = "") -> Text {
-  reply = listener.get("/playlists/{playlist}/queue{query}")
+pub fn describe(reply: Reply) -> Text {
   items = List.filled_by(reply.int_at("items.size"), at => {
     title = reply.text_at("items.{at}.title")
     from = reply.int_at("items.{at}.position_seconds")
@@ -136,6 +131,10 @@ pub fn played(listener: TestClient, playlist: Str, query: Str = "") -> Text {
   })
 
   "{items.join(", ")} in {reply.int_at("total_seconds")}"
+}
+
+pub fn played(listener: TestClient, playlist: Str, query: Str = "") -> Text {
+  describe(listener.get("/playlists/{playlist}/queue{query}"))
 }
 
 pub fn explain(listener: TestClient, playlist: Str, episode: Str, query: Str = "") -> Reply {

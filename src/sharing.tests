@@ -2,7 +2,7 @@
 import server/scenarios { TestClient, anonymous }
 import server/two_worlds
 import ./scenes {
-  add_playlist, add_series, finish, playlist_source, queue_of, recipe_json, sign_up, with_server,
+  add_playlist, add_series, finish, playlist_source, played, recipe_json, sign_up, with_server,
 }
 
 with scenarios
@@ -23,7 +23,7 @@ test "a shared playlist runs on each listener's own progress, and only its autho
 
     expect share(ann, id) == 204
     _ = bo.put("/me/speed", `{"speed":2}`)
-    expect queue_of(ann, id) == "S2" and queue_of(bo, id) == "S1 S2"
+    expect played(ann, id) == "S2 in 600" and played(bo, id) == "S1, S2 in 600"
     expect anonymous().get("/playlists/{id}/queue").status() == 401
 
     edited = recipe_json("Mine", [saga.source()])
@@ -62,10 +62,10 @@ test "a playlist that's taken back stops feeding other people's" {
     outer = add_playlist(ann, "Outer", [playlist_source(inner)])
     expect share(ann, outer) == 409 and share(ann, inner) == 204 and share(ann, outer) == 204
     own = add_playlist(bo, "Bo's", [playlist_source(outer)])
-    expect queue_of(bo, own) == "A1"
+    expect played(bo, own) == "A1 in 60"
 
     stop_sharing(ann, inner)
-    expect queue_of(bo, own) == "" and queue_of(ann, outer) == "A1"
+    expect played(bo, own) == " in 0" and played(ann, outer) == "A1 in 60"
     expect bo.get("/playlists/{own}/queue").json_at("unavailable.0") == playlist_source(inner)
   })
 }
@@ -110,7 +110,7 @@ test "nobody can tell how the author of a shared playlist listens" {
       else => ann.put("/me/speed", `{"speed":2}`)
     })
 
-    expect queue_of(bo, id) == "S1 S2"
+    expect played(bo, id) == "S1, S2 in 1200"
     expect bo.delete("/me/fields/{saga.show}").status() == 404
     expect bo.put("/me/fields/{saga.show}", `{"fields":{"rating":2}}`).status() == 200
     _ = add_playlist(bo, "Copy", [playlist_source(id)])
@@ -131,11 +131,11 @@ test "a member who leaves takes their shows and playlists, and other listeners k
     ]
 
     for (path, body) in rows { expect bo.put(path, body).status() == 200 }
-    expect queue_of(bo, own) == "A2 B1"
+    expect played(bo, own) == "A2, B1 in 120"
 
     expect ann.delete("/me").status() == 204
     expect scenarios.becomes_true(1m, () => bo.get("/shows/{gone.show}").status() == 404)
-    expect queue_of(bo, own) == ""
+    expect played(bo, own) == " in 0"
     expect bo.get("/playlists/{own}/queue").json_at("unavailable") == "[{playlist_source(picks)}]"
     for (path, _) in rows { expect bo.delete(path).status() == 204 }
   })

@@ -3,7 +3,7 @@ import json
 import tasks
 import server/scenarios { TestClient, kill, start, wait }
 import ./scenes {
-  add_playlist, add_series, finish, played, playlist_source, queue_of, sign_up, titles, with_server,
+  add_playlist, add_series, describe, finish, played, playlist_source, sign_up, with_server,
 }
 
 with scenarios
@@ -22,7 +22,7 @@ test "sources' turns go on from one commute to the next, for each listener" {
     commute = add_playlist(ann, "Commute", sources, [`{"cap":{"seconds":2400}}`], "take_turns")
     for title in ["A1", "B1", "C1", "A2", "B2", "C2"] {
       queue = ann.get("/playlists/{commute}/queue")
-      expect titles(queue) == title
+      expect describe(queue) == "{title} in 1800"
       finish_later(ann, queue.text_at("items.0.id"))
     }
 
@@ -30,18 +30,18 @@ test "sources' turns go on from one commute to the next, for each listener" {
     kill()
     start([])
     open = add_playlist(ann, "Open", sources, mix: "take_turns")
-    first_six = "/playlists/{open}/queue?episodes=6"
-    expect titles(ann.get(first_six)) == "B3 C3 A4 B4 C4 A5"
+    first_six = "?episodes=6"
+    expect played(ann, open, first_six) == "B3, C3, A4, B4, C4, A5 in 10800"
 
     // Starting an episode uses up no turn, and `in_order` has none.
     wait(1s)
     expect ann.put("/me/progress/{shows[1].episodes[2]}", `{"position_seconds":100}`).status()
       == 200
-    expect titles(ann.get(first_six)) == "B3 C3 A4 B4 C4 A5"
-    expect queue_of(ann, add_playlist(ann, "Joined", sources)).starts_with("A4 A5 ")
+    expect played(ann, open, first_six) == "B3 100-1800, C3, A4, B4, C4, A5 in 10700"
+    expect played(ann, add_playlist(ann, "Joined", sources)).starts_with("A4, A5, ")
 
     expect ann.put("/playlists/{open}/sharing", "").status() == 204
-    expect titles(bob.get(first_six)) == "A1 B1 C1 A2 B2 C2"
+    expect played(bob, open, first_six) == "A1, B1, C1, A2, B2, C2 in 10800"
   })
 }
 
@@ -53,18 +53,18 @@ test "a source's last turn is the latest of its shows', also in a playlist that'
     comedy = add_playlist(ann, "Comedy", [d.source(), e.source()])
     evening = add_playlist(ann, "Evening", [playlist_source(comedy), h.source()], mix: "take_turns")
     outer = add_playlist(ann, "Outer", [playlist_source(evening)])
-    expect queue_of(ann, evening) == "D1 H1 D2 H2 D3 H3 E1 E2 E3"
+    expect played(ann, evening) == "D1, H1, D2, H2, D3, H3, E1, E2, E3 in 16200"
 
     finish_later(ann, h.episodes[0])
     finish_later(ann, e.episodes[0])
     for id in [evening, outer] {
-      expect queue_of(ann, id) == "H2 D1 H3 D2 D3 E2 E3"
+      expect played(ann, id) == "H2, D1, H3, D2, D3, E2, E3 in 12600"
       expect ann.get("/playlists/{id}/explain/{d.episodes[0]}").int_at("index") == 1
     }
 
     // Comedy can give no more of E, so E's turn no longer counts against it.
     for episode in e.episodes[1..] { finish_later(ann, episode) }
-    expect queue_of(ann, evening) == "D1 H2 D2 H3 D3"
+    expect played(ann, evening) == "D1, H2, D2, H3, D3 in 9000"
   })
 }
 
@@ -77,7 +77,8 @@ test "two sources that draw on one show tie, and the first leads" {
     late = playlist_source(add_playlist(ann, "Late", [f.source()], [from_three]))
     early = playlist_source(add_playlist(ann, "Early", [f.source()], [up_to_two]))
     finish_later(ann, f.episodes[2])
-    expect queue_of(ann, add_playlist(ann, "Both", [late, early], mix: "take_turns")) == "F4 F1 F2"
+    expect played(ann, add_playlist(ann, "Both", [late, early], mix: "take_turns"))
+      == "F4, F1, F2 in 5400"
   })
 }
 
