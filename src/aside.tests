@@ -1,14 +1,13 @@
 // Tests of what mixes and rotations set aside, because a later step would leave it out.
 import server/scenarios { TestClient, wait }
 import ./scenes {
-  add_playlist, add_series, cutting_cap, describe, explain, finish, log_in, only_reason, played,
-  playlist_source, Series, publish, sign_up, with_server,
+  add_playlist, add_series, cutting_cap, describe, explain, finish, keep_if, log_in, only_reason,
+  played, playlist_source, Series, publish, sign_up, with_server,
 }
 
 with scenarios
 
 const capped = `{"cap":{"seconds":2400}}`
-const short_only = `{"filter":{"all_of":[{"field":"length_seconds","op":"at_most","value":2400}]}}`
 
 // Returns A, B and C. Only B1 is too long for a commute.
 fn publish_long_b1(publisher: TestClient) -> List<Series> {
@@ -25,7 +24,8 @@ test "an episode that's too long doesn't cost its show its turns" {
     sources = shows.map(show => show.source())
     commute = add_playlist(fay, "Commute", sources, [capped], "take_turns")
     open = add_playlist(fay, "Open", sources, mix: "take_turns")
-    short = add_playlist(fay, "Short", sources, [short_only, capped], "take_turns")
+    fits = keep_if("length_seconds", "at_most", "2400")
+    short = add_playlist(fay, "Short", sources, [fits, capped], "take_turns")
     round = add_playlist(fay, "Round", sources, [`"rotate_shows"`, capped])
     for (id, query, reason) in [
       (commute, "", "step 0: does_not_fit"),
@@ -112,8 +112,9 @@ test "filters keep a pick, so they set aside neither it nor its serial" {
     (pat, fay) = (sign_up("pat"), sign_up("fay"))
     saga = add_series(pat, "S", [2700, 300, 300], serial: true)
     sources = [saga.source(), add_series(pat, "Q", [200; 3]).source()]
-    mixed = add_playlist(fay, "Mixed", sources, [short_only], "take_turns")
-    round = add_playlist(fay, "Round", sources, [`"rotate_shows"`, short_only])
+    drops_s1 = keep_if("length_seconds", "at_most", "2400")
+    mixed = add_playlist(fay, "Mixed", sources, [drops_s1], "take_turns")
+    round = add_playlist(fay, "Round", sources, [`"rotate_shows"`, drops_s1])
     expect played(fay, mixed) == "Q1, Q2, Q3 in 600"
 
     pick = "?first={saga.episodes[0]}"
@@ -131,7 +132,7 @@ test "an episode that fits alone, but not after others, uses up its turn" {
     expect played(hal, mixed) == "N1, N2, U2 in 1300"
     expect only_reason(explain(hal, mixed, u.episodes[0])) == "{mixed} step 0: does_not_fit"
 
-    brief = `{"filter":{"all_of":[{"field":"seconds_left","op":"at_most","value":700}]}}`
+    brief = keep_if("seconds_left", "at_most", "700")
     expect played(hal, add_playlist(hal, "Brief", sources, [brief, cap], "take_turns"))
       == "N1, U2, N2 in 1300"
   })

@@ -1,5 +1,7 @@
 import server/scenarios
-import ./scenes { add_episode, add_playlist, add_show, played, show_source, sign_up, with_server }
+import ./scenes {
+  add_episode, add_playlist, add_show, keep_if, played, show_source, sign_up, with_server,
+}
 
 test "text goes by code point, once its case is folded by Unicode's default rule" with scenarios {
   with_server(() => {
@@ -11,8 +13,8 @@ test "text goes by code point, once its case is folded by Unicode's default rule
 
     for (step, expected) in [
       (`{"sort":{"by":"title"}}`, "10, 9, İstanbul, Straße, Zoo, Émile in 360"),
-      (`{"filter":{"all_of":[{"field":"title","op":"equals","value":"STRASSE"}]}}`, "Straße in 60"),
-      (`{"filter":{"all_of":[{"field":"title","op":"contains","value":"istanbul"}]}}`, " in 0"),
+      (keep_if("title", "equals", `"STRASSE"`), "Straße in 60"),
+      (keep_if("title", "contains", `"istanbul"`), " in 0"),
     ] {
       expect played(hal, add_playlist(hal, "Words", [show_source(show)], [step])) == expected
     }

@@ -1,22 +1,10 @@
 import server/scenarios { TestClient, day, wait }
 import ./scenes {
-  add_episode, add_playlist, add_series, add_show, finish, played, recipe_json, show_source,
-  sign_up, with_server,
+  add_episode, add_playlist, add_series, add_show, condition, filter_step, finish, keep_if, played,
+  recipe_json, show_source, sign_up, with_server,
 }
 
 with scenarios
-
-// `value` is JSON.
-fn condition(field: Str, op: Str, value: Str) -> Text {
-  `{"field":"FIELD","op":"OP","value":VALUE}`
-    .replace("FIELD", field)
-    .replace("OP", op)
-    .replace("VALUE", value)
-}
-
-fn filter_step(list: Str, conditions: [Text]) -> Text {
-  "\{\"filter\":\{\"{list}\":[{conditions.join(",")}]}}"
-}
 
 fn kept(listener: TestClient, sources: [Text], list: Str, conditions: [Text]) -> Text {
   played(listener, add_playlist(listener, "Some", sources, [filter_step(list, conditions)]))
@@ -67,7 +55,7 @@ test "fresh news goes stale" {
     ann = sign_up("ann")
     show = add_show(ann, "News")
     _ = add_episode(ann, show, "Monday", 1, 300, "2027-03-01T06:00:00Z")
-    fresh = filter_step("all_of", [condition("age_seconds", "at_most", "86400")])
+    fresh = keep_if("age_seconds", "at_most", "86400")
     id = add_playlist(ann, "Fresh", [show_source(show)], [fresh])
     expect played(ann, id) == "Monday in 300"
     wait(day)

@@ -2,19 +2,13 @@
 // that model.tests shares with the program.
 import random { Rng }
 import server/private_rows { Private }
-import server/saved_state
-import ./access
 import ./episodes { EpisodeReply }
 import ./listening { Progress }
 import ./playback
 import ./queue { Limits }
 import ./recipe { Playlist, Recipe, Source, Step }
 import ./state { State }
-import ./worlds { now, random_limits, random_world, World, world_of_parts }
-
-fn ann() -> access.Viewer {
-  access.writer_for(saved_state.fake_tx("ann", Moment.epoch()))
-}
+import ./worlds { ann, now, random_limits, random_world, World, world_of_parts }
 
 fn save(edit state: State, recipe: Recipe) -> Text {
   id = "new {state.playlists.size()}"

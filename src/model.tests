@@ -2,8 +2,6 @@
 // The model shares some types with the program, but calls none of its code.
 import error
 import random
-import server/saved_state
-import ./access
 import ./fields { Field, Value }
 import ./filters { Condition, Filter }
 import ./ordering { Sort }
@@ -12,7 +10,7 @@ import ./queue { Limits }
 import ./recipe { Recipe, Source, Step }
 import ./state { State }
 import ./tracing { Omission, Place }
-import ./worlds { now, random_limits, random_world, Row, Series, World, world_of_parts }
+import ./worlds { ann, now, random_limits, random_world, Row, Series, World, world_of_parts }
 
 fn Row.is_heard(self) -> Bool { @finished is not none or @position >= @length }
 
@@ -350,10 +348,6 @@ fn World.left_out(self, id: Str, asked: Limits, pick: Row?, row: Row) -> List<Om
   found = @omissions(id, row, asked, @usable(pick))
   if not found.is_empty() { return found }
   [Omission { at: Place { playlist: id, stage: :sources }, reason: "not_in_sources" }]
-}
-
-fn ann() -> access.Viewer {
-  access.writer_for(saved_state.fake_tx("ann", Moment.epoch()))
 }
 
 fn reply_for_ann(state: State, id: Str, asked: Limits, pick: Row?) -> playback.QueueReply {

@@ -1,8 +1,8 @@
 // Tests of hearing a long episode in parts.
 import server/scenarios { Reply, TestClient, kill, start, wait }
 import ./scenes {
-  add_playlist, add_series, cut_at, cutting_cap, explain, only_reason, played, playlist_source,
-  publish, recipe_json, Shows, sign_up, with_server,
+  add_drive, add_playlist, add_series, cut_at, cutting_cap, explain, keep_if, only_reason, played,
+  playlist_source, publish, recipe_json, Shows, sign_up, with_server,
 }
 
 with scenarios
@@ -17,14 +17,12 @@ fn report_stops(listener: TestClient, queue: Reply) {
 
 test "each commute resumes the part that ended the last, for each listener" {
   with_server(() => {
-    Shows { news, talk, saga, .. } = publish()
+    shows = publish()
+    Shows { talk, saga, .. } = shows
     (cara, dan) = (sign_up("cara"), sign_up("dan"))
-    fresh = add_playlist(cara, "Fresh", [news.source()], [`{"cap":{"episodes":1}}`])
-    long = add_playlist(cara, "Long", [talk.source(), saga.source()], [`"rotate_shows"`])
-    sources = [playlist_source(fresh), playlist_source(long)]
-    drive = add_playlist(cara, "Drive", sources, [cutting_cap(2400, 300)])
+    drive = add_drive(cara, shows)
 
-    first = cara.get("/playlists/{drive}/queue")
+    first = cara.get("/playlists/{drive.id}/queue")
     expect first.int_at("items.0.play_seconds") == 600
     expect first.int_at("items.1.play_seconds") == 1800
     expect first.int_at("items.1.seconds_left") == 4000
@@ -38,26 +36,24 @@ test "each commute resumes the part that ended the last, for each listener" {
       if day == 2 {
         kill()
         start([])
-        expect cut_at(explain(cara, drive, talk.episodes[0])) is none
-        part = explain(cara, drive, saga.episodes[0])
-        expect cut_at(part) == "{drive} step 0"
+        expect cut_at(explain(cara, drive.id, talk.episodes[0])) is none
+        part = explain(cara, drive.id, saga.episodes[0])
+        expect cut_at(part) == "{drive.id} step 0"
         expect part.int_at("index") == 2 and part.int_at("left_out.size") == 0
       }
 
-      queue = cara.get("/playlists/{drive}/queue")
-      expect cara.get("/playlists/{drive}/queue").body == queue.body
-      expect played(cara, drive) == expected
+      queue = cara.get("/playlists/{drive.id}/queue")
+      expect cara.get("/playlists/{drive.id}/queue").body == queue.body
+      expect played(cara, drive.id) == expected
       report_stops(cara, queue)
     }
 
-    for id in [fresh, long, drive] {
-      expect cara.put("/playlists/{id}/sharing", "").status() == 204
-    }
-
-    expect played(dan, drive) == "N1, T1 0-1800 in 2400"
-    expect only_reason(explain(dan, drive, saga.episodes[0])) == "{drive} step 0: does_not_fit"
-    expect explain(dan, drive, talk.episodes[0]).json_at("cut_at")
-      == explain(dan, drive, saga.episodes[0]).json_at("left_out.0.at")
+    drive.share(cara)
+    expect played(dan, drive.id) == "N1, T1 0-1800 in 2400"
+    expect only_reason(explain(dan, drive.id, saga.episodes[0]))
+      == "{drive.id} step 0: does_not_fit"
+    expect explain(dan, drive.id, talk.episodes[0]).json_at("cut_at")
+      == explain(dan, drive.id, saga.episodes[0]).json_at("left_out.0.at")
   })
 }
 
@@ -110,7 +106,7 @@ test "a source's part never grows, and a later cap counts it, shortens it or pas
       expect cut_at(explain(dan, walk, saga.episodes[0], query)) == expected
     }
 
-    short = `{"filter":{"all_of":[{"field":"seconds_left","op":"at_most","value":1500}]}}`
+    short = keep_if("seconds_left", "at_most", "1500")
     expect played(dan, add_playlist(dan, "Short", [playlist_source(walk)], [short]))
       == "Q1, Q2 in 400"
   })

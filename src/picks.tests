@@ -2,8 +2,8 @@
 import tasks
 import server/scenarios { checkpoint, wait }
 import ./scenes {
-  add_episode, add_playlist, cut_at, cutting_cap, explain, finish, log_in, only_reason, played,
-  playlist_source, publish, Series, Shows, sign_up, with_server,
+  add_drive, add_episode, add_playlist, cut_at, cutting_cap, explain, finish, keep_if, log_in,
+  only_reason, played, playlist_source, publish, Series, Shows, sign_up, with_server,
 }
 
 with scenarios
@@ -11,18 +11,12 @@ with scenarios
 // Returns the query that picks the episode with that number.
 fn first(series: Series, number: Int) -> Text { "?first={series.episodes[number - 1]}" }
 
-// Returns the id of Cara's Drive.
+// Returns the id of a Drive that Cara has shared.
 fn share_drive(shows: Shows) -> Text {
   cara = sign_up("cara")
-  fresh = add_playlist(cara, "Fresh", [shows.news.source()], [`{"cap":{"episodes":1}}`])
-  long = add_playlist(cara, "Long", [shows.talk.source(), shows.saga.source()], [`"rotate_shows"`])
-  sources = [playlist_source(fresh), playlist_source(long)]
-  drive = add_playlist(cara, "Drive", sources, [cutting_cap(2400, 300)])
-  for id in [fresh, long, drive] {
-    expect cara.put("/playlists/{id}/sharing", "").status() == 204
-  }
-
-  drive
+  drive = add_drive(cara, shows)
+  drive.share(cara)
+  drive.id
 }
 
 test "a pick of any show goes in front of what the sources give, and isn't remembered" {
@@ -70,7 +64,6 @@ test "caps count a pick, and may cut it or pass it over" {
   })
 }
 
-const short_only = `{"filter":{"all_of":[{"field":"length_seconds","op":"at_most","value":600}]}}`
 const by_length = `{"sort":{"by":"length_seconds"}}`
 
 test "filters keep a pick, and sorts and rotations arrange the others as if it weren't there" {
@@ -78,7 +71,8 @@ test "filters keep a pick, and sorts and rotations arrange the others as if it w
     Shows { news, talk, quick, .. } = publish()
     eve = sign_up("eve")
     sources = [news.source(), quick.source(), talk.source()]
-    shorts = add_playlist(eve, "Shorts", sources, [short_only, by_length])
+    drops_talk = keep_if("length_seconds", "at_most", "600")
+    shorts = add_playlist(eve, "Shorts", sources, [drops_talk, by_length])
     expect played(eve, shorts, first(talk, 2)) == "T2, Q1, Q2, N1, N2, N3, N4 in 6800"
     expect only_reason(explain(eve, shorts, talk.episodes[0], first(talk, 2)))
       == "{shorts} step 0: filtered_out"

@@ -2,9 +2,7 @@
 import error
 import tasks
 import server/private_rows { Private }
-import server/saved_state
 import server/scenarios { set_disk_fault }
-import ./access
 import ./catalog { Episode, EpisodeDetails, Show }
 import ./filters { Condition, Filter }
 import ./nesting
@@ -16,10 +14,11 @@ import ./scenes {
   with_server,
 }
 import ./state { State }
+import ./worlds { ann }
 
 test "a playlist has at most 100 sources, 20 steps, and 20 conditions in a list" with scenarios {
   with_server(() => {
-    ann = sign_up("ann")
+    bo = sign_up("bo")
     for (extra, status) in [(0, 201), (1, 400)] {
       conditions = List<Text>.filled(20 + extra, `{"field":"serial","op":"equals","value":true}`)
       filter = `{"filter":{"any_of":[ALL]}}`.replace("ALL", conditions.join(","))
@@ -28,7 +27,7 @@ test "a playlist has at most 100 sources, 20 steps, and 20 conditions in a list"
         recipe_json("Long", [`"following"`], List<Text>.filled(20 + extra, `"rotate_shows"`)),
         recipe_json("Picky", [`"following"`], [filter]),
       ] {
-        expect ann.post("/playlists", recipe).status() == status
+        expect bo.post("/playlists", recipe).status() == status
       }
     }
   })
@@ -36,16 +35,16 @@ test "a playlist has at most 100 sources, 20 steps, and 20 conditions in a list"
 
 test "a subject has at most 20 fields of 200 bytes, and a body 64 KiB" with scenarios {
   with_server(() => {
-    ann = sign_up("ann")
-    path = "/me/fields/{add_show(ann, "Saga")}"
+    bo = sign_up("bo")
+    path = "/me/fields/{add_show(bo, "Saga")}"
     for (extra, status, body_status) in [(0, 200, 200), (1, 400, 413)] {
       many = List.filled_by(20 + extra, at => "\"f{at}\":1").join(",")
       long = "\"note\":\"{"é".repeat(100)}{"a".repeat(extra)}\""
       for fields in [many, long] {
-        expect ann.put(path, `{"fields":{ALL}}`.replace("ALL", fields)).status() == status
+        expect bo.put(path, `{"fields":{ALL}}`.replace("ALL", fields)).status() == status
       }
 
-      expect ann.put(path, `{"fields":{}}`.pad_end(65_536 + extra)).status() == body_status
+      expect bo.put(path, `{"fields":{}}`.pad_end(65_536 + extra)).status() == body_status
     }
   })
 }
@@ -85,8 +84,8 @@ fn play(
 ) {
   recipe = Recipe { name: "Large", sources: copy sources, mix, steps: copy steps }
   state.playlists.put("large", Private("ann", Playlist { recipe }))
-  ann = access.writer_for(saved_state.fake_tx("ann", Moment.epoch()))
-  reply = playback.queue_reply(state, ann, "large", Limits { seconds: 2400 }, Moment.epoch(), pick)
+  reply =
+    playback.queue_reply(state, ann(), "large", Limits { seconds: 2400 }, Moment.epoch(), pick)
   expect reply.items.size == 40
   expect pick is none or reply.items[0].episode.value.id == pick
 }
@@ -134,10 +133,9 @@ test "finding that a source is private takes less memory than its recipe" {
   var state = State {}
   state.playlists.put("large", Private("bo", Playlist { recipe: large }))
 
-  ann = access.writer_for(saved_state.fake_tx("ann", Moment.epoch()))
   own = Recipe { name: "Own", sources: [:playlist("large")] }
   parts = tasks.isolated(limits: tasks.Limits { memory: 32_768 }, () => {
-    nesting.parts_of(state.playlists, ann, "own", own)
+    nesting.parts_of(state.playlists, ann(), "own", own)
   })
 
   expect parts.is_empty()

@@ -102,6 +102,23 @@ pub fn titles(reply: Reply) -> Text {
   List.filled_by(reply.int_at("items.size"), at => reply.text_at("items.{at}.title")).join(" ")
 }
 
+// `value` is JSON.
+pub fn condition(field: Str, op: Str, value: Str) -> Text {
+  `{"field":"FIELD","op":"OP","value":VALUE}`
+    .replace("FIELD", field)
+    .replace("OP", op)
+    .replace("VALUE", value)
+}
+
+pub fn filter_step(list: Str, conditions: [Text]) -> Text {
+  "\{\"filter\":\{\"{list}\":[{conditions.join(",")}]}}"
+}
+
+// Returns a filter with just that condition.
+pub fn keep_if(field: Str, op: Str, value: Str) -> Text {
+  filter_step("all_of", [condition(field, op, value)])
+}
+
 pub fn cutting_cap(seconds: Int, minimum: Int) -> Text {
   `{"cap":{"seconds":TIME,"min_part_seconds":MINIMUM}}`
     .replace("TIME", "{seconds}")
@@ -117,6 +134,27 @@ pub fn publish() -> Shows {
     talk: add_series(pat, "T", [4000; 2]),
     quick: add_series(pat, "Q", [200; 2]),
     saga: add_series(pat, "S", [2520, 300, 900], serial: true),
+  }
+}
+
+pub data Drive { id: Text, sources: List<Text> }
+
+// Drive has 2,400 seconds for one episode of N and then a rotation of T and S. It may end in a
+// part.
+pub fn add_drive(author: TestClient, shows: Shows) -> Drive {
+  Shows { news, talk, saga, .. } = shows
+  fresh = add_playlist(author, "Fresh", [news.source()], [`{"cap":{"episodes":1}}`])
+  long = add_playlist(author, "Long", [talk.source(), saga.source()], [`"rotate_shows"`])
+  sources: List<Text> = [fresh, long]
+  id = add_playlist(author, "Drive", sources.map(it => playlist_source(it)), [
+    cutting_cap(2400, 300),
+  ])
+  Drive { id, sources }
+}
+
+pub fn Drive.share(self, author: TestClient) {
+  for id in @sources + [@id] {
+    expect author.put("/playlists/{id}/sharing", "").status() == 204
   }
 }
 
@@ -152,7 +190,9 @@ pub fn cut_at(reply: Reply) -> Text? {
   if reply.json_at("cut_at") == "null" { none } else { place(reply, "cut_at") }
 }
 
+// Returns why an episode is left out, as in "ID step 1: does_not_fit".
 pub fn only_reason(reply: Reply) -> Text {
-  expect reply.int_at("left_out.size") == 1 and cut_at(reply) is none
+  expect reply.json_at("in_queue") == "false" and cut_at(reply) is none
+  expect reply.int_at("left_out.size") == 1
   "{place(reply, "left_out.0.at")}: {reply.text_at("left_out.0.reason")}"
 }

@@ -1,23 +1,10 @@
-import server/scenarios { Reply, TestClient }
+import server/scenarios
 import ./scenes {
-  add_episode, add_playlist, add_series, finish, playlist_source, sign_up, with_server,
+  add_episode, add_playlist, add_series, explain, finish, keep_if, only_reason, playlist_source,
+  sign_up, with_server,
 }
 
 with scenarios
-
-const short_only = `{"filter":{"all_of":[{"field":"length_seconds","op":"below","value":1000}]}}`
-
-fn explain(listener: TestClient, playlist: Str, episode: Str, query: Str = "") -> Reply {
-  listener.get("/playlists/{playlist}/explain/{episode}{query}")
-}
-
-// Returns the only reason, as in "step 1: does_not_fit".
-fn summary(reply: Reply) -> Text {
-  expect reply.int_at("left_out.size") == 1 and reply.json_at("in_queue") == "false"
-  stage = reply.text_at("left_out.0.at.stage")
-  index = if stage == "step" { " {reply.int_at("left_out.0.at.step_index")}" } else { "" }
-  "{stage}{index}: {reply.text_at("left_out.0.reason")}"
-}
 
 test "each way of being left out names its step" {
   with_server(() => {
@@ -26,8 +13,13 @@ test "each way of being left out names its step" {
     other = add_series(ann, "O", [60])
     coming = add_episode(ann, talk.show, "Soon", 99, 60, "9999-01-01T00:00:00Z")
     _ = finish(ann, talk.episodes[0])
-    steps = [short_only, `{"cap":{"seconds":600,"per_show":4}}`, `{"cap":{"episodes":3}}`]
-    id = add_playlist(ann, "Talk", [talk.source()], steps.map(step => step))
+    caps: List<Text> = [`{"cap":{"seconds":600,"per_show":4}}`, `{"cap":{"episodes":3}}`]
+    id = add_playlist(
+      ann,
+      "Talk",
+      [talk.source()],
+      [keep_if("length_seconds", "below", "1000")] + caps,
+    )
 
     for (episode, expected) in [
       (other.episodes[0], "sources: not_in_sources"),
@@ -39,7 +31,7 @@ test "each way of being left out names its step" {
       (talk.episodes[6], "step 2: episode_limit"),
       (talk.episodes[7], "step 1: show_limit"),
     ] {
-      expect summary(explain(ann, id, episode, "?seconds=120")) == expected
+      expect only_reason(explain(ann, id, episode, "?seconds=120")) == "{id} {expected}"
     }
 
     queued = explain(ann, id, talk.episodes[4])
@@ -52,9 +44,9 @@ test "a serial's episode names the one that holds it back" {
   with_server(() => {
     ann = sign_up("ann")
     saga = add_series(ann, "S", [60, 2000, 60, 60], serial: true)
-    reply =
-      explain(ann, add_playlist(ann, "Short", [saga.source()], [short_only]), saga.episodes[3])
-    expect summary(reply) == "step 0: waits_for_earlier_episode"
+    id = add_playlist(ann, "Short", [saga.source()], [keep_if("length_seconds", "below", "1000")])
+    reply = explain(ann, id, saga.episodes[3])
+    expect only_reason(reply) == "{id} step 0: waits_for_earlier_episode"
     expect reply.text_at("left_out.0.waits_for") == saga.episodes[1]
   })
 }
@@ -64,7 +56,8 @@ test "a step in another playlist is to blame only if the episode never got furth
     ann = sign_up("ann")
     talk = add_series(ann, "T", [2000])
     no_time = `{"cap":{"seconds":1}}`
-    short = add_playlist(ann, "Short", [talk.source()], [short_only])
+    short =
+      add_playlist(ann, "Short", [talk.source()], [keep_if("length_seconds", "below", "1000")])
     brief = add_playlist(ann, "Brief", [talk.source()], [no_time])
     both = add_playlist(ann, "Both", [short, brief, short].map(id => playlist_source(id)))
     reply = explain(ann, both, talk.episodes[0])
@@ -74,7 +67,6 @@ test "a step in another playlist is to blame only if the episode never got furth
 
     direct = add_playlist(ann, "Direct", [playlist_source(short), talk.source()], [no_time])
     blamed = explain(ann, direct, talk.episodes[0])
-    expect summary(blamed) == "step 0: does_not_fit"
-      and blamed.text_at("left_out.0.at.playlist") == direct
+    expect only_reason(blamed) == "{direct} step 0: does_not_fit"
   })
 }

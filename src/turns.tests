@@ -3,7 +3,8 @@ import json
 import tasks
 import server/scenarios { TestClient, kill, start, wait }
 import ./scenes {
-  add_playlist, add_series, describe, finish, played, playlist_source, sign_up, with_server,
+  add_playlist, add_series, describe, finish, keep_if, played, playlist_source, sign_up,
+  with_server,
 }
 
 with scenarios
@@ -72,8 +73,8 @@ test "two sources that draw on one show tie, and the first leads" {
   with_server(() => {
     ann = sign_up("ann")
     f = add_series(ann, "F", [1800; 4])
-    from_three = `{"filter":{"all_of":[{"field":"number","op":"at_least","value":3}]}}`
-    up_to_two = `{"filter":{"all_of":[{"field":"number","op":"at_most","value":2}]}}`
+    from_three = keep_if("number", "at_least", "3")
+    up_to_two = keep_if("number", "at_most", "2")
     late = playlist_source(add_playlist(ann, "Late", [f.source()], [from_three]))
     early = playlist_source(add_playlist(ann, "Early", [f.source()], [up_to_two]))
     finish_later(ann, f.episodes[2])

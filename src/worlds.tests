@@ -1,6 +1,8 @@
 // Draws the small random worlds that model.tests runs in, and stores them as the server would.
 import random { Rng }
 import server/private_rows { Private }
+import server/saved_state
+import ./access
 import ./catalog { Episode, EpisodeDetails, Show }
 import ./fields { Field, Fields, Kind, Name, Property, Value }
 import ./filters { Condition, Filter, Operator }
@@ -11,6 +13,11 @@ import ./recipe { Mix, Playlist, Recipe, Source, Step }
 import ./state { State }
 
 pub const now = 1_000
+
+// The listener whose queues are tested.
+pub fn ann() -> access.Viewer {
+  access.writer_for(saved_state.fake_tx("ann", Moment.epoch()))
+}
 
 // All that's true of a show for Ann.
 pub data Series {

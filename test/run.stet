@@ -6,6 +6,7 @@ import settings
 import tasks
 import unix
 import web
+import ./program
 
 data Login is Json { name: Text, password: Text }
 data Joined is Json { token: Text }
@@ -14,15 +15,6 @@ data Item is Json { number: Int }
 data Queue is Json { items: List<Item>, total_seconds: Int }
 
 const most_episodes = 10_000
-
-// Starts the server, and waits until it says that it's ready.
-fn start() -> exec.Child {
-  program = settings.program("PROGRAM") else panic("PROGRAM isn't set")
-  options = exec.Start { output: :pipe, error: :inherit, overrides: exec.any_environment() }
-  :started(server) = exec.start(program, options) else panic("the server didn't start")
-  if Exec.stream(server, :output)?.next() is none { panic("the server didn't start") }
-  server
-}
 
 fn publish(api: web.Client, show: Str, number: Int) {
   episode = json.object()
@@ -36,7 +28,7 @@ fn publish(api: web.Client, show: Str, number: Int) {
 
 fn main() {
   url = settings.url("URL") else panic("URL isn't set")
-  var api = web.Client { site: web.site(url) }, server = start()
+  var api = web.Client { site: web.site(url) }, server = program.start()
   login = Login { name: "ann", password: "a long password" }
   token = api.post_json<Joined>("/join", json.encode(login)).token
   api.auth = web.bearer_from_secret(copy token, url)
@@ -52,7 +44,7 @@ fn main() {
 
   // It's all really on the disk.
   _ = exec.stop(server, :kill, 0s)
-  server = start()
+  server = program.start()
   whole = api.get_json<Queue>("/playlists/{playlist}/queue?episodes={most_episodes}")
   if whole.items != List.filled_by(most_episodes, number => Item { number }) {
     panic("the serial is out of order, or has lost episodes")

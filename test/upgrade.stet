@@ -5,6 +5,7 @@ import io
 import json { Json }
 import settings
 import web
+import ./program
 
 data Joined is Json { token: Text }
 data Saved is Json { id: Text }
@@ -19,14 +20,6 @@ const old_time = "-000001-12-31T19:00:00.000Z"
 const old_url = "http://"
 const good_time = "2020-01-01T00:00:00.000Z"
 const good_url = "https://audio.example/1.mp3"
-
-fn start() -> exec.Child {
-  program = settings.program("PROGRAM") else panic("PROGRAM isn't set")
-  options = exec.Start { output: :pipe, error: :inherit, overrides: exec.any_environment() }
-  :started(server) = exec.start(program, options) else panic("the server didn't start")
-  if Exec.stream(server, :output)?.next() is none { panic("the server didn't start") }
-  server
-}
 
 // Returns the status of a change to the first episode.
 fn change(api: web.Client, id: Str, time: Str, url: Str) -> Int {
@@ -52,7 +45,7 @@ fn with_data(files: [(Str, [u8])], check: fn(web.Client) fails error.Error) {
   for (name, bytes) in files { io.save("data/{name}", bytes) }
 
   url = settings.url("URL") else panic("URL isn't set")
-  var api = web.Client { site: web.site(url) }, server = start()
+  var api = web.Client { site: web.site(url) }, server = program.start()
   token = api.post_json<Joined>("/login", `{"name":"pat","password":"pat password"}`).token
   api.auth = web.bearer_from_secret(copy token, url)
   check(api)
