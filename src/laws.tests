@@ -16,14 +16,14 @@ fn save(edit state: State, recipe: Recipe) -> Text {
   id
 }
 
-fn queue_of(edit state: State, recipe: Recipe, asked: Limits = Limits {}) -> List<playback.Item> {
+fn items_for(edit state: State, recipe: Recipe, asked: Limits = Limits {}) -> List<playback.Item> {
   id = save(edit state, recipe)
   playback.queue_reply(state, ann(), id, asked, Moment.from_seconds(now)).items
 }
 
 // Returns the ids of the episodes in Ann's queue.
-fn play(edit state: State, recipe: Recipe, asked: Limits = Limits {}) -> List<Text> {
-  queue_of(edit state, recipe, asked).map(item => item.episode.value.id)
+fn ids_for(edit state: State, recipe: Recipe, asked: Limits = Limits {}) -> List<Text> {
+  items_for(edit state, recipe, asked).map(item => item.episode.value.id)
 }
 
 test "a source gives the same as a playlist of just that source" {
@@ -37,7 +37,8 @@ test "a source gives the same as a playlist of just that source" {
         Source.playlist(save(edit state, Recipe { name: "Just one", sources: [source] }))
       })
 
-      expect play(edit state, recipe) == play(edit state, Recipe { ..recipe, sources: wrapped })
+      expect ids_for(edit state, recipe)
+        == ids_for(edit state, Recipe { ..recipe, sources: wrapped })
     }
   }
 }
@@ -52,7 +53,7 @@ test "deleting the episodes that a listener has heard changes none of their queu
     }
 
     for listing in world.playlists {
-      expect play(edit pruned, listing.recipe) == play(edit whole, listing.recipe)
+      expect ids_for(edit pruned, listing.recipe) == ids_for(edit whole, listing.recipe)
     }
   }
 }
@@ -68,7 +69,7 @@ test "progress that was saved without its show gives the same queues" {
     }
 
     for listing in world.playlists {
-      expect play(edit older, listing.recipe) == play(edit current, listing.recipe)
+      expect ids_for(edit older, listing.recipe) == ids_for(edit current, listing.recipe)
     }
   }
 }
@@ -132,7 +133,7 @@ fn plays_alone(state: State, item: playback.Item, steps: [Step], asked: Limits) 
   as_given = Step.cap(Limits { seconds: item.play_seconds, min_part_seconds: 1 })
   source = save(edit alone, Recipe { name: "Item", sources: [:show(show)], steps: [as_given] })
   recipe = Recipe { name: "Alone", sources: [:playlist(source)], steps: copy steps }
-  not play(edit alone, recipe, asked).is_empty()
+  not ids_for(edit alone, recipe, asked).is_empty()
 }
 
 // Whether one of a source's items could be first after the steps and the request.
@@ -160,9 +161,9 @@ fn expect_fair_turns(
   // For each source, the shows that have led since it last did.
   var ahead_of = List.filled(sources.size, Set<Text>()), day = 0, ended_waits = 0
   loop {
-    leader = queue_of(edit state, mix, asked).first()?.episode.value
+    leader = items_for(edit state, mix, asked).first()?.episode.value
     for at, source in sources {
-      offered = queue_of(edit state, Recipe { name: "Just one", sources: [source] })
+      offered = items_for(edit state, Recipe { name: "Just one", sources: [source] })
       if offered.any(item => item.episode.value.id == leader?.id) {
         if not ahead_of[at].is_empty() { ended_waits += 1 }
         ahead_of[at] = Set()
@@ -228,7 +229,7 @@ test "commutes that end in parts play every second once, and a serial's seconds 
     var state = world.stored()
     sources = world.shows.map(show => Source.show(show.id))
     recipe = Recipe { name: "All", sources, steps: [:rotate_shows] }
-    (id, offered) = (save(edit state, recipe), play(edit state, recipe))
+    (id, offered) = (save(edit state, recipe), ids_for(edit state, recipe))
 
     // At the slowest speed, a second of audio takes four.
     budget = 4 + rng.below(30)

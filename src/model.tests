@@ -10,7 +10,7 @@ import ./queue { Limits }
 import ./recipe { Recipe, Source, Step }
 import ./state { State }
 import ./tracing { Omission, Place }
-import ./worlds { ann, now, random_limits, random_world, Row, Series, World, world_of_parts }
+import ./worlds { ann, now, random_limits, random_world, Row, DrawnShow, World, world_of_parts }
 
 fn Row.is_heard(self) -> Bool { @finished is not none or @position >= @length }
 
@@ -88,7 +88,7 @@ fn interleaved(lanes: [List<Play>]) -> List<Play> {
   List.filled_by(100, round => lanes.filter_map(lane => lane.get(round))).flat_map(round => round)
 }
 
-fn World.last_finished(self, show: Series) -> Int {
+fn World.last_finished(self, show: DrawnShow) -> Int {
   @rows.filter(row => row.show == show).filter_map(row => row.finished).max() else -1
 }
 
@@ -203,7 +203,7 @@ fn World.after(
     }
     :rotate_shows => {
       in_turns = plays.filter(play => not aside.has(play))
-      var shows = List<Series>()
+      var shows = List<DrawnShow>()
       for play in in_turns { shows.push_unique(play.row.show) }
       shows.sort_by(show => @last_finished(show))
       interleaved(shows.map(show => in_turns.filter(play => play.row.show == show)))

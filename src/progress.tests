@@ -26,7 +26,7 @@ test "whatever fails, progress that was acknowledged is kept" {
   with_server(() => {
     ann = sign_up("ann")
     show = add_show(ann, "Saga")
-    episodes = List.filled_by(3, number => add_episode(ann, show, "Part", number, 600))
+    episodes = List.filled_by(3, number => add_episode(ann, show, "Chapter", number, 600))
     replies = simulate(() => tasks.map_index(3, at => finish(ann, episodes[at])))
     for at, reply in replies {
       if reply.end is :status(200) {

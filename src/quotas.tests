@@ -58,12 +58,12 @@ test "a member has at most 16 requests open, which doesn't hold up another" with
   })
 }
 
-fn publish(edit state: State, show: Str, count: Int) -> Source {
+fn store_serial(edit state: State, show: Str, count: Int) -> Source {
   state.shows.put(show, Show { publisher: "pat", title: show, category: "", is_serial: true })
   for number in 0..count {
     details = EpisodeDetails {
       number,
-      title: "Part",
+      title: "Chapter",
       length_seconds: 60,
       published_at: Moment.epoch(),
       audio_url: "https://a.example",
@@ -75,7 +75,7 @@ fn publish(edit state: State, show: Str, count: Int) -> Source {
   :show(show)
 }
 
-fn play(
+fn expect_commute(
   edit state: State,
   sources: [Source],
   steps: [Step] = [],
@@ -93,27 +93,30 @@ fn play(
 test "a queue draws on at most 200,000 episodes, besides a pick's show" {
   set_time_limit(120s)
   var state = State {}
-  shows = List.filled_by(20, at => publish(edit state, "{at}", 10_000))
-  extra = publish(edit state, "extra", 1)
-  play(edit state, shows + [shows[0]])
-  play(edit state, shows, pick: "extra-0")
-  expect play(edit state, shows + [extra]) fails error.Error { status: 422, .. }
-  expect play(edit state, shows + [extra], pick: "extra-0") fails error.Error { status: 422, .. }
+  shows = List.filled_by(20, at => store_serial(edit state, "{at}", 10_000))
+  extra = store_serial(edit state, "extra", 1)
+  expect_commute(edit state, shows + [shows[0]])
+  expect_commute(edit state, shows, pick: "extra-0")
+  expect expect_commute(edit state, shows + [extra]) fails error.Error { status: 422, .. }
+  expect expect_commute(edit state, shows + [extra], pick: "extra-0") fails error.Error {
+    status: 422,
+    ..,
+  }
 }
 
-test "a queue looks at an episode at most ten million times" {
+test "a queue's sources, steps and conditions are handed at most ten million episodes" {
   set_time_limit(120s)
   var state = State {}
-  (show, extra) = (publish(edit state, "saga", 10_000), publish(edit state, "extra", 1))
+  (show, extra) = (store_serial(edit state, "saga", 10_000), store_serial(edit state, "extra", 1))
   serial = Condition { field: :built_in(:serial), op: :equals, value: :flag(true) }
   filter = Filter { all_of: List.filled(20, serial), any_of: List.filled(20, serial) }
   standalone = Condition { ..serial, value: :flag(false) }
   steps = List.filled(20, Step.filter(Filter { ..filter, none_of: List.filled(5, standalone) }))
 
-  // 80 sources, 20 steps and 900 conditions make 1,000 looks at each episode. Finding what a mix
+  // 80 sources, 20 steps and 900 conditions are each handed all 10,000 episodes. Finding what a mix
   // sets aside isn't counted.
-  play(edit state, List.filled(80, show), steps, mix: each(Mix.all))
-  expect play(edit state, List.filled(80, show) + [extra], steps) fails error.Error {
+  expect_commute(edit state, List.filled(80, show), steps, mix: each(Mix.all))
+  expect expect_commute(edit state, List.filled(80, show) + [extra], steps) fails error.Error {
     status: 422,
     ..,
   }

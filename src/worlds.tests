@@ -1,4 +1,5 @@
-// Draws the small random worlds that model.tests runs in, and stores them as the server would.
+// Draws the small random worlds that model.tests and laws.tests run in, and stores them as the
+// server would.
 import random { Rng }
 import server/private_rows { Private }
 import server/saved_state
@@ -20,7 +21,7 @@ pub fn ann() -> access.Viewer {
 }
 
 // All that's true of a show for Ann.
-pub data Series {
+pub data DrawnShow {
   id: Text,
   title: Text,
   category: Text,
@@ -35,7 +36,7 @@ pub data Series {
 // All that's true of an episode for Ann. Times are in seconds.
 pub data Row {
   id: Text,
-  show: Series,
+  show: DrawnShow,
   number: Int,
   title: Text,
   length: Int,
@@ -51,7 +52,7 @@ pub type Standing = own | shared | unshared | deleted
 pub data Listing { recipe: Recipe, standing: Standing }
 
 // A playlist's id is its index, and it only draws on those before it.
-pub data World { shows: List<Series>, rows: List<Row>, playlists: List<Listing> }
+pub data World { shows: List<DrawnShow>, rows: List<Row>, playlists: List<Listing> }
 
 fn sometimes(edit rng: Rng, one_in: Int, below: Int) -> Int? {
   if rng.below(one_in) == 0 { rng.below(below) } else { none }
@@ -132,9 +133,9 @@ fn random_step(edit rng: Rng) -> Step {
 
 fn random_speed(edit rng: Rng) -> Int? { 25 + (try sometimes(edit rng, 2, 200)) }
 
-fn random_series(edit rng: Rng, id: Str, usual_speed: Int?) -> Series {
+fn random_show(edit rng: Rng, id: Str, usual_speed: Int?) -> DrawnShow {
   is_followed = rng.below(3) > 0
-  Series {
+  DrawnShow {
     id,
     title: one_of(edit rng, words),
     category: one_of(edit rng, words),
@@ -147,7 +148,7 @@ fn random_series(edit rng: Rng, id: Str, usual_speed: Int?) -> Series {
   }
 }
 
-fn random_row(edit rng: Rng, show: Series, at: Int) -> Row {
+fn random_row(edit rng: Rng, show: DrawnShow, at: Int) -> Row {
   Row {
     id: "{rng.below(1_000)}{show.id}{at}",
     show,
@@ -161,7 +162,7 @@ fn random_row(edit rng: Rng, show: Series, at: Int) -> Row {
   }
 }
 
-fn random_listing(edit rng: Rng, id: Int, shows: [Series]) -> Listing {
+fn random_listing(edit rng: Rng, id: Int, shows: [DrawnShow]) -> Listing {
   sources = List.filled_by(1 + rng.below(3), _ => match rng.below(2 + 2 * id) {
     0 => Source.following
     1 | 2 => Source.show(one_of(edit rng, shows).id)
@@ -184,7 +185,7 @@ pub fn random_world(edit rng: Rng) -> World {
   usual_speed = random_speed(edit rng)
 
   // One show's id begins with another's, so a search by prefix would mix them up.
-  shows = ["a", "ab", "c"].map(id => random_series(edit rng, id, usual_speed))
+  shows = ["a", "ab", "c"].map(id => random_show(edit rng, id, usual_speed))
   var rows = List<Row>()
   for show in shows {
     for at in 0..rng.below(8) { rows.push(random_row(edit rng, show, at)) }
@@ -220,8 +221,8 @@ fn store_fields(edit state: State, subject: Str, own: Fields) {
   state.fields.put(("bo", subject), Private("bo", others))
 }
 
-fn store_series(edit state: State, show: Series) {
-  Series { id, title, category, is_serial, .. } = show
+fn store_show(edit state: State, show: DrawnShow) {
+  DrawnShow { id, title, category, is_serial, .. } = show
   state.shows.put(id, Show { publisher: "pat", title, category, is_serial })
   store_fields(edit state, id, show.fields)
 
@@ -265,7 +266,7 @@ fn store_row(edit state: State, row: Row) {
 // Bo follows, has heard and has rated everything, and none of that should show in Ann's queues.
 pub fn World.stored(self) -> State {
   var state = State {}
-  for show in @shows { store_series(edit state, show) }
+  for show in @shows { store_show(edit state, show) }
   for row in @rows { store_row(edit state, row) }
 
   // This leaves Ann's progress, fields and follows behind.

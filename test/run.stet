@@ -16,10 +16,10 @@ data Queue is Json { items: List<Item>, total_seconds: Int }
 
 const most_episodes = 10_000
 
-fn publish(api: web.Client, show: Str, number: Int) {
+fn post_episode(api: web.Client, show: Str, number: Int) {
   episode = json.object()
     .put("number", number)
-    .put("title", "Part {number}")
+    .put("title", "Chapter {number}")
     .put("length_seconds", 600)
     .put("published_at", "2020-01-01T00:00:00Z")
     .put("audio_url", "https://audio.example/{number}.mp3")
@@ -36,7 +36,7 @@ fn main() {
   // The longest serial there can be, which eight callers publish at once.
   show = api.post_json<Saved>("/shows", `{"title":"Saga","serial":true}`).id
   _ = tasks.map_index(8, first => {
-    for number in first..most_episodes by 8 { publish(api, show, number) }
+    for number in first..most_episodes by 8 { post_episode(api, show, number) }
   })
 
   recipe = `{"name":"Latest","sources":[{"show":"ID"}],"steps":[{"sort":{"by":"number","descending":true}}]}`
