@@ -252,7 +252,7 @@ Only tested:
   twice while another show or source waits with an episode that isn't set aside.
   Commutes that end in parts play each second of a rotation once, and a serial's seconds in order.
   A pick that can be played first is either first or absent. Any other pick leaves the queue as it was.
-- With drawn requests (src/requests.tests): that an unknown name in a queue's or an explanation's query,
+- With drawn requests (src/options.tests and src/requests.tests): that an unknown name in a queue's or an explanation's query,
   or in the body of a `PUT` or `POST` that saves a show, an episode, a playlist or listening data, is
   refused.
 - By examples: that each route saves what it's sent, that cycles, bad minimums and bad picks are

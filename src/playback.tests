@@ -1,31 +1,11 @@
 import tasks
 import server/scenarios { day, wait }
 import ./scenes {
-  add_episode, add_playlist, add_series, add_show, describe, episode_json, finish, played, publish,
+  add_episode, add_playlist, add_series, add_show, describe, episode_json, finish, played,
   show_source, sign_up, with_server,
 }
 
 with scenarios
-
-test "sources follow each other or take turns, and no episode comes twice" {
-  with_server(() => {
-    ann = sign_up("ann")
-    (a, b) = (add_series(ann, "A", [60, 60, 60]).source(), add_series(ann, "B", [60]).source())
-    expect played(ann, add_playlist(ann, "Joined", [a, b, a])) == "A1, A2, A3, B1 in 240"
-    expect played(ann, add_playlist(ann, "Mixed", [a, b, a], mix: "take_turns"))
-      == "A1, B1, A2, A3 in 240"
-  })
-}
-
-test "a show keeps its turns however much of it has been heard" {
-  with_server(() => {
-    ann = sign_up("ann")
-    (a, b) = (add_series(ann, "A", [600; 7]), add_series(ann, "B", [600; 7]))
-    for episode in a.episodes[..5] { _ = finish(ann, episode) }
-    id = add_playlist(ann, "Mixed", [a.source(), b.source()], mix: "take_turns")
-    expect played(ann, id, "?seconds=2400") == "B1, A6, B2, A7 in 2400"
-  })
-}
 
 test "a cap passes over what doesn't fit, along with the rest of its serial" {
   with_server(() => {
@@ -124,47 +104,5 @@ test "a queue that's asked for during a renumbering and a report sees each whole
     possible = ["S1, S2 in 300", "S2, S3 in 600", "S1, S3 in 500", "S3, S1 in 500"]
     for reply in replies[2..] { expect possible.has(describe(reply)) }
     expect played(ann, id) == "S3, S1 in 500"
-  })
-}
-
-test "a queue or an explanation with an unknown option is refused, by that option's name" {
-  with_server(() => {
-    fay = sign_up("fay")
-    a = add_series(fay, "A", [1800; 10])
-    id = add_playlist(fay, "Open", [a.source()], mix: "take_turns")
-    for route in ["queue", "explain/{a.episodes[1]}"] {
-      path = "/playlists/{id}/{route}"
-      for (query, unknown) in [
-        ("second=2400", "second"),
-        ("Seconds=2400", "Seconds"),
-        ("seconds=2400&min_part=300", "min_part"),
-        ("per_show=1", "per_show"),
-        ("seconds=2400&frist=", "frist"),
-        ("budget=2400&min_part_seconds=300", "budget"),  // That's also a minimum with no seconds.
-      ] {
-        refused = fay.get("{path}?{query}")
-        expect refused.status() == 400 and refused.text_at("message").starts_with("{unknown}: ")
-      }
-
-      for query in ["", "seconds=2400&episodes=2&min_part_seconds=300&first={a.episodes[0]}"] {
-        expect fay.get("{path}?{query}").status() == 200
-      }
-    }
-
-    expect fay.get("/playlists?second=2400").status() == 200
-  })
-}
-
-test "an option's name may be escaped but not repeated, and the first unknown one is named" {
-  with_server(() => {
-    (news, hal) = (publish().news, sign_up("hal"))
-    id = add_playlist(hal, "Open", [news.source()], [`{"cap":{"seconds":null}}`])
-    expect played(hal, id, "?%73econds=1200") == "N1, N2 in 1200"
-    for route in ["queue", "explain/{news.episodes[0]}"] {
-      for (query, field) in [("seconds=600&seconds=1200", "seconds"), ("seconds=x&b=1&a=1", "b")] {
-        refused = hal.get("/playlists/{id}/{route}?{query}")
-        expect refused.status() == 400 and refused.text_at("field") == field
-      }
-    }
   })
 }

@@ -1,8 +1,9 @@
+import json
 import tasks
-import server/scenarios { checkpoint, wait }
+import server/scenarios { checkpoint, kill, start, wait }
 import ./scenes {
-  add_episode, add_playlist, add_series, add_show, episode_json, finish, played, sign_up,
-  with_server,
+  add_episode, add_playlist, add_series, add_show, episode_json, finish, finish_later, played,
+  sign_up, with_server,
 }
 
 with scenarios
@@ -117,5 +118,44 @@ test "a position finishes an episode only if it's the end as that now stands" {
     expect hal.put(paths[1], reports[1]).json_at("finished") == "true"
     expect pat.put("/episodes/{e.episodes[2]}", episode_json("E3", 3, 600)).status() == 200
     expect played(hal, id) == "E1 600-900, E3 500-600 in 400"
+  })
+}
+
+test "a finish that's sent again changes nothing, until a report has undone it" {
+  with_server(() => {
+    (pat, gus) = (sign_up("pat"), sign_up("gus"))
+    (a, c) = (add_series(pat, "A", [1800; 10]), add_series(pat, "C", [1800; 10]))
+    id = add_playlist(gus, "Mix", [a.source(), c.source()], mix: "take_turns")
+    first_reply = finish(gus, a.episodes[0]).body
+    finish_later(gus, c.episodes[0])
+    expect played(gus, id, "?episodes=2") == "A2, C2 in 3600"
+
+    kill()
+    start([])
+    path = "/me/progress/{a.episodes[0]}"
+    for report in [`{"finished":true}`, `{"position_seconds":1800}`] {
+      wait(1s)
+      again = gus.put(path, report)
+      expect played(gus, id, "?episodes=2") == "A2, C2 in 3600"
+      expect again.status() == 200 and again.body == first_reply
+    }
+
+    expect gus.put(path, `{"position_seconds":300}`).status() == 200
+    expect played(gus, id, "?episodes=2") == "A1 300-1800, C2 in 3300"
+    finish_later(gus, a.episodes[0])
+    expect played(gus, id, "?episodes=2") == "C2, A2 in 3600"
+  })
+}
+
+test "finishes of one episode that arrive together all get the one that was saved" {
+  with_server(() => {
+    gus = sign_up("gus")
+    path = "/me/progress/{add_series(gus, "A", [1800]).episodes[0]}"
+    replies = simulate(only: [], () => tasks.map_index(3, at => {
+      gus.put(path, json.object().put("position_seconds", at).put("finished", true).finish())
+    }))
+
+    saved = gus.get(path).body
+    expect replies.all(reply => reply.status() == 200 and reply.body == saved)
   })
 }

@@ -1,4 +1,4 @@
-// Tests that a request is refused if it says anything that the server doesn't understand, since
+// Tests that a write is refused if its body says anything that the server doesn't understand, since
 // acting on the rest of it could do what the sender didn't mean.
 import json
 import server/scenarios
@@ -34,64 +34,6 @@ test "no PUT or POST saves anything if its body has an unknown name" (value: jso
 
       // Without that name, it's saved.
       expect ann.call(method, path, good).status() < 300 and ann.get(saved_at).body != before
-    }
-  })
-}
-
-test "a playlist is shared only by an empty body or an empty object" (
-  value: json.Sample,
-  text: Text,
-) {
-  with_server(() => {
-    ann = sign_up("ann")
-    for body in [json.encode(value.tree()), text, "", " ", `{ }`, `{}{}`, "null", "shared=false"] {
-      path = "/playlists/{add_playlist(ann, "Private", [`"following"`])}"
-      is_blank = body == "" or body.bytes.filter(byte => not " \t\r\n".has(byte)) == `{}`.bytes
-      expect ann.put("{path}/sharing", body).status() == if is_blank { 204 } else { 400 }
-      expect ann.get(path).json_at("shared") == "{is_blank}"
-    }
-  })
-}
-
-const options: List<(Text, Text)> = [
-  ("seconds", "2400"),
-  ("episodes", "2"),
-  ("min_part_seconds", "300"),
-  ("first", "EPISODE"),
-]
-
-// The ways in which a listener might get an option's name wrong.
-fn misspellings(name: Str, at: Size) -> List<Text> {
-  (head, tail) = (name[..at % name.size], name[at % name.size..])
-  [head, head + tail[1..], head + tail.upper_ascii(), "{head} {tail}", "{name}[]", "?{name}"]
-}
-
-test "no queue or explanation is sent for a query with an unknown name, wherever that stands" (
-  name: Text,
-  value: Text?,
-  is_sent: [Bool; 4],
-  at: u8,
-) {
-  with_server(() => {
-    ann = sign_up("ann")
-    saga = add_series(ann, "S", [600])
-    (id, episode) = (add_playlist(ann, "Saga", [saga.source()]), saga.episodes[0])
-    var known = List<Text>(), names: List<Text> = [name]
-    for index, (option, good) in options {
-      if is_sent[index] { known.push("{option}={good.replace("EPISODE", episode)}") }
-      names.append(misspellings(option, at))
-    }
-
-    for unknown in names.filter(it => not options.any(((option, _)) => option == it)) {
-      pair = unknown.percent_encode() + (value.map(it => "={it.percent_encode()}") else "")
-      if pair.is_empty() { continue }  // Then there's no option at all.
-
-      var pairs = copy known
-      pairs.insert(at % (known.size + 1), pair)
-      for route in ["queue", "explain/{episode}"] {
-        refused = ann.get("/playlists/{id}/{route}?{pairs.join("&")}")
-        expect refused.status() == 400 and refused.text_at("message").starts_with(unknown)
-      }
     }
   })
 }

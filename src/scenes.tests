@@ -1,6 +1,6 @@
 // Helpers for the tests that run the real server on a simulated network, disk and clock.
 import json
-import server/scenarios { Reply, TestClient, anonymous, as_user }
+import server/scenarios { Reply, TestClient, anonymous, as_user, wait }
 import ./main
 
 pub fn with_server(scene: fn()) { scenarios.run(main.main, scene) }
@@ -76,6 +76,12 @@ pub fn add_series(
 
 pub fn finish(listener: TestClient, episode: Str) -> Reply {
   listener.put("/me/progress/{episode}", `{"finished":true}`)
+}
+
+// Without the wait, two reports could be saved in the same millisecond, and their turns would tie.
+pub fn finish_later(listener: TestClient, episode: Str) {
+  wait(1s)
+  expect finish(listener, episode).status() == 200
 }
 
 // Each source and each step is JSON.

@@ -1,4 +1,5 @@
 // Tests of playlists that are used by someone other than their author.
+import json
 import server/scenarios { TestClient, anonymous }
 import server/two_worlds
 import ./scenes {
@@ -52,6 +53,21 @@ test "asking to share with a body is refused, and changes nothing" {
     stop_sharing(fay, id)
     expect gus.get(playlist).status() == 404
     expect fay.put(sharing, `{}`).status() == 204 and gus.get(playlist).status() == 200
+  })
+}
+
+test "a playlist is shared only by an empty body or an empty object" (
+  value: json.Sample,
+  text: Text,
+) {
+  with_server(() => {
+    ann = sign_up("ann")
+    for body in [json.encode(value.tree()), text, "", " ", `{ }`, `{}{}`, "null", "shared=false"] {
+      path = "/playlists/{add_playlist(ann, "Private", [`"following"`])}"
+      is_blank = body == "" or body.bytes.filter(byte => not " \t\r\n".has(byte)) == `{}`.bytes
+      expect ann.put("{path}/sharing", body).status() == if is_blank { 204 } else { 400 }
+      expect ann.get(path).json_at("shared") == "{is_blank}"
+    }
   })
 }
 

@@ -1,19 +1,12 @@
-// Tests of whose turn it is in a `take_turns` mix.
-import json
-import tasks
-import server/scenarios { TestClient, kill, start, wait }
+// Tests of whose turn it is in a `take_turns` mix or a rotation. aside.tests has those of what
+// takes no turn.
+import server/scenarios { day, kill, start, wait }
 import ./scenes {
-  add_playlist, add_series, describe, finish, keep_if, played, playlist_source, sign_up,
-  with_server,
+  add_episode, add_playlist, add_series, describe, finish, finish_later, keep_if, played,
+  playlist_source, sign_up, with_server,
 }
 
 with scenarios
-
-// Without the wait, two reports could be saved in the same millisecond, and their turns would tie.
-fn finish_later(listener: TestClient, episode: Str) {
-  wait(1s)
-  expect finish(listener, episode).status() == 200
-}
 
 test "sources' turns go on from one commute to the next, for each listener" {
   with_server(() => {
@@ -83,41 +76,56 @@ test "two sources that draw on one show tie, and the first leads" {
   })
 }
 
-test "a finish that's sent again changes nothing, until a report has undone it" {
+test "sources follow each other or take turns, and no episode comes twice" {
   with_server(() => {
-    (pat, gus) = (sign_up("pat"), sign_up("gus"))
-    (a, c) = (add_series(pat, "A", [1800; 10]), add_series(pat, "C", [1800; 10]))
-    id = add_playlist(gus, "Mix", [a.source(), c.source()], mix: "take_turns")
-    first_reply = finish(gus, a.episodes[0]).body
-    finish_later(gus, c.episodes[0])
-    expect played(gus, id, "?episodes=2") == "A2, C2 in 3600"
-
-    kill()
-    start([])
-    path = "/me/progress/{a.episodes[0]}"
-    for report in [`{"finished":true}`, `{"position_seconds":1800}`] {
-      wait(1s)
-      again = gus.put(path, report)
-      expect played(gus, id, "?episodes=2") == "A2, C2 in 3600"
-      expect again.status() == 200 and again.body == first_reply
-    }
-
-    expect gus.put(path, `{"position_seconds":300}`).status() == 200
-    expect played(gus, id, "?episodes=2") == "A1 300-1800, C2 in 3300"
-    finish_later(gus, a.episodes[0])
-    expect played(gus, id, "?episodes=2") == "C2, A2 in 3600"
+    ann = sign_up("ann")
+    (a, b) = (add_series(ann, "A", [60, 60, 60]).source(), add_series(ann, "B", [60]).source())
+    expect played(ann, add_playlist(ann, "Joined", [a, b, a])) == "A1, A2, A3, B1 in 240"
+    expect played(ann, add_playlist(ann, "Mixed", [a, b, a], mix: "take_turns"))
+      == "A1, B1, A2, A3 in 240"
   })
 }
 
-test "finishes of one episode that arrive together all get the one that was saved" {
+test "a show keeps its turns however much of it has been heard" {
   with_server(() => {
-    gus = sign_up("gus")
-    path = "/me/progress/{add_series(gus, "A", [1800]).episodes[0]}"
-    replies = simulate(only: [], () => tasks.map_index(3, at => {
-      gus.put(path, json.object().put("position_seconds", at).put("finished", true).finish())
-    }))
+    ann = sign_up("ann")
+    (a, b) = (add_series(ann, "A", [600; 7]), add_series(ann, "B", [600; 7]))
+    for episode in a.episodes[..5] { _ = finish(ann, episode) }
+    id = add_playlist(ann, "Mixed", [a.source(), b.source()], mix: "take_turns")
+    expect played(ann, id, "?seconds=2400") == "B1, A6, B2, A7 in 2400"
+  })
+}
 
-    saved = gus.get(path).body
-    expect replies.all(reply => reply.status() == 200 and reply.body == saved)
+test "a rotation goes on from one commute to the next" {
+  with_server(() => {
+    ann = sign_up("ann")
+    shows = ["A", "B", "C"].map(title => add_series(ann, title, [1800, 1800], serial: true))
+    id = add_playlist(ann, "Long", shows.map(show => show.source()), [`"rotate_shows"`])
+    expect played(ann, id) == "A1, B1, C1, A2, B2, C2 in 10800"
+
+    // There's only time for one each day, and starting one doesn't use up the show's turn.
+    for title in ["A1", "B1", "C1", "A2", "B2", "C2"] {
+      episode = ann.get("/playlists/{id}/queue?seconds=2400").text_at("items.0.id")
+      _ = ann.put("/me/progress/{episode}", `{"position_seconds":60}`)
+      expect ann.get("/playlists/{id}/queue?seconds=2400").text_at("items.0.title") == title
+      _ = finish(ann, episode)
+      wait(day)
+    }
+  })
+}
+
+test "a show that keeps only its latest episode still waits for its turn" {
+  with_server(() => {
+    (pat, ann) = (sign_up("pat"), sign_up("ann"))
+    (daily, saga) = (add_series(pat, "D", [1800]), add_series(pat, "S", [1800]))
+    id = add_playlist(ann, "Long", [daily.source(), saga.source()], [`"rotate_shows"`])
+    _ = finish(ann, daily.episodes[0])
+    _ = add_episode(pat, daily.show, "D2", 2, 1800)
+    expect pat.delete("/episodes/{daily.episodes[0]}").status() == 204
+    expect played(ann, id) == "S1, D2 in 3600"
+
+    // Only the listener can give the turn back.
+    expect ann.delete("/me/progress/{daily.episodes[0]}").status() == 204
+    expect played(ann, id) == "D2, S1 in 3600"
   })
 }
