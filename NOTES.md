@@ -52,7 +52,7 @@ Playlists
 - `min_part_seconds` is playing time, and limits only the part. What's left for next time may be as
   short as a second.
 - A playlist that's used as a source gives the queue that it would give by itself, so it can't
-  supply the later part of a serial for another source to complete.
+  supply the later episodes of a serial for another source to complete.
 - In `take_turns`, an episode that another source has already given still uses up its source's turn.
 - Each source's copy of an episode is set aside or not by itself, so a part that fits takes its turn
   even if another source's whole copy doesn't. What's set aside keeps the order that it had, source by

@@ -107,7 +107,7 @@ saved before these rules is listed and played as it is, until its publisher corr
 
 A source is `{"show": ID}`, `{"playlist": ID}` or `"following"`, which is every show that the
 listener follows. `mix` is `"in_order"`, the default, or `"take_turns"`, for one episode from each
-source in turn. Episodes that are heard, not yet released or behind an unreleased part of their serial
+source in turn. Episodes that are heard, not yet released or behind an unreleased episode of their serial
 are dropped, and use up no turn.
 
 Turns go on from one commute to the next. The source that has waited longest goes first, and the

@@ -8,46 +8,46 @@ import ./queue { Amount, Cut, Limits, Queue }
 import ./recipe { Recipe, Source, Step }
 import ./tracing { Place, Trace }
 
-// How often one request may look at an episode, counting each source, step and condition. A
-// Sieve's looks aren't counted.
-const max_visits = 10_000_000
+// How many episodes one request's sources, steps and conditions may be handed in all. Finding
+// what's set aside isn't counted.
+const max_handed = 10_000_000
 
 // Episodes that a source or a step proposes, with a cut for each that it has only a part of.
-data Lane { items: List<Size> = [], cuts: Map<Size, Cut> = Map() }
+data Proposal { items: List<Size> = [], cuts: Map<Size, Cut> = Map() }
 
-// Puts an episode in front, whole, in place of any copy that the lane has.
-fn Lane.lead_with(edit self, pick: Size) {
+// Puts an episode in front, whole, in place of any copy that's there.
+fn Proposal.lead_with(edit self, pick: Size) {
   @items = [pick] + @items.filter(at => at != pick)
   _ = @cuts.swap_remove(pick)
 }
 
-// One lane's copy of an episode. It's kept small, since a mix may hold ten million.
-data Offer { at: u32, lane: u32 }
+// One source's copy of an episode. It's kept small, since a mix may hold ten million.
+data Offer { at: u32, source: u32 }
 
 // One request's work so far.
 type Run {
-  following: List<Size>,            // the episodes of the shows that the listener follows
-  is_playable: List<Bool>,          // for each entry of the library
-  filled: Map<Text, Lane> = Map(),  // the queue of each playlist that's done, by its id
-  visits_left: Int = max_visits,
+  following: List<Size>,                // the episodes of the shows that the listener follows
+  is_playable: List<Bool>,              // for each entry of the library
+  filled: Map<Text, Proposal> = Map(),  // the queue of each playlist that's done, by its id
+  episodes_left: Int = max_handed,
 }
 
 fn Run.new(plan: Plan) -> Run {
   every_episode = List.filled_by(plan.library.entries.size, at => Size(at))
   start = Place { playlist: plan.id, stage: :sources }
-  playable = admit(plan.library, Lane { items: every_episode }, Limits {}, start)
+  playable = admit(plan.library, Proposal { items: every_episode }, Limits {}, start)
   Run {
     following: plan.following.flat_map(shelf => plan.library.episodes_on(shelf)),
     is_playable: every_episode.map(at => playable.has(at)),
   }
 }
 
-fn Run.spend(edit self, visits: Int) {
-  if visits > @visits_left {
+fn Run.spend(edit self, handed: Int) {
+  if handed > @episodes_left {
     fail error.new(422, "The playlist has too many steps for so many episodes.", code: "too_large")
   }
 
-  @visits_left -= visits
+  @episodes_left -= handed
 }
 
 spec fn fits_caps(queue: Queue, steps: [Step]) -> Bool {
@@ -67,7 +67,7 @@ spec fn is_cut_by(recipe: Recipe, cut: Cut) -> Bool {
 }
 
 spec fn is_cut_by_source(plan: Plan, cut: Cut) -> Bool {
-  plan.parts.get(cut.place.playlist) is some(recipe) and is_cut_by(recipe, cut)
+  plan.source_playlists.get(cut.place.playlist) is some(recipe) and is_cut_by(recipe, cut)
 }
 
 spec fn are_from_sources(plan: Plan, cuts: Map<Size, Cut>) -> Bool {
@@ -126,20 +126,20 @@ pub fn queue_for(plan: Plan, asked: Limits, edit trace: Trace) -> Queue {
   }
 
   var run = Run(plan)
-  for id, part in plan.parts {
-    invariant every _, lane in run.filled { are_from_sources(plan, lane.cuts) }
+  for id, recipe in plan.source_playlists {
+    invariant every _, given in run.filled { are_from_sources(plan, given.cuts) }
 
-    var own_sieve = Sieve(plan.library, part, Limits {}, none)
-    filled = run.fill(plan, id, part, none, edit own_sieve, edit trace)
-    run.filled[id] = Lane { items: filled.items, cuts: filled.cuts }
+    var own_sieve = Sieve(plan.library, recipe, Limits {}, none)
+    filled = run.fill(plan, id, recipe, none, edit own_sieve, edit trace)
+    run.filled[id] = Proposal { items: filled.items, cuts: filled.cuts }
   }
 
   pick = playable_pick(plan, edit trace)
   var sieve = Sieve(plan.library, plan.recipe, asked, pick)
-  whole = run.fill(plan, plan.id, plan.recipe, pick, edit sieve, edit trace)
+  after_steps = run.fill(plan, plan.id, plan.recipe, pick, edit sieve, edit trace)
   place = Place { playlist: plan.id, stage: :request }
-  queue = apply(plan, whole, :cap(asked), place, pick, edit sieve)
-  trace.after_step(place, whole, queue)
+  queue = apply(plan, after_steps, :cap(asked), place, pick, edit sieve)
+  trace.after_step(place, after_steps, queue)
   queue
 }
 
@@ -164,7 +164,7 @@ fn Run.fill(
   edit trace: Trace,
 ) -> Queue {
   from plan
-  proved require every _, lane in @filled { are_from_sources(plan, lane.cuts) }
+  proved require every _, given in @filled { are_from_sources(plan, given.cuts) }
   claim if succeeds {
     identical(result.library, plan.library) and fits_caps(result, recipe.steps)
   }
@@ -196,17 +196,17 @@ fn Run.fill(
   queue
 }
 
-fn Run.mix(edit self, plan: Plan, recipe: Recipe, edit sieve: Sieve) -> Lane {
-  proved require every _, lane in @filled { are_from_sources(plan, lane.cuts) }
+fn Run.mix(edit self, plan: Plan, recipe: Recipe, edit sieve: Sieve) -> Proposal {
+  proved require every _, given in @filled { are_from_sources(plan, given.cuts) }
   claim if succeeds { are_from_sources(plan, result.cuts) }
 
   var lanes = List<List<Offer>>(), cuts = List<Map<Size, Cut>>()
-  for lane, source in recipe.sources {
+  for index, source in recipe.sources {
     invariant every own in cuts { are_from_sources(plan, own) }
 
     given = @episodes_from(plan, source)
     @spend(given.items.size)
-    lanes.push(given.items.map(at => Offer { at: u32(at), lane: u32(lane) }))
+    lanes.push(given.items.map(at => Offer { at: u32(at), source: u32(index) }))
     cuts.push(given.cuts)
   }
 
@@ -228,9 +228,9 @@ fn Run.take_turns(
   edit sieve: Sieve,
 ) -> List<Offer> {
   var in_turns = List<List<Offer>>(), rest = List<Offer>()
-  for at, lane in lanes {
+  for source, lane in lanes {
     playable = lane.filter(offer => @is_playable[offer.at])
-    (kept, aside) = sieve.split(playable, cuts[at], offer => offer.at)
+    (kept, aside) = sieve.split(playable, cuts[source], offer => offer.at)
     in_turns.push(kept)
     rest.extend(aside)
     rest.extend(lane.filter(offer => not @is_playable[offer.at]))
@@ -247,30 +247,32 @@ fn rotate_others(plan: Plan, queue: Queue, pick: Size?, edit sieve: Sieve) -> Li
     + aside.filter(at => at != pick)
 }
 
-// Keeps the first copy of each episode, whether it's whole or a part. `cuts` has each lane's.
-fn first_copies(library: Library, mixed: [Offer], cuts: [Map<Size, Cut>]) -> Lane {
+// Keeps the first copy of each episode, whether it's whole or a part. `cuts` has each source's.
+fn first_copies(library: Library, mixed: [Offer], cuts: [Map<Size, Cut>]) -> Proposal {
   claim every at, cut in result.cuts {
-    any lane in cuts { lane.get(at) is some(own) and identical(own, cut) }
+    any given in cuts { given.get(at) is some(own) and identical(own, cut) }
   }
 
-  var kept = Lane {}, is_kept = List.filled(library.entries.size, false)
+  var kept = Proposal {}, is_kept = List.filled(library.entries.size, false)
   for offer in mixed {
     at = Size(offer.at)
     if is_kept[at] { continue }
     is_kept[at] = true
     kept.items.push(at)
-    if cuts[offer.lane].get(at) is some(cut) { kept.cuts[at] = cut }
+    if cuts[offer.source].get(at) is some(cut) { kept.cuts[at] = cut }
   }
 
   kept
 }
 
 // A source that the plan lists as unavailable has none.
-fn Run.episodes_from(self, plan: Plan, source: Source) -> Lane {
+fn Run.episodes_from(self, plan: Plan, source: Source) -> Proposal {
   match source {
-    :show(id) => Lane { items: plan.library.episodes_on(plan.shelf_of.get(id) else return Lane {}) }
-    :playlist(id) => if plan.parts.has(id) { @filled[id] } else { Lane {} }
-    :following => Lane { items: @following }
+    :show(id) => Proposal {
+      items: plan.library.episodes_on(plan.shelf_of.get(id) else return Proposal {}),
+    }
+    :playlist(id) => if plan.source_playlists.has(id) { @filled[id] } else { Proposal {} }
+    :following => Proposal { items: @following }
   }
 }
 
@@ -329,7 +331,7 @@ fn apply(
   proposed = queue.items[..pinned] + arranged
   own = if step is :cap(limits) { limits } else { Limits {} }
   seconds = tighter(own.seconds, queue.limits.seconds)
-  admit(library, Lane { items: proposed, cuts: queue.cuts }, Limits { ..own, seconds }, place)
+  admit(library, Proposal { items: proposed, cuts: queue.cuts }, Limits { ..own, seconds }, place)
 }
 
 fn tighter(first: Amount?, second: Amount?) -> Amount? {
@@ -350,15 +352,15 @@ spec fn has_room(queue: Queue, at: Size, cut: Cut?) -> Bool {
     and (if queue.limits.per_show is some(most) { from_show < most })
 }
 
-spec fn is_settled(queue: Queue, proposed: Lane, turn: Int) -> Bool {
-  at = proposed.items.get(turn) else return false
+spec fn is_settled(queue: Queue, proposed: Proposal, index: Int) -> Bool {
+  at = proposed.items.get(index) else return false
   queue.items.has(at)
     or not has_room(queue, at, proposed.cuts.get(at))
     or any earlier in 0..queue.library.entries.size {
       queue.library.spoils(at, earlier)
         and (not queue.items.has(earlier)
           or queue.cuts.has(earlier)
-          or proposed.items[turn..].has(earlier))
+          or proposed.items[index..].has(earlier))
     }
 }
 
@@ -369,14 +371,14 @@ spec fn ends_with_own_part(queue: Queue, place: Place) -> Bool {
     and identical(cut.place, place)
 }
 
-fn admit(library: Library, proposed: Lane, limits: Limits, place: Place) -> Queue {
+fn admit(library: Library, proposed: Proposal, limits: Limits, place: Place) -> Queue {
   from library
   proved require every at, cut in proposed.cuts { cut.is_part_of(library, at) }
   claim identical(result.library, library) and result.limits == limits
 
   // An empty queue would keep every other rule. So if there's room left for an episode that was
   // proposed, it's there, unless it would spoil one that's missing, cut or proposed after it.
-  claim every turn in 0..proposed.items.size { is_settled(result, proposed, turn) }
+  claim every index in 0..proposed.items.size { is_settled(result, proposed, index) }
   claim every at in result.items { proposed.items.has(at) }
 
   // It only stops early at a part that it has cut itself.
@@ -396,7 +398,7 @@ fn admit(library: Library, proposed: Lane, limits: Limits, place: Place) -> Queu
   var queue = Queue(library, limits)
   for done, at in proposed.items {
     invariant identical(queue.library, library) and queue.limits == limits
-    invariant every turn in 0..done { is_settled(queue, proposed, turn) }
+    invariant every index in 0..done { is_settled(queue, proposed, index) }
     invariant if queue.is_closed { ends_with_own_part(queue, place) }
     invariant if done == 0 { queue.items.is_empty() and not queue.is_closed }
     invariant if done > 0

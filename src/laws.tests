@@ -47,13 +47,13 @@ test "deleting the episodes that a listener has heard changes none of their queu
   for seed in 0..2_000 {
     var rng = random.new(seed)
     world = random_world(edit rng)
-    var whole = world.stored(), pruned = world.stored()
+    var intact = world.stored(), pruned = world.stored()
     for row in world.rows {
       if row.finished is not none or row.position >= row.length { pruned.episodes.remove(row.id) }
     }
 
     for listing in world.playlists {
-      expect ids_for(edit pruned, listing.recipe) == ids_for(edit whole, listing.recipe)
+      expect ids_for(edit pruned, listing.recipe) == ids_for(edit intact, listing.recipe)
     }
   }
 }
@@ -88,10 +88,10 @@ test "a pick is first or absent, unless it can't be played first, and then it ch
     for listing in world.playlists {
       (id, asked) = (save(edit state, listing.recipe), random_limits(edit rng))
       picked = playback.queue_reply(state, ann(), id, asked, Moment.from_seconds(now), pick.id)
-      place = picked.items.find_where(item => item.episode.value.id == pick.id)
+      index = picked.items.find_where(item => item.episode.value.id == pick.id)
       if can_lead {
-        expect place is none or place == 0
-        if place == 0 { led += 1 }
+        expect index is none or index == 0
+        if index == 0 { led += 1 }
       } else {
         expect picked == playback.queue_reply(state, ann(), id, asked, Moment.from_seconds(now))
         if not picked.items.is_empty() { refused += 1 }

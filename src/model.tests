@@ -285,9 +285,9 @@ fn World.unavailable(self, source: Source) -> List<Source> {
 
 // Says why a row that was offered at that place didn't get through.
 fn World.omission(self, at: Place, offered: [Play], limits: Limits, row: Row) -> Omission {
-  turn = index_of(offered, row) else panic("the row was offered")
-  ahead = @capped(offered[..turn], limits, at)
-  reason = @refusal(ahead, offered[turn], limits, at) else panic("it was refused")
+  index = index_of(offered, row) else panic("the row was offered")
+  ahead = @capped(offered[..index], limits, at)
+  reason = @refusal(ahead, offered[index], limits, at) else panic("it was refused")
   if reason != "waits_for_earlier_episode" { return Omission { at, reason } }
   Omission { at, reason, waits_for: @spoiled(@capped(offered, limits, at), row)?.id }
 }
@@ -327,8 +327,8 @@ fn World.omissions(
 
   var found = List<Omission>()
   for source in recipe.sources {
-    :playlist(part) = source else continue
-    for omission in @omissions(part, row) { found.push_unique(omission) }
+    :playlist(source_id) = source else continue
+    for omission in @omissions(source_id, row) { found.push_unique(omission) }
   }
 
   found
@@ -340,9 +340,9 @@ fn World.left_out(self, id: Str, asked: Limits, pick: Row?, row: Row) -> List<Om
     return [@omission(Place { playlist: id, stage: :sources }, in_front(pick), Limits {}, row)]
   }
 
-  whole = @queue(id, asked, @usable(pick))
-  if holds(whole, row) {
-    return [@omission(Place { playlist: id, stage: :request }, whole, asked, row)]
+  after_steps = @queue(id, asked, @usable(pick))
+  if holds(after_steps, row) {
+    return [@omission(Place { playlist: id, stage: :request }, after_steps, asked, row)]
   }
 
   found = @omissions(id, row, asked, @usable(pick))

@@ -11,7 +11,7 @@ type Search { started: Set<Text> = Set(), finished: Map<Text, Recipe> = Map() }
 // Returns each playlist that `id` draws on, however indirectly, after those that it draws on in
 // turn. It leaves out any that the viewer can't see, and doesn't look inside them. It takes just
 // the one table, so that privacy.stet's proof needn't follow the recursion.
-pub fn parts_of(
+pub fn source_playlists(
   playlists: Playlists,
   viewer: Viewer,
   id: Str,
@@ -30,7 +30,7 @@ fn Search.visit_sources(edit self, playlists: Playlists, viewer: Viewer, recipe:
   for source in recipe.sources {
     :playlist(id) = source else continue
     if @finished.has(id) { continue }
-    part = access.playlist(playlists, viewer, id) else continue
+    playlist = access.playlist(playlists, viewer, id) else continue
     if not @started.add(id) {
       fail error.conflict("A playlist can't draw on itself.", code: "cycle")
     }
@@ -43,7 +43,7 @@ fn Search.visit_sources(edit self, playlists: Playlists, viewer: Viewer, recipe:
       )
     }
 
-    @visit_sources(playlists, viewer, part.recipe)
-    @finished[id] = part.recipe
+    @visit_sources(playlists, viewer, playlist.recipe)
+    @finished[id] = playlist.recipe
   }
 }

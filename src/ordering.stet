@@ -1,4 +1,5 @@
-// The ways of putting episodes in order.
+// The ways of putting episodes in order. A lane is the list of what one source or one show has for
+// its turns.
 import json { Json }
 import ./fields { Field, Folded }
 import ./library { Library }
@@ -7,8 +8,8 @@ import ./library { Library }
 fn interleave<T: Copy>(lanes: [List<T>]) -> List<T> {
   var mixed = List<T>(), open = List.filled_by(lanes.size, at => at), round = 0
   while not open.is_empty() {
-    open.retain(lane => round < lanes[lane].size)
-    for lane in open { mixed.push(lanes[lane][round]) }
+    open.retain(at => round < lanes[at].size)
+    for at in open { mixed.push(lanes[at][round]) }
     round += 1
   }
 

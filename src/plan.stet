@@ -20,7 +20,7 @@ const max_episodes = 200_000
 pub data Plan {
   id: Text,
   recipe: Recipe,
-  parts: Map<Text, Recipe>,  // the playlists that it draws on, each after its own sources
+  source_playlists: Map<Text, Recipe>,  // however indirect, and each after its own sources
   library: Library,
   shelf_of: Map<Text, Size>,      // by show id
   following: List<Size>,          // the shelves of the shows that the listener follows, by title
@@ -80,8 +80,8 @@ pub fn load(state: State, viewer: Viewer, id: Str, now: Moment, pick: Text?) -> 
   }
 
   recipe = error.found(access.playlist(state.playlists, viewer, id)).recipe
-  parts = nesting.parts_of(state.playlists, viewer, id, recipe)
-  loaded = assemble(state, viewer, id, recipe, parts, now, pick)
+  source_playlists = nesting.source_playlists(state.playlists, viewer, id, recipe)
+  loaded = assemble(state, viewer, id, recipe, source_playlists, now, pick)
   prove if pick is some(episode) {
     any shelf in loaded.library.shelves { shelf.id == state.episodes.row(episode)?.show }
   }
@@ -95,28 +95,43 @@ fn assemble(
   viewer: Viewer,
   id: Str,
   take recipe: Recipe,
-  take parts: Map<Text, Recipe>,
+  take source_playlists: Map<Text, Recipe>,
   now: Moment,
   pick: Text?,
 ) -> Plan {
   picked_show = pick.map(episode => error.found(state.episodes.get(episode)).show)
-  sources = sources_of(recipe, parts)
+  sources = sources_of(recipe, source_playlists)
   follows = if sources.has(:following) { state.follows.keys_in(:under(viewer.id())) } else { [] }
-  scope = scope_of(state, sources, parts, follows, picked_show)
+  scope = scope_of(state, sources, source_playlists, follows, picked_show)
   library = load_library(state, viewer, scope.shows, now)
   Scope { shelf_of, following, unavailable, .. } = take scope
-  last_turns = if needs_turns(recipe, parts) { turns.last_turns(state, viewer) } else { Map() }
+  last_turns = if needs_turns(recipe, source_playlists) {
+    turns.last_turns(state, viewer)
+  } else {
+    Map()
+  }
+
   picked = if pick is some(episode) { library.find(episode) } else { none }
-  Plan { id, recipe, parts, library, shelf_of, following, unavailable, last_turns, pick: picked }
+  Plan {
+    id,
+    recipe,
+    source_playlists,
+    library,
+    shelf_of,
+    following,
+    unavailable,
+    last_turns,
+    pick: picked,
+  }
 }
 
-fn needs_turns(recipe: Recipe, parts: Map<Text, Recipe>) -> Bool {
-  recipe.has_turns() or parts.any((_, part) => part.has_turns())
+fn needs_turns(recipe: Recipe, source_playlists: Map<Text, Recipe>) -> Bool {
+  recipe.has_turns() or source_playlists.any((_, inner) => inner.has_turns())
 }
 
-fn sources_of(recipe: Recipe, parts: Map<Text, Recipe>) -> Set<Source> {
+fn sources_of(recipe: Recipe, source_playlists: Map<Text, Recipe>) -> Set<Source> {
   var sources = Set.of(recipe.sources)
-  for _, part in parts { sources.extend(part.sources) }
+  for _, inner in source_playlists { sources.extend(inner.sources) }
   sources
 }
 
@@ -131,7 +146,7 @@ data Scope {
 fn scope_of(
   state: State,
   sources: Set<Source>,
-  parts: Map<Text, Recipe>,
+  source_playlists: Map<Text, Recipe>,
   follows: [(Text, Text)],
   picked_show: Text?,
 ) -> Scope {
@@ -146,7 +161,7 @@ fn scope_of(
       } else {
         unavailable.push(source)
       }
-      :playlist(part) => if not parts.has(part) { unavailable.push(source) }
+      :playlist(id) => if not source_playlists.has(id) { unavailable.push(source) }
       :following => {}
     }
   }

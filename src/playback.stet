@@ -158,10 +158,10 @@ pub fn queue_reply(
   // A serial's episode comes after the end of every earlier one in the store that this listener
   // hasn't heard.
   claim if succeeds {
-    every place, item in result.items {
+    every index, item in result.items {
       every earlier: Text {
         if stored.spoils(state, viewer, item.id(), earlier) {
-          any ahead in 0..place {
+          any ahead in 0..index {
             result.items[ahead].id() == earlier and result.items[ahead].is_whole()
           }
         }
@@ -213,10 +213,10 @@ pub fn queue_reply(
 // A Queue keeps serials in order within its library, and this carries that over to the store.
 proof fn serials_are_in_order(queue: Queue, state: State, viewer: Viewer, now: Moment) {
   require plan.is_true_library(queue.library, state, viewer, now)
-  claim every place, at in queue.items {
+  claim every index, at in queue.items {
     every earlier: Text {
       if stored.spoils(state, viewer, queue.library.entries[at].id, earlier) {
-        any ahead in 0..place {
+        any ahead in 0..index {
           queue.library.entries[queue.items[ahead]].id == earlier
             and not queue.cuts.has(queue.items[ahead])
         }
@@ -247,8 +247,8 @@ fn reply_for(state: State, queue: Queue, unavailable: [Source]) -> QueueReply {
   // What's sent is the queue itself, in its order, so the Queue's rules hold for the listener.
   claim result.items.map(item => item.id()) == queue.items.map(at => queue.library.entries[at].id)
   claim result.items.size == queue.items.size
-  claim every place, at in queue.items {
-    result.items[place].is_entry(state, queue.library, at, queue.cuts.get(at))
+  claim every index, at in queue.items {
+    result.items[index].is_entry(state, queue.library, at, queue.cuts.get(at))
   }
 
   claim result.total_seconds == result.items.sum(item => item.play_seconds)

@@ -48,9 +48,9 @@ fn save(edit state: State, viewer: Viewer, id: Str, playlist: Playlist) {
     unknown = error.bad_request("sources[{at}] wasn't found.", code: "unknown_source")
     match source {
       :show(show) => if not state.shows.has(show) { fail unknown }
-      :playlist(part_id) => {
-        part = access.playlist(state.playlists, viewer, part_id) else fail unknown
-        if playlist.is_shared and not part.is_shared {
+      :playlist(source_id) => {
+        found = access.playlist(state.playlists, viewer, source_id) else fail unknown
+        if playlist.is_shared and not found.is_shared {
           fail error.conflict("sources[{at}] has to be shared first.", code: "private_source")
         }
       }
@@ -59,7 +59,7 @@ fn save(edit state: State, viewer: Viewer, id: Str, playlist: Playlist) {
   }
 
   // This fails if there's a cycle.
-  _ = nesting.parts_of(state.playlists, viewer, id, playlist.recipe)
+  _ = nesting.source_playlists(state.playlists, viewer, id, playlist.recipe)
   state.playlists.put(id, Private(viewer.id(), playlist))
 }
 

@@ -75,9 +75,9 @@ pub type Queue {
   claim every at, cut in @cuts { @items.has(at) and cut.is_part_of(@library, at) }
 
   // A serial's episode comes after the end of every earlier one that's unheard.
-  claim every place, at in @items {
+  claim every index, at in @items {
     every earlier in 0..@library.entries.size {
-      if @library.spoils(at, earlier) { @items[..place].has(earlier) and not @cuts.has(earlier) }
+      if @library.spoils(at, earlier) { @items[..index].has(earlier) and not @cuts.has(earlier) }
     }
   }
 

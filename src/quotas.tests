@@ -137,11 +137,11 @@ test "finding that a source is private takes less memory than its recipe" {
   state.playlists.put("large", Private("bo", Playlist { recipe: large }))
 
   own = Recipe { name: "Own", sources: [:playlist("large")] }
-  parts = tasks.isolated(limits: tasks.Limits { memory: 32_768 }, () => {
-    nesting.parts_of(state.playlists, ann(), "own", own)
+  found = tasks.isolated(limits: tasks.Limits { memory: 32_768 }, () => {
+    nesting.source_playlists(state.playlists, ann(), "own", own)
   })
 
-  expect parts.is_empty()
+  expect found.is_empty()
 }
 
 test "a queue has 1,000 episodes, unless the request asks for 1 to 10,000" with scenarios {

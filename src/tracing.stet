@@ -40,7 +40,7 @@ pub fn Trace.after_mix(edit self, id: Str, recipe: Recipe, mixed: Queue) {
     found.push(omission)
   } else {
     for source in recipe.sources {
-      if source is :playlist(part) and @omissions.get(part) is some(inherited) {
+      if source is :playlist(source_id) and @omissions.get(source_id) is some(inherited) {
         for omission in inherited { found.push_unique(omission) }
       }
     }

@@ -49,20 +49,20 @@ proof fn same_library(a: State, b: State, viewer: Viewer, shows: [Text], now: Mo
       same_entries(a, b, viewer, at, x.shelves[at], now)
     }
 
-    places = indexes(x.shelves.size)
+    shelves = indexes(x.shelves.size)
     flat_map_same(
-      places,
+      shelves,
       at => load_entries(a, viewer, at, x.shelves[at], now),
-      places,
+      shelves,
       at => load_entries(b, viewer, at, x.shelves[at], now),
     )
     prove identical(
       x.entries,
-      places.flat_map(at => load_entries(a, viewer, at, x.shelves[at], now)),
+      shelves.flat_map(at => load_entries(a, viewer, at, x.shelves[at], now)),
     )
     prove identical(
       y.entries,
-      places.flat_map(at => load_entries(b, viewer, at, x.shelves[at], now)),
+      shelves.flat_map(at => load_entries(b, viewer, at, x.shelves[at], now)),
     )
   }
 }
@@ -73,14 +73,14 @@ proof fn same_assembly(
   viewer: Viewer,
   id: Str,
   recipe: Recipe,
-  parts: Map<Text, Recipe>,
+  source_playlists: Map<Text, Recipe>,
   now: Moment,
   pick: Text?,
 ) {
   require stored.are_alike(a, b, viewer)
 
-  spec first = assemble(a, viewer, id, recipe, parts, now, pick)
-  spec second = assemble(b, viewer, id, recipe, parts, now, pick)
+  spec first = assemble(a, viewer, id, recipe, source_playlists, now, pick)
+  spec second = assemble(b, viewer, id, recipe, source_playlists, now, pick)
   claim if first returns x and second returns y { identical(x, y) }
   claim if first fails x and second fails y { identical(x, y) }
   claim not (first fails _ and second returns _)
@@ -110,7 +110,9 @@ pub proof fn same_plan(a: State, b: State, viewer: Viewer, id: Str, now: Moment,
   claim not (first returns _ and second fails _)
 
   if access.playlist(a.playlists, viewer, id) is some(playlist)
-      and nesting.parts_of(a.playlists, viewer, id, playlist.recipe) returns parts {
-    same_assembly(a, b, viewer, id, playlist.recipe, parts, now, pick)
+      and nesting.source_playlists(
+        a.playlists, viewer, id, playlist.recipe,
+      ) returns source_playlists {
+    same_assembly(a, b, viewer, id, playlist.recipe, source_playlists, now, pick)
   }
 }
