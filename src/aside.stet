@@ -10,7 +10,7 @@ import ./recipe { Recipe }
 // that far would pass the steps before them again, so only the later ones can set it aside.
 pub type Sieve {
   library: read Library,
-  pick: Size?,
+  pub readonly pick: Size?,  // which starts this playlist's queue, so it can be played first
   filters: List<Matchers>,
   caps: List<Limits>,
   passes_filters: List<Bool?>,  // for each entry, so that none is tested twice
@@ -42,18 +42,25 @@ pub fn Sieve.split<T: Copy>(
   episode_of: fn(T) -> Size,
 ) -> (List<T>, List<T>) {
   var in_turns = List<T>(), aside = List<T>(), held_serials = Set<Size>()
+
+  // A pick holds back the rest of its serial even if it isn't among the items, as in a rotation.
+  if @pick is some(at) and not @keeps_alone(at, none) { @hold_serial(at, edit held_serials) }
   for item in items {
     at = episode_of(item)
-    shelf = @library.entries[at].shelf
-    if not held_serials.has(shelf) and @keeps_alone(at, cuts.get(at)) {
+    if not held_serials.has(@library.entries[at].shelf) and @keeps_alone(at, cuts.get(at)) {
       in_turns.push(item)
     } else {
       aside.push(item)
-      if @library.shelves[shelf].is_serial { held_serials.add(shelf) }
+      @hold_serial(at, edit held_serials)
     }
   }
 
   (in_turns, aside)
+}
+
+fn Sieve.hold_serial(self, at: Size, edit held_serials: Set<Size>) {
+  shelf = @library.entries[at].shelf
+  if @library.shelves[shelf].is_serial { held_serials.add(shelf) }
 }
 
 fn Sieve.keeps_alone(edit self, at: Size, cut: Cut?) -> Bool {

@@ -149,3 +149,18 @@ test "a pick that's too long for a cap doesn't use up its source's turn" {
       == "{mixed} step 0: does_not_fit"
   })
 }
+
+test "a rotation sets aside the rest of a serial whose pick is too long" {
+  with_server(() => {
+    (pat, fay) = (sign_up("pat"), sign_up("fay"))
+    saga = add_series(pat, "S", [2700, 300], serial: true)
+    sources = [saga.source(), add_series(pat, "Q", [200]).source()]
+    round = add_playlist(fay, "Round", sources, [`"rotate_shows"`])
+    query = "?first={saga.episodes[0]}&seconds=2400&episodes=1"
+    expect played(fay, round, query) == "Q1 in 200"
+
+    // Had S2 taken a turn ahead of Q1, its reason would be that it waits for S1.
+    expect only_reason(explain(fay, round, saga.episodes[1], query))
+      == "{round} request: episode_limit"
+  })
+}

@@ -49,16 +49,16 @@ pub fn queue_for(plan: Plan, asked: Limits, edit trace: Trace) -> Queue {
   for id, recipe in plan.source_playlists {
     invariant every _, given in run.supply.filled { are_from_sources(plan, given.cuts) }
 
+    // A playlist that's a source knows nothing of the request's cap or its pick.
     var own_sieve = Sieve(plan.library, recipe, Limits {}, none)
-    filled = run.fill(plan, id, recipe, none, edit own_sieve, edit trace)
+    filled = run.fill(plan, id, recipe, edit own_sieve, edit trace)
     run.supply.filled[id] = Proposal { items: filled.items, cuts: filled.cuts }
   }
 
-  pick = playable_pick(plan, edit trace)
-  var sieve = Sieve(plan.library, plan.recipe, asked, pick)
-  after_steps = run.fill(plan, plan.id, plan.recipe, pick, edit sieve, edit trace)
+  var sieve = Sieve(plan.library, plan.recipe, asked, playable_pick(plan, edit trace))
+  after_steps = run.fill(plan, plan.id, plan.recipe, edit sieve, edit trace)
   place = Place { playlist: plan.id, stage: :request }
-  queue = steps.apply(plan, after_steps, :cap(asked), place, pick, edit sieve)
+  queue = steps.apply(plan, after_steps, :cap(asked), place, edit sieve)
   trace.after_step(place, after_steps, queue)
   queue
 }
@@ -79,7 +79,6 @@ fn Run.fill(
   plan: Plan,
   id: Str,
   recipe: Recipe,
-  pick: Size?,
   edit sieve: Sieve,
   edit trace: Trace,
 ) -> Queue {
@@ -95,12 +94,14 @@ fn Run.fill(
     }
   }
 
-  claim if succeeds and pick is some(at) and may_lead_through(plan.library, at, recipe.steps) {
+  claim if succeeds
+      and old sieve.pick is some(at)
+      and may_lead_through(plan.library, at, recipe.steps) {
     is_led_by(result, at)
   }
 
   var mixed = @supply.mix(plan, recipe, edit sieve, edit @workload)
-  if pick is some(at) { mixed.lead_with(at) }
+  if sieve.pick is some(at) { mixed.lead_with(at) }
   start = Place { playlist: id, stage: :sources }
   var queue = admit(plan.library, mixed, Limits {}, start)
   trace.after_mix(id, recipe, queue)
@@ -108,7 +109,7 @@ fn Run.fill(
     conditions = if step is :filter(filter) { filter.condition_count() } else { 0 }
     @workload.spend(queue.items.size * (1 + conditions))
     place = Place { playlist: id, stage: :step, step_index: done, step }
-    next = steps.apply(plan, queue, step, place, pick, edit sieve)
+    next = steps.apply(plan, queue, step, place, edit sieve)
     trace.after_step(place, queue, next)
     queue = next
   }

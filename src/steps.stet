@@ -9,14 +9,7 @@ import ./recipe { Step }
 import ./tracing { Place }
 
 // A budget is carried from one step to the next, so the last queue knows the tightest.
-pub fn apply(
-  plan: Plan,
-  queue: Queue,
-  step: Step,
-  place: Place,
-  pick: Size?,
-  edit sieve: Sieve,
-) -> Queue {
+pub fn apply(plan: Plan, queue: Queue, step: Step, place: Place, edit sieve: Sieve) -> Queue {
   from plan
   proved require identical(queue.library, plan.library)
   claim identical(result.library, plan.library)
@@ -36,19 +29,24 @@ pub fn apply(
 
   claim every at, cut in result.cuts { is_kept_or_made(cut, queue.cuts.get(at), allowed, place) }
 
-  claim if pick is some(at) and is_led_by(queue, at) and may_lead(plan.library, at, allowed) {
+  claim if old sieve.pick is some(at)
+      and is_led_by(queue, at)
+      and may_lead(plan.library, at, allowed) {
     is_led_by(result, at)
   }
 
   // The pick stays in front, unless a cap has passed it over, and the step arranges just the
   // others.
-  pinned = if pick is some(at) and queue.items.first() == at { 1 } else { 0 }
+  pinned = if sieve.pick is some(at) and queue.items.first() == at { 1 } else { 0 }
   others = queue.items[pinned..]
   library = plan.library
   arranged = match step {
     :filter(filter) => filter.keep(library, others)
     :sort(sort) => sort.arrange(library, others)
-    :rotate_shows => rotate_others(plan, queue, pick, edit sieve)
+    :rotate_shows => {
+      (in_turns, aside) = sieve.split(others, queue.cuts, at => at)
+      ordering.rotate_shows(library, plan.last_turns, in_turns) + aside
+    }
     :cap(_) => copy others
   }
 
@@ -56,14 +54,6 @@ pub fn apply(
   own = if step is :cap(limits) { limits } else { Limits {} }
   seconds = tighter(own.seconds, queue.limits.seconds)
   admit(library, Proposal { items: proposed, cuts: queue.cuts }, Limits { ..own, seconds }, place)
-}
-
-// Returns all but the pick, with what's set aside at the end. The pick is sifted too, since the
-// rest of its serial depends on it.
-fn rotate_others(plan: Plan, queue: Queue, pick: Size?, edit sieve: Sieve) -> List<Size> {
-  (in_turns, aside) = sieve.split(queue.items, queue.cuts, at => at)
-  ordering.rotate_shows(plan.library, plan.last_turns, in_turns.filter(at => at != pick))
-    + aside.filter(at => at != pick)
 }
 
 fn tighter(first: Amount?, second: Amount?) -> Amount? {
