@@ -6,8 +6,9 @@ import ./library { Library }
 import ./queue { Cut, Limits, play_seconds }
 import ./recipe { Recipe }
 
-// One of these serves all of a playlist's turns, wherever they're taken. An episode that has got
-// that far would pass the steps before them again, so only the later ones can set it aside.
+// One of these serves all of a playlist's turns, so it has the filters and caps that follow the
+// first of them. An episode that gets to a later rotation has passed the steps between, and passes
+// them again here.
 pub type Sieve {
   library: read Library,
   pub readonly pick: Size?,  // which starts this playlist's queue, so it can be played first
@@ -18,13 +19,12 @@ pub type Sieve {
 
 // `asked` is a last cap, after the recipe's own.
 pub fn Sieve.new(library: Library, recipe: Recipe, asked: Limits, pick: Size?) -> Sieve {
-  var filters = List<Matchers>(), caps = List<Limits>(), is_after_turns = recipe.mix is :take_turns
-  for step in recipe.steps {
+  var filters = List<Matchers>(), caps = List<Limits>()
+  for step in recipe.steps_after_turns() {
     match step {
-      :filter(filter) => if is_after_turns { filters.push(filter.matchers()) }
+      :filter(filter) => filters.push(filter.matchers())
       :cap(limits) => caps.push(limits)
-      :rotate_shows => is_after_turns = true
-      :sort(_) => {}
+      :sort(_) | :rotate_shows => {}
     }
   }
 

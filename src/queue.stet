@@ -17,17 +17,6 @@ pub data Limits {
   min_part_seconds: PartSeconds? = none,
 } where min_part_seconds is none or seconds is not none, "must have seconds beside min_part_seconds"
 
-fn is_within(amount: Int, limit: Amount?) -> Bool { limit is not some(most) or amount <= most }
-
-// Returns how much of that playing time an empty queue would take, or none if it would take none.
-pub fn Limits.time_alone(self, seconds: Size, speed: Speed) -> Size? {
-  if not is_within(1, @episodes) or not is_within(1, @per_show) { return none }
-  if is_within(seconds, @seconds) { return seconds }
-  (some(budget), some(minimum)) = (@seconds, @min_part_seconds) else return none
-  part = seconds_to_play(audio_within(budget, speed), speed)
-  if part >= minimum { part } else { none }
-}
-
 pub type Refusal =
   | heard
   | not_released
@@ -36,6 +25,32 @@ pub type Refusal =
   | episode_limit
   | show_limit
   | does_not_fit
+
+fn is_within(amount: Int, limit: Amount?) -> Bool { limit is not some(most) or amount <= most }
+
+// Returns the first limit that a queue with those totals would break.
+fn Limits.refusal(self, episodes: Int, from_show: Int, seconds: Int) -> Refusal? {
+  if not is_within(episodes, @episodes) { return :episode_limit }
+  if not is_within(from_show, @per_show) { return :show_limit }
+  if not is_within(seconds, @seconds) { return :does_not_fit }
+  none
+}
+
+// Returns the audio and the playing time of the longest part that fits after `used` seconds, or
+// none if the limits ask for no part that short. It's for an episode that doesn't fit whole.
+fn Limits.part_after(self, used: Int, speed: Speed) -> (Position, Size)? {
+  (budget, minimum) = (try @seconds, try @min_part_seconds)
+  audio = audio_within(budget - used, speed)
+  seconds = seconds_to_play(audio, speed)
+  if seconds >= minimum { (audio, seconds) } else { none }
+}
+
+// Returns how much of that playing time an empty queue would take, or none if it would take none.
+// A Queue goes by the same two rules, so what's set aside is just what it would leave out.
+pub fn Limits.time_alone(self, seconds: Size, speed: Speed) -> Size? {
+  refusal = @refusal(episodes: 1, from_show: 1, seconds: seconds) else return seconds
+  if refusal is :does_not_fit { (try @part_after(0, speed)).1 } else { none }
+}
 
 // What's kept of an episode that plays only in part, starting at the listener's position.
 pub data Cut {
@@ -145,11 +160,11 @@ fn Queue.refusal(self, at: Size, cut: Cut?) -> Refusal? {
   if entry.is_heard { return :heard }
   if not entry.is_released { return :not_released }
   if @is_queued[at] { return :already_queued }
-  if not is_within(@items.size + 1, @limits.episodes) { return :episode_limit }
-  if not is_within(@shelf_counts[entry.shelf] + 1, @limits.per_show) { return :show_limit }
-  if @is_closed or not is_within(@seconds + play_seconds(@library, at, cut), @limits.seconds) {
-    return :does_not_fit
-  }
+
+  from_show = @shelf_counts[entry.shelf] + 1
+  seconds = @seconds + play_seconds(@library, at, cut)
+  if @limits.refusal(@items.size + 1, from_show, seconds) is some(refusal) { return refusal }
+  if @is_closed { return :does_not_fit }
 
   // The latest is enough to look for, since it only got in if the ones before it did.
   if @library.prerequisite(at) is some(earlier) and not @has_whole(earlier) {
@@ -221,9 +236,7 @@ pub fn Queue.offer_part(edit self, at: Size, place: Place) {
   }
 
   if @is_closed { return }
-  (some(budget), some(minimum)) = (@limits.seconds, @limits.min_part_seconds) else return
   speed = @library.shelves[@library.entries[at].shelf].speed
-  audio = audio_within(budget - @seconds, speed)
-  cut = Cut { audio, play_seconds: seconds_to_play(audio, speed), place }
-  if cut.play_seconds >= minimum and @offer(at, cut) is none { @is_closed = true }
+  (audio, seconds) = @limits.part_after(@seconds, speed) else return
+  if @offer(at, Cut { audio, play_seconds: seconds, place }) is none { @is_closed = true }
 }

@@ -22,5 +22,11 @@ pub data Recipe is Json { name: Title, sources: Sources, mix: Mix = :in_order, s
 
 pub fn Recipe.has_turns(self) -> Bool { @mix is :take_turns or @steps.has(:rotate_shows) }
 
+// Returns the steps that follow the first mix or rotation that takes turns, if there is one.
+pub fn Recipe.steps_after_turns(self) -> [Step] {
+  if @mix is :take_turns { return @steps }
+  @steps[(@steps.find(:rotate_shows) else return []) + 1..]
+}
+
 // Any member who has the id of a shared playlist can play it, or use it as a source.
 pub data Playlist { recipe: Recipe, is_shared: Bool = false }
