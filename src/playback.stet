@@ -2,7 +2,6 @@
 import error
 import format { Flat }
 import json { Json }
-import url
 import server/http { Request, SignedIn }
 import server/verbs { Verbs }
 import ./access { Viewer }
@@ -10,7 +9,8 @@ import ./episodes { EpisodeReply }
 import ./fill
 import ./library { Library }
 import ./listening { Speed }
-import ./plan { Plan }
+import ./options
+import ./plan
 import ./queue { Amount, Cut, Limits, PartSeconds, play_seconds, Queue }
 import ./recipe { Source }
 import ./state { database, State }
@@ -23,49 +23,6 @@ pub fn add_routes(edit router: http.Router<Text>) {
     group.read("GET /playlists/:id/queue", get_queue)
     group.read("GET /playlists/:id/explain/:episode", explain)
   })
-}
-
-type QueueSize = Int where 1 <= it <= 10_000
-
-// It has no limit on its size, since an id that no episode has gets 404.
-type Pick = Text where not it.is_empty(), "must be an episode's id"
-
-// An empty `seconds=` is refused, since taking it as no budget would overrun the one that was
-// meant.
-data Asked {
-  seconds: Amount?,
-  episodes: QueueSize = 1_000,
-  min_part_seconds: PartSeconds?,
-  first: Pick?,
-} where min_part_seconds is none or seconds is not none, "must have seconds beside min_part_seconds"
-
-Asked is http.Query { null_is_none = false }
-
-const options: List<Text> = format.names_of<Asked, http.InQuery>().map(name => copy name)
-
-// Refuses a name that Asked lacks, which the library would skip, since it may be a misspelt budget.
-// A handler takes this ahead of its Asked, so that it's the misspelling that's reported.
-type OnlyKnownOptions {}
-
-OnlyKnownOptions is http.Input {
-  source = :request
-
-  fn read(request: Request, _name: Str) -> OnlyKnownOptions {
-    query = request.target().cut('?').1 else ""
-    if url.parse_query(query).first_where(param => not options.has(param.name)) is some(unknown) {
-      // The name is sent back, but isn't logged.
-      fail error.with_field(
-        error.bad_request("isn't a known option", code: "unknown_name"),
-        unknown.name,
-      )
-    }
-
-    OnlyKnownOptions {}
-  }
-}
-
-fn Asked.limits(self) -> Limits {
-  Limits { seconds: @seconds, episodes: @episodes, min_part_seconds: @min_part_seconds }
 }
 
 pub data Item {
@@ -90,8 +47,7 @@ fn get_queue(
   caller: SignedIn<Text>,
   request: Request,
   id: Str,
-  _known: OnlyKnownOptions,
-  asked: Asked,
+  query: http.Later<options.Query>,
 ) -> QueueReply {
   // What's sent is just what `queue_reply` made, for this caller, playlist, limits and pick, at
   // present.
@@ -100,19 +56,15 @@ fn get_queue(
       identical(result, reply)
         and viewer.id() == caller.id
         and playlist == id
-        and limits == Limits {
-          seconds: asked.seconds,
-          episodes: asked.episodes,
-          min_part_seconds: asked.min_part_seconds,
-        }
-        and pick == asked.first
+        and any options.read(_, _) returned sent { limits == sent.cap and pick == sent.pick }
         and any Clock.now() returned time { moment == time }
     }
   }
 
+  chosen = options.read(request, query)
   now = Clock.now()
   database.read(request, state => {
-    queue_reply(state, access.viewer_for(caller), id, asked.limits(), now, asked.first)
+    queue_reply(state, access.viewer_for(caller), id, chosen.cap, now, chosen.pick)
   })
 }
 
@@ -291,8 +243,7 @@ fn explain(
   request: Request,
   id: Str,
   episode: Str,
-  _known: OnlyKnownOptions,
-  asked: Asked,
+  query: http.Later<options.Query>,
 ) -> Explanation {
   claim if succeeds {
     any explanation(_, viewer, playlist, watched, limits, moment, pick) returned reply {
@@ -300,19 +251,15 @@ fn explain(
         and viewer.id() == caller.id
         and playlist == id
         and watched == episode
-        and limits == Limits {
-          seconds: asked.seconds,
-          episodes: asked.episodes,
-          min_part_seconds: asked.min_part_seconds,
-        }
-        and pick == asked.first
+        and any options.read(_, _) returned sent { limits == sent.cap and pick == sent.pick }
         and any Clock.now() returned time { moment == time }
     }
   }
 
+  chosen = options.read(request, query)
   now = Clock.now()
   database.read(request, state => {
-    explanation(state, access.viewer_for(caller), id, episode, asked.limits(), now, asked.first)
+    explanation(state, access.viewer_for(caller), id, episode, chosen.cap, now, chosen.pick)
   })
 }
 
