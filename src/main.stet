@@ -14,6 +14,7 @@ import ./access
 import ./accounts
 import ./annotations
 import ./episodes
+import ./explaining
 import ./playback
 import ./playlists
 import ./preferences
@@ -42,7 +43,13 @@ fn add_routes(edit router: http.Router<Text>) {
   preferences.add_routes(edit router)
   annotations.add_routes(edit router)
   playlists.add_routes(edit router)
-  playback.add_routes(edit router)
+
+  // The default isn't enough for a listener who is at every quota, with the longest texts.
+  router.with(http.Options { memory: 1 << 30 }, group => {
+    playback.add_routes(edit group)
+    explaining.add_routes(edit group)
+  })
+
   router.health("/healthz", () => true)
 }
 

@@ -2,6 +2,7 @@
 // The model shares some types with the program, but calls none of its code.
 import error
 import random
+import ./explaining
 import ./fields { Field, Value }
 import ./filters { Condition, Filter }
 import ./ordering { Sort }
@@ -360,8 +361,8 @@ fn explain_to_ann(
   row: Row,
   asked: Limits,
   pick: Row?,
-) -> playback.Explanation {
-  playback.explanation(state, ann(), id, row.id, asked, Moment.from_seconds(now), pick?.id)
+) -> explaining.Explanation {
+  explaining.explanation(state, ann(), id, row.id, asked, Moment.from_seconds(now), pick?.id)
 }
 
 const playlist_ids: List<Text> = ["0", "1", "2", "3"]

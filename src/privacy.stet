@@ -3,8 +3,9 @@
 // reply or the same refusal. This says nothing of timing or panics, or of the other routes, which
 // sharing.tests covers. Nothing calls it, and main.stet imports it to have it proved.
 import ./access { Viewer }
+import ./explaining { explanation }
 import ./plan
-import ./playback { explanation, queue_reply }
+import ./playback { queue_reply }
 import ./queue { Limits }
 import ./state { State }
 import ./stored
