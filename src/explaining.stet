@@ -76,6 +76,6 @@ pub fn explanation(
     index,
     cut_at: if watched is some(at) { queue.cuts.get(at)?.place } else { none },
     left_out: if index is none { trace.reasons(loaded.id) } else { [] },
-    unavailable: loaded.unavailable,
+    unavailable: loaded.scope.unavailable,
   }
 }

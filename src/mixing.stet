@@ -25,7 +25,7 @@ pub fn Supply.new(plan: Plan) -> Supply {
   start = Place { playlist: plan.id, stage: :sources }
   playable = admit(plan.library, Proposal { items: every_episode }, Limits {}, start)
   Supply {
-    following: plan.following.flat_map(shelf => plan.library.episodes_on(shelf)),
+    following: plan.scope.following.flat_map(shelf => plan.library.episodes_on(shelf)),
     is_playable: every_episode.map(at => playable.has(at)),
   }
 }
@@ -62,7 +62,7 @@ pub fn Supply.mix(
 fn Supply.episodes_from(self, plan: Plan, source: Source) -> Proposal {
   match source {
     :show(id) => Proposal {
-      items: plan.library.episodes_on(plan.shelf_of.get(id) else return Proposal {}),
+      items: plan.library.episodes_on(plan.scope.shelf_of.get(id) else return Proposal {}),
     }
     :playlist(id) => if plan.source_playlists.has(id) { @filled[id] } else { Proposal {} }
     :following => Proposal { items: @following }

@@ -21,12 +21,18 @@ pub data Plan {
   id: Text,
   recipe: Recipe,
   source_playlists: Map<Text, Recipe>,  // however indirect, and each after its own sources
+  scope: Scope,
   library: Library,
-  shelf_of: Map<Text, Size>,      // by show id
-  following: List<Size>,          // the shelves of the shows that the listener follows, by title
-  unavailable: List<Source>,      // sources that were deleted, or are no longer shared
   last_turns: Map<Text, Moment>,  // by show id, and only loaded if shows or sources take turns
   pick: Size?,                    // the episode that the listener wants first
+}
+
+// The shows that a playlist draws on, and the pick's. Each gets a shelf in the library.
+pub data Scope {
+  shows: List<Text>,          // their ids, by shelf
+  shelf_of: Map<Text, Size>,  // by show id
+  following: List<Size>,      // the shelves of the shows that the listener follows, by title
+  unavailable: List<Source>,  // sources that were deleted, or are no longer shared
 }
 
 spec fn is_true_shelf(shelf: Shelf, state: State, viewer: Viewer) -> Bool {
@@ -104,7 +110,6 @@ fn assemble(
   follows = if sources.has(:following) { state.follows.keys_in(:under(viewer.id())) } else { [] }
   scope = scope_of(state, sources, source_playlists, follows, picked_show)
   library = load_library(state, viewer, scope.shows, now)
-  Scope { shelf_of, following, unavailable, .. } = take scope
   last_turns = if needs_turns(recipe, source_playlists) {
     turns.last_turns(state, viewer)
   } else {
@@ -112,17 +117,7 @@ fn assemble(
   }
 
   picked = if pick is some(episode) { library.find(episode) } else { none }
-  Plan {
-    id,
-    recipe,
-    source_playlists,
-    library,
-    shelf_of,
-    following,
-    unavailable,
-    last_turns,
-    pick: picked,
-  }
+  Plan { id, recipe, source_playlists, scope, library, last_turns, pick: picked }
 }
 
 fn needs_turns(recipe: Recipe, source_playlists: Map<Text, Recipe>) -> Bool {
@@ -133,14 +128,6 @@ fn sources_of(recipe: Recipe, source_playlists: Map<Text, Recipe>) -> Set<Source
   var sources = Set.of(recipe.sources)
   for _, inner in source_playlists { sources.extend(inner.sources) }
   sources
-}
-
-// The shows that a playlist draws on, and the pick's. The other fields are as in a Plan.
-data Scope {
-  shows: List<Text>,
-  shelf_of: Map<Text, Size>,
-  following: List<Size>,
-  unavailable: List<Source>,
 }
 
 fn scope_of(
@@ -203,6 +190,8 @@ fn load_library(state: State, viewer: Viewer, shows: [Text], now: Moment) -> Lib
   Library(shelves, entries)
 }
 
+// This is a function so that `same_library` can name the very list that `load_library` goes
+// through. With `List.filled_by` written out in both, that lemma isn't proved.
 fn indexes(count: Size) -> List<Size> {
   claim result.size == count and every at, index in result { index == at }
 

@@ -154,7 +154,7 @@ pub fn queue_reply(
   var unused = Trace(none)
   queue = fill.queue_for(loaded, asked, edit unused)
   proof serials_are_in_order(queue, state, viewer, now)
-  reply_for(state, queue, loaded.unavailable)
+  reply_for(state, queue, loaded.scope.unavailable)
 }
 
 // A Queue keeps serials in order within its library, and this carries that over to the store.
