@@ -82,6 +82,78 @@ pub fn State.remove_some_of_member(edit self, edit tx: Tx, _member_id: Str) -> B
   true
 }
 
+pub State is saved_state.Stored {
+  keeps_members = true
+
+  // This runs after every change, whichever route made it. If a rule is broken, nothing is saved.
+  // To be proved of every route, a rule needs its `proved require` here and its function `inline`.
+  fn rules(before: State, after: State, edit tx: Tx) {
+    // A new table won't compile until it's listed here.
+    State { shows: _, episodes: _, playlists: _, progress: _, follows: _, fields: _, speeds: _ } =
+      after
+
+    own_shows = changes_own_shows(before, after, tx.user_id)
+    kept_own_shows = tx.keeps_rule("only its publisher can change a show", own_shows)
+    proved require kept_own_shows
+
+    own_episodes = changes_own_episodes(before, after, tx.user_id)
+    kept_own_episodes =
+      tx.keeps_rule("only its show's publisher can change an episode", own_episodes)
+    proved require kept_own_episodes
+
+    own_playlists = changes_own_playlists(before, after, tx.user_id)
+    kept_own_playlists = tx.keeps_rule("only its author can change a playlist", own_playlists)
+    proved require kept_own_playlists
+
+    own_rows = changes_own_rows(before, after, tx.user_id)
+    kept_own_rows = tx.keeps_rule("a listener can change only their own rows", own_rows)
+    proved require kept_own_rows
+
+    readable = saves_readable_episodes(before, after)
+    kept_readable = tx.keeps_rule("players can read each episode that's saved", readable)
+    proved require kept_readable
+
+    finishes = lets_finishes_stand(before, after, access.writer_for(tx))
+    kept_finishes = tx.keeps_rule("a finish is never replaced by another", finishes)
+    proved require kept_finishes
+
+    tx.guard_rule("a show's episodes are deleted with it", leaves_no_orphans(before, after))
+    guard_quotas(before, after, edit tx)
+  }
+}
+
+// Ownership
+
+inline fn changes_own_shows(before: State, after: State, user_id: Str) -> Bool {
+  after.shows.all_old_rows(before.shows, show => show.publisher == user_id)
+    and after.shows.all_new_values(before.shows, show => show.publisher, id => id == user_id)
+}
+
+inline fn changes_own_episodes(before: State, after: State, user_id: Str) -> Bool {
+  after.episodes.all_old_rows(
+    before.episodes,
+    episode => before.shows.get(episode.show)?.publisher == user_id,
+  )
+    and after.episodes.all_new_values(
+      before.episodes,
+      episode => episode.show,
+      id => after.shows.get(id)?.publisher == user_id,
+    )
+}
+
+inline fn changes_own_playlists(before: State, after: State, user_id: Str) -> Bool {
+  after.playlists.all_old_rows(before.playlists, row => row.owner == user_id)
+    and after.playlists.all_new_values(before.playlists, row => row.owner, id => id == user_id)
+}
+
+inline fn changes_own_rows(before: State, after: State, user_id: Str) -> Bool {
+  are_own_changes(before.progress, after.progress, user_id)
+    and are_own_changes(before.follows, after.follows, user_id)
+    and are_own_changes(before.fields, after.fields, user_id)
+    and after.speeds.all_changes(before.speeds, (listener, _, _) => listener == user_id)
+    and after.speeds.all_new_values(before.speeds, row => row.owner, owner => owner == user_id)
+}
+
 fn are_own_changes<T: Copy + Owned + Equal>(
   before: PerListener<T>,
   after: PerListener<T>,
@@ -91,109 +163,75 @@ fn are_own_changes<T: Copy + Owned + Equal>(
     and after.all_new_values(before, row => row.owner, owner => owner == user_id)
 }
 
-pub State is saved_state.Stored {
-  keeps_members = true
+// The catalog
 
-  // This runs after every change, whichever route made it. If a rule is broken, nothing is saved.
-  fn rules(before: State, after: State, edit tx: Tx) {
-    // A new table won't compile until it's listed here.
-    State { shows, episodes, playlists, progress, follows, fields, speeds } = after
+// This looks only at rows that have changed, since older ones may break it.
+inline fn saves_readable_episodes(before: State, after: State) -> Bool {
+  after.episodes.all_changes(before.episodes, (_, _, saved) => {
+    saved is not some(episode) or episode.details.is_readable()
+  })
+}
 
-    only_own_shows = shows.all_old_rows(before.shows, show => show.publisher == tx.user_id)
-      and shows.all_new_values(before.shows, show => show.publisher, id => id == tx.user_id)
-    kept_only_own_shows = tx.keeps_rule("only its publisher can change a show", only_own_shows)
-    proved require kept_only_own_shows
+fn leaves_no_orphans(before: State, after: State) -> Bool {
+  after.shows.all_changes(before.shows, (id, _, _) => {
+    after.shows.has(id) or after.episodes.count_by(it => it.show, id) == 0
+  })
+}
 
-    only_own_episodes = episodes.all_old_rows(
+// Finishes
+
+// Turns go by when an episode was finished, so that mustn't move while it stays finished.
+inline fn lets_finishes_stand(before: State, after: State, viewer: access.Viewer) -> Bool {
+  after.progress.all_changes(before.progress, (_, old_row, new_row) => {
+    (some(was), some(is_now)) = (old_row, new_row) else return true
+    (some(earlier), some(later)) = (viewer.read(was), viewer.read(is_now)) else return true
+    earlier == later or not (earlier.is_finished and later.is_finished)
+  })
+}
+
+// Quotas
+
+// Routes don't test these, so each has a message for the client.
+fn guard_quotas(before: State, after: State, edit tx: Tx) {
+  State { shows, episodes, playlists, progress, follows, fields, .. } = after
+
+  tx.guard_rule(
+    "a listener has progress in at most 200,000 episodes",
+    progress.count_under(tx.user_id) <= 200_000,
+    message: "You can have progress in at most 200,000 episodes.",
+  )
+
+  tx.guard_rule(
+    "a listener follows at most 2,000 shows",
+    follows.count_under(tx.user_id) <= 2_000,
+    message: "You can follow at most 2,000 shows.",
+  )
+
+  tx.guard_rule(
+    "a listener has fields on at most 20,000 subjects",
+    fields.count_under(tx.user_id) <= 20_000,
+    message: "You can have fields on at most 20,000 shows and episodes.",
+  )
+
+  tx.guard_rule(
+    "a listener has at most 500 playlists",
+    playlists.count_by(it => it.author, tx.user_id) <= 500,
+    message: "You can have at most 500 playlists.",
+  )
+
+  tx.guard_rule(
+    "a show has at most 10,000 episodes",
+    episodes.all_new_values(
       before.episodes,
-      episode => before.shows.get(episode.show)?.publisher == tx.user_id,
-    )
-      and episodes.all_new_values(
-        before.episodes,
-        episode => episode.show,
-        id => shows.get(id)?.publisher == tx.user_id,
-      )
-    kept_only_own_episodes =
-      tx.keeps_rule("only its show's publisher can change an episode", only_own_episodes)
-    proved require kept_only_own_episodes
+      episode => episode.show,
+      id => episodes.count_by(it => it.show, id) <= 10_000,
+    ),
+    message: "A show can have at most 10,000 episodes.",
+  )
 
-    // This looks only at rows that have changed, since older ones may break it.
-    only_readable = episodes.all_changes(before.episodes, (_, _, saved) => {
-      saved is not some(episode) or episode.details.is_readable()
-    })
-
-    kept_only_readable = tx.keeps_rule("players can read each episode that's saved", only_readable)
-    proved require kept_only_readable
-
-    no_orphans = shows.all_changes(
-      before.shows,
-      (id, _, _) => shows.has(id) or episodes.count_by(it => it.show, id) == 0,
-    )
-    tx.guard_rule("a show's episodes are deleted with it", no_orphans)
-
-    only_own_playlists = playlists.all_old_rows(before.playlists, row => row.owner == tx.user_id)
-      and playlists.all_new_values(before.playlists, row => row.owner, id => id == tx.user_id)
-    kept_only_own_playlists =
-      tx.keeps_rule("only its author can change a playlist", only_own_playlists)
-    proved require kept_only_own_playlists
-
-    only_own_rows = are_own_changes(before.progress, progress, tx.user_id)
-      and are_own_changes(before.follows, follows, tx.user_id)
-      and are_own_changes(before.fields, fields, tx.user_id)
-      and speeds.all_changes(before.speeds, (listener, _, _) => listener == tx.user_id)
-      and speeds.all_new_values(before.speeds, row => row.owner, owner => owner == tx.user_id)
-    kept_only_own_rows = tx.keeps_rule("a listener can change only their own rows", only_own_rows)
-    proved require kept_only_own_rows
-
-    // Turns go by when an episode was finished, so that mustn't move while it stays finished.
-    viewer = access.writer_for(tx)
-    finishes_stand = progress.all_changes(before.progress, (_, old_row, new_row) => {
-      (some(was), some(is_now)) = (old_row, new_row) else return true
-      (some(earlier), some(later)) = (viewer.read(was), viewer.read(is_now)) else return true
-      earlier == later or not (earlier.is_finished and later.is_finished)
-    })
-
-    kept_finishes_stand = tx.keeps_rule("a finish is never replaced by another", finishes_stand)
-    proved require kept_finishes_stand
-
-    tx.guard_rule(
-      "a listener has progress in at most 200,000 episodes",
-      progress.count_under(tx.user_id) <= 200_000,
-      message: "You can have progress in at most 200,000 episodes.",
-    )
-
-    tx.guard_rule(
-      "a listener follows at most 2,000 shows",
-      follows.count_under(tx.user_id) <= 2_000,
-      message: "You can follow at most 2,000 shows.",
-    )
-
-    tx.guard_rule(
-      "a listener has fields on at most 20,000 subjects",
-      fields.count_under(tx.user_id) <= 20_000,
-      message: "You can have fields on at most 20,000 shows and episodes.",
-    )
-
-    tx.guard_rule(
-      "a listener has at most 500 playlists",
-      playlists.count_by(it => it.author, tx.user_id) <= 500,
-      message: "You can have at most 500 playlists.",
-    )
-
-    tx.guard_rule(
-      "a show has at most 10,000 episodes",
-      episodes.all_new_values(
-        before.episodes,
-        episode => episode.show,
-        id => episodes.count_by(it => it.show, id) <= 10_000,
-      ),
-      message: "A show can have at most 10,000 episodes.",
-    )
-
-    tx.guard_rule(
-      "a publisher has at most 200 shows",
-      shows.count_by(it => it.publisher, tx.user_id) <= 200,
-      message: "You can have at most 200 shows.",
-    )
-  }
+  tx.guard_rule(
+    "a publisher has at most 200 shows",
+    shows.count_by(it => it.publisher, tx.user_id) <= 200,
+    message: "You can have at most 200 shows.",
+  )
 }
